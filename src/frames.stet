@@ -1,0 +1,38 @@
+// The images that a telescope takes: exposures of the sky, and the references that calibrate them.
+
+// Times are exact to the microsecond, so that sums of them are exact too.
+pub type Seconds = Decimal(6)
+
+// An image is taken within one night, so none is longer than a day.
+pub type Length = Seconds where 0 < it <= 86_400
+
+pub type Degrees = Decimal(1)
+
+// A sensor's temperature. The range keeps out the likes of -999, which stand for no reading.
+pub type Celsius = Degrees where -273.1 <= it <= 200
+
+pub type Width = Decimal(3)
+
+// A star's full width at half maximum, in pixels or arcseconds. Smaller is sharper.
+pub type Fwhm = Width where it > 0
+
+// The time for which the shutter was open.
+pub data Span { start: Moment, length: Length }
+
+pub fn Span.end(self) -> Moment { @start + @length.units * 1us }
+
+pub data Exposure {
+  id: Text,
+  span: Span,
+  filter: Text,
+  target: Text = "",
+  temperature: Celsius,
+  stars: u32,
+  fwhm: Fwhm?,  // This is none if there were no stars to measure.
+}
+
+// A reference taken with no light, which shows the sensor's own signal.
+pub data Dark { id: Text, span: Span, temperature: Celsius }
+
+// An evenly lit reference, which shows dust and vignetting.
+pub data Flat { id: Text, span: Span, filter: Text }
