@@ -16,8 +16,12 @@ pub type Width = Decimal(3)
 // A star's full width at half maximum, in pixels or arcseconds. Smaller is sharper.
 pub type Fwhm = Width where it > 0
 
+// A time before the year 10000. A Moment's arithmetic stops at the end of its range, so an image
+// that started there would seem to take no time.
+pub type Start = Moment where it.micros() < 253_402_300_800_000_000
+
 // The time for which the shutter was open.
-pub data Span { start: Moment, length: Length }
+pub data Span { start: Start, length: Length }
 
 pub fn Span.end(self) -> Moment { @start + @length.units * 1us }
 

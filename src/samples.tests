@@ -1,9 +1,29 @@
 // Short ways for tests to write frames and changes. Times are minutes from the start of a night.
 import ./equipment { Change, Part }
-import ./frames { Length, Span }
+import ./frames { Celsius, Dark, Exposure, Flat, Fwhm, Length, Span }
 
 pub fn minute(n: Int) -> Moment { Moment.from_seconds(1_799_280_000 + n * 60) }
 
 pub fn span(start: Int, length: Length = 300) -> Span { Span { start: minute(start), length } }
 
 pub fn change(at: Int, part: Part) -> Change { Change { time: minute(at), part } }
+
+// An exposure that's as good as any other, unless the test says otherwise.
+pub fn light(
+  start: Int,
+  filter: Str = "Ha",
+  length: Length = 300,
+  temperature: Celsius = -10,
+  stars: u32 = 1000,
+  fwhm: Fwhm? = some(2),
+) -> Exposure {
+  Exposure { id: "light {start}", span: span(start, length), filter, temperature, stars, fwhm }
+}
+
+pub fn dark_at(start: Int, length: Length = 300, temperature: Celsius = -10) -> Dark {
+  Dark { id: "dark {start}", span: span(start, length), temperature }
+}
+
+pub fn flat_at(start: Int, filter: Str = "Ha", length: Length = 60) -> Flat {
+  Flat { id: "flat {start}", span: span(start, length), filter }
+}

@@ -1,0 +1,64 @@
+// Matches an exposure with the dark and the flat that calibrate it.
+import ./equipment { Change, is_unchanged, period_at }
+import ./frames { Celsius, Dark, Degrees, Exposure, Flat }
+
+// How far a dark's temperature may be from its exposure's.
+pub type Tolerance = Degrees where it >= 0
+
+pub spec fn flat_serves(flat: Flat, exposure: Exposure, log: [Change]) -> Bool {
+  flat.filter == exposure.filter and is_unchanged(flat.span, exposure.span, :flats, log)
+}
+
+pub spec fn dark_serves(
+  dark: Dark,
+  exposure: Exposure,
+  log: [Change],
+  tolerance: Tolerance,
+) -> Bool {
+  dark.span.length == exposure.span.length
+    and (dark.temperature.units - exposure.temperature.units).abs() <= tolerance.units
+    and is_unchanged(dark.span, exposure.span, :darks, log)
+}
+
+// Of the flats that can serve the exposure, returns the nearest in time, since dust moves even when
+// nobody logs it. The id breaks ties, so that the list's order doesn't matter.
+pub fn best_flat(exposure: Exposure, flats: [Flat], log: [Change]) -> Flat? {
+  claim (result is not none) == any flat in flats { flat_serves(flat, exposure, log) }
+  claim if result is some(flat) { flats.has(flat) and flat_serves(flat, exposure, log) }
+
+  period = period_at(exposure.span.start, :flats, log)
+  if not period.covers(exposure.span) { return none }
+
+  flats
+    .filter(flat => period.covers(flat.span) and flat.filter == exposure.filter)
+    .min_by(flat => (time_apart(flat.span.start, exposure.span.start), flat.id[..]))
+}
+
+// Of the darks that can serve the exposure, returns the nearest in temperature, and then in time.
+pub fn best_dark(exposure: Exposure, darks: [Dark], log: [Change], tolerance: Tolerance) -> Dark? {
+  claim (result is not none) == any dark in darks { dark_serves(dark, exposure, log, tolerance) }
+  claim if result is some(dark) {
+    darks.has(dark) and dark_serves(dark, exposure, log, tolerance)
+  }
+
+  period = period_at(exposure.span.start, :darks, log)
+  if not period.covers(exposure.span) { return none }
+
+  darks
+    .filter(dark => {
+      period.covers(dark.span)
+        and dark.span.length == exposure.span.length
+        and degrees_apart(dark.temperature, exposure.temperature) <= tolerance
+    })
+    .min_by(
+      dark => (
+        degrees_apart(dark.temperature, exposure.temperature),
+        time_apart(dark.span.start, exposure.span.start),
+        dark.id[..],
+      )
+    )
+}
+
+fn time_apart(a: Moment, b: Moment) -> Duration { max(a, b) - min(a, b) }
+
+fn degrees_apart(a: Celsius, b: Celsius) -> Degrees { max(a, b) - min(a, b) }

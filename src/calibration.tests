@@ -1,0 +1,57 @@
+import ./equipment { Part }
+import ./samples { change, dark_at, flat_at, light }
+
+test "a flat doesn't reach across a change to the optics or the camera, in either direction" {
+  log = [change(50, each(Part.optics, Part.camera))]
+  expect best_flat(light(0), [flat_at(51)], log) is none
+  expect best_flat(light(51), [flat_at(0)], log) is none
+  expect best_flat(light(44), [flat_at(51), flat_at(-900)], log) == flat_at(-900)
+}
+
+test "a flat reaches across a change to other equipment" {
+  expect best_flat(light(0), [flat_at(51)], [change(50, :other)]) == flat_at(51)
+}
+
+test "a change at the instant between two images separates them" {
+  log = [change(50, :optics)]
+  expect best_flat(light(50), [flat_at(49)], log) is none
+  expect best_flat(light(45), [flat_at(50)], log) is none
+  expect best_flat(light(45), [flat_at(40)], log) == flat_at(40)
+  expect best_flat(light(60), [flat_at(50)], log) == flat_at(50)
+}
+
+test "an image with a change in the middle matches nothing on either side" {
+  log = [change(50, :camera)]
+  expect best_flat(light(48), [flat_at(0), flat_at(60)], log) is none
+  expect best_dark(light(48), [dark_at(0), dark_at(60)], log, 2) is none
+  expect best_flat(light(each(0, 60)), [flat_at(49, length: 120)], log) is none
+  expect best_dark(light(each(0, 60)), [dark_at(48)], log, 2) is none
+}
+
+test "the flat is the nearest in time of those with the same filter" {
+  flats = [flat_at(-100), flat_at(10, "OIII"), flat_at(20, "ha"), flat_at(60), flat_at(300)]
+  expect best_flat(light(0), flats, []) == flat_at(60)
+}
+
+test "a dark outlasts a change to the optics, and not one to the camera" {
+  expect best_dark(light(60), [dark_at(0)], [change(30, :optics)], 2) == dark_at(0)
+  expect best_dark(light(60), [dark_at(0)], [change(30, :camera)], 2) is none
+}
+
+test "a dark has the same length, and a temperature within the tolerance" {
+  expect best_dark(light(0), [dark_at(9, length: each(299.999999, 301))], [], 2) is none
+  expect best_dark(light(0), [dark_at(9, temperature: each(-12, -8))], [], 2) is not none
+  expect best_dark(light(0), [dark_at(9, temperature: each(-12.1, -7.9))], [], 2) is none
+}
+
+test "the dark is the nearest in temperature, and then in time" {
+  darks = [dark_at(10, temperature: -9), dark_at(900), dark_at(-500)]
+  expect best_dark(light(0), darks, [], 2) == dark_at(-500)
+}
+
+test "a tie goes the same way in either order" {
+  expect best_flat(light(0), [flat_at(9), flat_at(-9)], []) == flat_at(-9)
+  expect best_flat(light(0), [flat_at(-9), flat_at(9)], []) == flat_at(-9)
+  expect best_dark(light(0), [dark_at(9), dark_at(-9)], [], 2) == dark_at(-9)
+  expect best_dark(light(0), [dark_at(-9), dark_at(9)], [], 2) == dark_at(-9)
+}
