@@ -1,0 +1,92 @@
+// Sorts exposures into cohorts that may be compared, and finds each one's benchmark.
+import ./equipment { Change, Period, is_unchanged, period_at }
+import ./frames { Exposure, Length }
+import ./quality { Benchmark, Limits, benchmark_of }
+
+// The target and the length count too, because each changes how many stars there are to see.
+pub spec fn are_comparable(a: Exposure, b: Exposure, log: [Change]) -> Bool {
+  a.filter == b.filter
+    and a.target == b.target
+    and a.span.length == b.span.length
+    and is_unchanged(a.span, b.span, :comparisons, log)
+}
+
+pub spec fn peers(exposure: Exposure, exposures: [Exposure], log: [Change]) -> [Exposure] {
+  exposures.filter(other => are_comparable(exposure, other, log))
+}
+
+data Cohort { filter: Text, target: Text, length: Length, setup: Period }
+
+// Returns none if the equipment changed during the exposure, which then belongs to no one setup.
+fn cohort_of(exposure: Exposure, log: [Change]) -> Cohort? {
+  setup = period_at(exposure.span.start, :comparisons, log)
+  if not setup.covers(exposure.span) { return none }
+  Cohort { filter: exposure.filter, target: exposure.target, length: exposure.span.length, setup }
+}
+
+fn benchmarks_by_cohort(
+  exposures: [Exposure],
+  log: [Change],
+  limits: Limits,
+) -> Map<Cohort?, Benchmark?> {
+  claim every exposure in exposures { result.has(cohort_of(exposure, log)) }
+  claim every cohort, benchmark in result {
+    benchmark == benchmark_of(members(cohort, exposures, log), limits)
+  }
+
+  var found = Map<Cohort?, Benchmark?>()
+  for cohort, group in exposures.group_by(exposure => cohort_of(exposure, log)) {
+    prove identical(group, members(cohort, exposures, log))
+    found[cohort] = benchmark_of(group, limits)
+  }
+
+  found
+}
+
+// Returns the benchmark for each exposure, in the same order.
+pub fn benchmarks(exposures: [Exposure], log: [Change], limits: Limits) -> List<Benchmark?> {
+  claim result.size == exposures.size
+  claim every at, exposure in exposures {
+    result[at] == benchmark_of(peers(exposure, exposures, log), limits)
+  }
+
+  by_cohort = benchmarks_by_cohort(exposures, log, limits)
+  var found = List<Benchmark?>()
+  for done, exposure in exposures {
+    invariant found.size == done
+    invariant every at in 0..done {
+      found[at] == benchmark_of(peers(exposures[at], exposures, log), limits)
+    }
+
+    proof peers_are_the_cohort(exposure, exposures, log)
+    cohort = cohort_of(exposure, log)
+    found.push(if cohort is none { none } else { by_cohort[cohort] })
+  }
+
+  found
+}
+
+spec fn members(cohort: Cohort?, exposures: [Exposure], log: [Change]) -> [Exposure] {
+  exposures.filter(other => cohort_of(other, log) == cohort)
+}
+
+proof fn peers_are_the_cohort(exposure: Exposure, exposures: [Exposure], log: [Change]) {
+  claim if cohort_of(exposure, log) is none {
+    peers(exposure, exposures, log).size == 0
+  } else {
+    identical(peers(exposure, exposures, log), members(cohort_of(exposure, log), exposures, log))
+  }
+
+  prove every other in exposures {
+    are_comparable(exposure, other, log)
+      == (cohort_of(exposure, log) is not none
+        and cohort_of(other, log) == cohort_of(exposure, log))
+  } by {
+    cohort_means_comparable(exposure, other, log)
+  }
+}
+
+proof fn cohort_means_comparable(a: Exposure, b: Exposure, log: [Change]) {
+  claim are_comparable(a, b, log)
+    == (cohort_of(a, log) is not none and cohort_of(a, log) == cohort_of(b, log))
+}
