@@ -69,3 +69,9 @@ pub fn period_at(time: Moment, concern: Concern, log: [Change]) -> Period {
 
   Period { since, until }
 }
+
+// Whether the equipment at `now` still stands as it did at `then`, as far as `concern` goes. A
+// change that's logged for later than `now` is only planned.
+pub fn still_stands(then: Moment, now: Moment, concern: Concern, log: [Change]) -> Bool {
+  not log.any(change => affects(change.part, concern) and then < change.time <= now)
+}

@@ -1,0 +1,75 @@
+// Decides what becomes of one exposure.
+import ./calibration { Tolerance, best_dark, best_flat }
+import ./equipment { Change, is_unchanged, still_stands }
+import ./frames { Dark, Exposure, Flat }
+import ./quality { Benchmark, Flaw, Limits, flaw_of }
+
+// Everything that's known about one telescope. Each list may be in any order.
+pub data Records {
+  exposures: List<Exposure>,
+  darks: List<Dark> = [],
+  flats: List<Flat> = [],
+  log: List<Change> = [],
+}
+
+pub data Policy { quality: Limits = Limits {}, dark_tolerance: Tolerance = 2 }
+
+pub type Verdict = keep | awaiting_calibration | reject(Reason)
+
+pub type Reason =
+  | interrupted  // The equipment changed while the shutter was open.
+  | poor(Flaw)
+  | too_late_for_dark  // It has no dark, and the camera has changed since.
+  | too_late_for_flat  // It has no flat, and the optics or the camera have changed since.
+
+// An exposure is matched with references whatever its verdict, in case its owner overrules that.
+pub data Assessment {
+  exposure: Exposure,
+  verdict: Verdict,
+  benchmark: Benchmark?,
+  dark: Dark?,
+  flat: Flat?,
+}
+
+// The exposure itself is good, whether or not it can be calibrated.
+pub spec fn is_good(
+  exposure: Exposure,
+  benchmark: Benchmark?,
+  log: [Change],
+  policy: Policy,
+) -> Bool {
+  is_unchanged(exposure.span, exposure.span, :comparisons, log)
+    and flaw_of(exposure, benchmark, policy.quality) is none
+}
+
+pub fn assess(
+  exposure: Exposure,
+  benchmark: Benchmark?,
+  records: Records,
+  policy: Policy,
+  now: Moment,
+) -> Assessment {
+  claim (result.verdict is :keep)
+    == (is_good(exposure, benchmark, records.log, policy)
+      and result.dark is not none
+      and result.flat is not none)
+
+  dark = best_dark(exposure, records.darks, records.log, policy.dark_tolerance)
+  flat = best_flat(exposure, records.flats, records.log)
+  span = exposure.span
+  verdict: Verdict = if records.log.any(change => span.start < change.time < span.end()) {
+    :reject(:interrupted)
+  } else if flaw_of(exposure, benchmark, policy.quality) is some(flaw) {
+    :reject(:poor(flaw))
+  } else if dark is none and not still_stands(span.start, now, :darks, records.log) {
+    :reject(:too_late_for_dark)
+  } else if flat is none and not still_stands(span.start, now, :flats, records.log) {
+    :reject(:too_late_for_flat)
+  } else if dark is none or flat is none {
+    :awaiting_calibration
+  } else {
+    :keep
+  }
+
+  Assessment { exposure, verdict, benchmark, dark, flat }
+}

@@ -1,0 +1,43 @@
+import ./equipment { Part }
+import ./samples { change, dark_at, flat_at, light, minute }
+
+// The verdict at minute 600 on an exposure that's compared with no others.
+fn verdict(exposure: Exposure, darks: [Dark], flats: [Flat], log: [Change] = []) -> Verdict {
+  records = Records { exposures: [exposure], darks, flats, log }
+  assess(exposure, none, records, Policy {}, minute(600)).verdict
+}
+
+test "a good exposure is kept with both references, and waits without either" {
+  expect verdict(light(0), [dark_at(9)], [flat_at(20)]) == :keep
+  expect verdict(light(0), [], [flat_at(20)]) == :awaiting_calibration
+  expect verdict(light(0), [dark_at(9)], []) == :awaiting_calibration
+}
+
+test "a poor exposure doesn't wait for references, but is told of those that it has" {
+  poor = light(0, stars: 0)
+  found =
+    assess(poor, none, Records { exposures: [poor], darks: [dark_at(9)] }, Policy {}, minute(600))
+  expect found.verdict == :reject(:poor(:no_stars))
+  expect found.dark == dark_at(9) and found.flat is none
+}
+
+test "a change while the shutter is open rejects the exposure" {
+  log = [change(2, each(Part.all))]
+  expect verdict(light(0), [dark_at(9)], [flat_at(20)], log) == :reject(:interrupted)
+}
+
+test "an exposure doesn't wait for a reference that can no longer be taken" {
+  at = each(5, 600)
+  expect verdict(light(0), [dark_at(-9)], [], [change(at, :optics)]) == :reject(:too_late_for_flat)
+  expect verdict(light(0), [], [flat_at(-9)], [change(at, :camera)]) == :reject(:too_late_for_dark)
+  expect verdict(light(0), [], [flat_at(-9)], [change(at, :optics)]) == :awaiting_calibration
+}
+
+test "a later change doesn't undo a calibration" {
+  expect verdict(light(0), [dark_at(9)], [flat_at(20)], [change(30, :camera)]) == :keep
+}
+
+test "a change that's only planned leaves time to take references" {
+  expect verdict(light(0), [], [], [change(each(601, 50_000_000), :camera)])
+    == :awaiting_calibration
+}
