@@ -1,0 +1,136 @@
+// The library's entry point: `triage` turns a telescope's records into a report.
+import ./calibration { dark_serves, flat_serves }
+import ./cohorts { benchmarks, peers }
+import ./frames { Seconds }
+import ./quality { benchmark_of }
+import ./verdicts { Assessment, Policy, Records, assess, is_good }
+
+pub data Totals { kept: Seconds, rejected: Seconds, waiting: Seconds, total: Seconds }
+
+pub data Report {
+  assessments: List<Assessment>,  // There's one for each exposure, in the same order.
+  totals: Totals,
+}
+
+// Each holds an image's id.
+pub type Problem =
+  | repeated_id(Text)    // Its seconds would count twice, or the wrong reference might be used.
+  | in_the_future(Text)  // Its time is wrong, so it may be on the wrong side of a change.
+
+pub Problem is Shown {
+  fn text(self) -> Text {
+    match self {
+      :repeated_id(id) => "more than one image is called {id}"
+      :in_the_future(id) => "{id} starts in the future, so check its time and time zone"
+    }
+  }
+}
+
+pub fn triage(records: Records, now: Moment, policy: Policy = Policy {}) -> Report {
+  // Each exposure is assessed once.
+  claim if succeeds {
+    result.assessments.map(each => each.exposure) == records.exposures
+  }
+
+  // The seconds add up.
+  claim if succeeds {
+    totals = result.totals
+    totals.kept + totals.rejected + totals.waiting == totals.total
+      and totals.total == records.exposures.sum(exposure => exposure.span.length)
+  }
+
+  // A flat never serves an exposure on the other side of a change to the optics or the camera.
+  claim if succeeds {
+    every each in result.assessments {
+      if each.flat is some(flat) {
+        every change in records.log {
+          change.part is :other
+            or (change.time <= flat.span.start and change.time <= each.exposure.span.start)
+            or (change.time >= flat.span.end() and change.time >= each.exposure.span.end())
+        }
+      }
+    }
+  }
+
+  // Nor does a dark, across a change to the camera.
+  claim if succeeds {
+    every each in result.assessments {
+      if each.dark is some(dark) {
+        every change in records.log {
+          change.part is not :camera
+            or (change.time <= dark.span.start and change.time <= each.exposure.span.start)
+            or (change.time >= dark.span.end() and change.time >= each.exposure.span.end())
+        }
+      }
+    }
+  }
+
+  // An exposure's benchmark comes from the comparable exposures alone.
+  claim if succeeds {
+    every each in result.assessments {
+      each.benchmark
+        == benchmark_of(peers(each.exposure, records.exposures, records.log), policy.quality)
+    }
+  }
+
+  // An exposure is kept if it's good and has both references, and only then.
+  claim if succeeds {
+    every each in result.assessments {
+      (each.verdict is :keep)
+        == (is_good(each.exposure, each.benchmark, records.log, policy)
+          and (any flat in records.flats { flat_serves(flat, each.exposure, records.log) })
+          and (any dark in records.darks {
+            dark_serves(dark, each.exposure, records.log, policy.dark_tolerance)
+          }))
+    }
+  }
+
+  check_images(records, now)
+  assessments = assess_all(records, policy, now)
+  Report { totals: add_up(assessments), assessments }
+}
+
+fn check_images(records: Records, now: Moment) {
+  var seen = Set<Text>()
+  for exposure in records.exposures {
+    check_image(exposure.id, exposure.span.start, now, edit seen)
+  }
+
+  for dark in records.darks { check_image(dark.id, dark.span.start, now, edit seen) }
+  for flat in records.flats { check_image(flat.id, flat.span.start, now, edit seen) }
+}
+
+fn check_image(id: Str, start: Moment, now: Moment, edit seen: Set<Text>) {
+  if not seen.add(id) { fail Problem.repeated_id(id) }
+  if start > now { fail Problem.in_the_future(id) }
+}
+
+fn assess_all(records: Records, policy: Policy, now: Moment) -> List<Assessment> {
+  found = benchmarks(records.exposures, records.log, policy.quality)
+  List.filled_by(found.size, at => assess(records.exposures[at], found[at], records, policy, now))
+}
+
+fn add_up(assessments: [Assessment]) -> Totals {
+  claim result.kept + result.rejected + result.waiting == result.total
+  claim result.total == assessments.sum(each => each.exposure.span.length)
+  claim result.kept
+    == assessments.sum(each => if each.verdict is :keep { each.exposure.span.length } else { 0 })
+  claim result.waiting == assessments.sum(each => if each.verdict is :awaiting_calibration {
+    each.exposure.span.length
+  } else {
+    0
+  })
+
+  var totals = Totals { kept: 0, rejected: 0, waiting: 0, total: 0 }
+  for assessment in assessments {
+    length = assessment.exposure.span.length
+    totals.total += length
+    match assessment.verdict {
+      :keep => totals.kept += length
+      :reject(_) => totals.rejected += length
+      :awaiting_calibration => totals.waiting += length
+    }
+  }
+
+  totals
+}
