@@ -3,6 +3,7 @@ import ./calibration { dark_serves, flat_serves }
 import ./cohorts { benchmarks, peers }
 import ./frames { Seconds }
 import ./quality { benchmark_of }
+import ./requests { Request, requests_for }
 import ./verdicts { Assessment, Policy, Records, assess, is_good }
 
 pub data Totals { kept: Seconds, rejected: Seconds, waiting: Seconds, total: Seconds }
@@ -10,6 +11,7 @@ pub data Totals { kept: Seconds, rejected: Seconds, waiting: Seconds, total: Sec
 pub data Report {
   assessments: List<Assessment>,  // There's one for each exposure, in the same order.
   totals: Totals,
+  requests: List<Request>,
 }
 
 // Each holds an image's id.
@@ -87,7 +89,9 @@ pub fn triage(records: Records, now: Moment, policy: Policy = Policy {}) -> Repo
 
   check_images(records, now)
   assessments = assess_all(records, policy, now)
-  Report { totals: add_up(assessments), assessments }
+  totals = add_up(assessments)
+  requests = requests_for(assessments, records.log, policy.dark_tolerance, now)
+  Report { assessments, totals, requests }
 }
 
 fn check_images(records: Records, now: Moment) {

@@ -1,0 +1,43 @@
+import ./samples { change, dark_at, flat_at, light, minute }
+import ./triage { triage }
+import ./verdicts { Records }
+
+fn requests(records: Records) -> List<Request> { triage(records, minute(600)).requests }
+
+test "one flat is asked for in each filter, and the one that most seconds wait for is first" {
+  exposures = [light(0, "SII"), light(5, "OIII"), light(10, "OIII"), light(15, "Ha")]
+  expect requests(Records { exposures, darks: [dark_at(100)], flats: [flat_at(90)] }) == [
+    Request {
+      wanted: :flat("OIII"),
+      exposure_ids: ["light 5", "light 10"],
+      seconds: 600,
+      deadline: none,
+    },
+    Request { wanted: :flat("SII"), exposure_ids: ["light 0"], seconds: 300, deadline: none },
+  ]
+}
+
+test "one dark is asked for at each length and each band of temperatures" {
+  exposures = [
+    light(0, temperature: -9),
+    light(5, temperature: -11),
+    light(10, temperature: -8.9),
+    light(15, length: 60),
+  ]
+
+  expect requests(Records { exposures, flats: [flat_at(90)] }).map(each => each.wanted)
+    == [:dark(300, -10), :dark(300, -8.9), :dark(60, -10)]
+}
+
+test "nothing is asked for on behalf of a rejected exposure" {
+  expect requests(Records { exposures: [light(0, stars: 0)] }).is_empty()
+
+  // A dark could still be taken, but it would be no use without the flat.
+  expect requests(Records { exposures: [light(0)], log: [change(50, :optics)] }).is_empty()
+}
+
+test "a planned change is the deadline for the references that it affects" {
+  log = [change(900, :camera), change(700, :other), change(800, :optics)]
+  expect requests(Records { exposures: [light(0)], log }).map(each => (each.wanted, each.deadline))
+    == [(:flat("Ha"), some(minute(800))), (:dark(300, -10), some(minute(900)))]
+}
