@@ -21,4 +21,4 @@ SPEC.md's "evenly lit reference" is called a *flat* here, and its dark reference
 4. Each exposure gets one verdict, and kept, rejected and waiting seconds add up exactly to the total.
 5. A kept exposure has both references, and a good exposure that has both is kept.
 6. An exposure is never rejected for its quality while a comparable one that's no better passes.
-7. If I take the references on the list, nothing is left waiting, and none of them was needless.
+7. If I take the references on the list, nothing is left waiting. It lists only what's waited for.

@@ -54,12 +54,14 @@ fn request(take wanted: Wanted, exposures: [Exposure], log: [Change], now: Momen
   }
 }
 
-// Splits the exposures into the fewest bands that are each no wider than the tolerance, coldest
-// first. One dark could cover a band twice as wide, but only if the cooler hit its mark exactly.
+// Splits the exposures into the fewest bands that a dark each can serve, coldest first. A quarter
+// of the tolerance is kept in hand, since a cooler doesn't hit its mark exactly.
 fn temperature_bands(exposures: [Exposure], tolerance: Tolerance) -> List<List<Exposure>> {
+  reach = tolerance - tolerance.div(4, :down)
   var bands = List<List<Exposure>>()
   for exposure in exposures.sorted_by(each => each.temperature) {
-    if edit bands.last() is some(band) and exposure.temperature - band[0].temperature <= tolerance {
+    if edit bands.last() is some(band)
+        and (exposure.temperature - band[0].temperature).div(2, :up) <= reach {
       band.push(exposure)
     } else {
       bands.push([exposure])

@@ -19,14 +19,14 @@ test "one flat is asked for in each filter, and the one that most seconds wait f
 
 test "one dark is asked for at each length and each band of temperatures" {
   exposures = [
-    light(0, temperature: -9),
-    light(5, temperature: -11),
-    light(10, temperature: -8.9),
+    light(0, temperature: -8.5),
+    light(5, temperature: -11.5),
+    light(10, temperature: -8.4),
     light(15, length: 60),
   ]
 
   expect requests(Records { exposures, flats: [flat_at(90)] }).map(each => each.wanted)
-    == [:dark(300, -10), :dark(300, -8.9), :dark(60, -10)]
+    == [:dark(300, -10), :dark(300, -8.4), :dark(60, -10)]
 }
 
 test "nothing is asked for on behalf of a rejected exposure" {
