@@ -1,0 +1,207 @@
+// Checks `triage` on generated nights, against a slow model that's written from README.md's words
+// and calls none of the library's rules.
+import random
+import sim
+import ./equipment { Change, Part }
+import ./frames { Celsius, Dark, Exposure, Flat, Fwhm, Length, Span }
+import ./samples { minute }
+import ./triage { triage }
+import ./verdicts { Records, Verdict }
+
+const now_minute = 60
+
+// Each value comes from a short list, so that images often match, touch a change or sit at a limit.
+fn make_night(seed: u64) -> Records {
+  var rng = random.new(seed), records = Records { exposures: [] }
+  for _ in 0..rng.below(4) {
+    records.log.push(Change { time: minute(rng.below(80)), part: pick(edit rng, Part.all) })
+  }
+
+  for n in 0..rng.below(40) {
+    records.exposures.push(Exposure {
+      id: "light {n}",
+      span: make_span(edit rng),
+      filter: pick(edit rng, filters),
+      target: if rng.below(8) == 0 { "M31" } else { "M42" },
+      temperature: pick(edit rng, temperatures),
+      stars: pick(edit rng, star_counts),
+      fwhm: if rng.below(12) == 0 { none } else { pick(edit rng, widths) },
+    })
+  }
+
+  for n in 0..rng.below(6) {
+    records.darks.push(Dark {
+      id: "dark {n}",
+      span: make_span(edit rng),
+      temperature: pick(edit rng, temperatures),
+    })
+  }
+
+  for n in 0..rng.below(6) {
+    records.flats.push(Flat {
+      id: "flat {n}",
+      span: make_span(edit rng),
+      filter: pick(edit rng, filters),
+    })
+  }
+
+  records
+}
+
+const filters: List<Text> = ["Ha", "L"]
+const lengths: List<Length> = [60, 120, 120]
+const temperatures: List<Celsius> = [-13.1, -12, -10, -10, -9, -7.9]
+const star_counts: List<u32> = [0, 100, 499, 500, 900, 1000, 1000, 2100]
+const widths: List<Fwhm> = [1, 2, 2, 2.2, 3, 3.001]
+
+fn pick<T: Copy>(edit rng: random.Rng, choices: [T]) -> T { choices[rng.below(choices.size)] }
+
+fn make_span(edit rng: random.Rng) -> Span {
+  Span { start: minute(rng.below(now_minute)), length: pick(edit rng, lengths) }
+}
+
+// For each change to one of the parts, both images are wholly before it or wholly after it.
+fn same_side(a: Span, b: Span, parts: [Part], log: [Change]) -> Bool {
+  log.filter(change => parts.has(change.part)).all(change => {
+    at = change.time.micros()
+    [a, b].all(span => span.start.micros() >= at)
+      or [a, b].all(span => span.start.micros() + span.length.units <= at)
+  })
+}
+
+fn valid_flats(exposure: Exposure, night: Records) -> List<Flat> {
+  night.flats.filter(flat => {
+    flat.filter == exposure.filter
+      and same_side(flat.span, exposure.span, [:optics, :camera], night.log)
+  })
+}
+
+fn valid_darks(exposure: Exposure, night: Records) -> List<Dark> {
+  night.darks.filter(dark => {
+    dark.span.length == exposure.span.length
+      and -2 <= dark.temperature - exposure.temperature <= 2
+      and same_side(dark.span, exposure.span, [:camera], night.log)
+  })
+}
+
+// Walks down from the best value until at least a quarter of the others have been passed.
+fn quarter_down(best_first: [Int]) -> Int {
+  var passed = 0
+  while passed * 4 < best_first.size - 1 { passed += 1 }
+  best_first[passed]
+}
+
+fn expected_verdict(exposure: Exposure, night: Records) -> Verdict {
+  if not same_side(exposure.span, exposure.span, Part.all, night.log) {
+    return :reject(:interrupted)
+  }
+
+  fwhm = exposure.fwhm else return :reject(:poor(:no_stars))
+  if exposure.stars == 0 { return :reject(:poor(:no_stars)) }
+
+  group = night.exposures.filter(other => {
+    (other.filter, other.target, other.span.length)
+        == (exposure.filter, exposure.target, exposure.span.length)
+      and same_side(other.span, exposure.span, Part.all, night.log)
+      and other.stars > 0
+      and other.fwhm is not none
+  })
+
+  good_stars = quarter_down(group.map(other => Int(other.stars)).sorted().reversed())
+  if exposure.stars * 2 < good_stars { return :reject(:poor(:few_stars)) }
+  clear = group.filter(other => other.stars * 2 >= good_stars)
+  good_width = quarter_down(clear.filter_map(other => other.fwhm?.units).sorted())
+  if fwhm.units * 2 > good_width * 3 { return :reject(:poor(:blurred)) }
+
+  since = night.log.filter(change => exposure.span.start < change.time <= minute(now_minute))
+  lacks_dark = valid_darks(exposure, night).is_empty()
+  lacks_flat = valid_flats(exposure, night).is_empty()
+  if lacks_dark and since.any(change => change.part is :camera) {
+    return :reject(:too_late_for_dark)
+  }
+
+  if lacks_flat and since.any(change => change.part is not :other) {
+    return :reject(:too_late_for_flat)
+  }
+
+  if lacks_dark or lacks_flat { :awaiting_calibration } else { :keep }
+}
+
+test "verdicts and references match the model" (seed: u64) {
+  night = make_night(seed)
+  report = triage(night, minute(now_minute))
+  expect report.assessments.map(each => each.verdict)
+    == night.exposures.map(exposure => expected_verdict(exposure, night))
+
+  for each in report.assessments {
+    exposure = each.exposure
+    start = exposure.span.start.seconds()
+    expect each.flat
+      == valid_flats(exposure, night)
+        .sorted_by(flat => (flat.span.start.seconds() - start).abs())
+        .first()
+    expect each.dark
+      == valid_darks(exposure, night)
+        .sorted_by(dark => (dark.span.start.seconds() - start).abs())
+        .sorted_by(dark => (dark.temperature - exposure.temperature).abs())
+        .first()
+  }
+}
+
+test "the order of the lists doesn't matter" (seed: u64) {
+  night = make_night(seed)
+  reversed = Records {
+    exposures: night.exposures.reversed(),
+    darks: night.darks.reversed(),
+    flats: night.flats.reversed(),
+    log: night.log.reversed(),
+  }
+
+  expect triage(reversed, minute(now_minute)).assessments.reversed()
+    == triage(night, minute(now_minute)).assessments
+}
+
+test "taking the listed references keeps all that waited, even if the cooler is a little off" (
+  seed: u64,
+) {
+  var night = make_night(seed)
+
+  // The references take two minutes at most, and have to be done before any planned change.
+  now = minute(now_minute)
+  night.log.retain(change => not (now < change.time < now + 2m))
+  before = triage(night, now)
+  for n, request in before.requests {
+    expect not request.exposure_ids.is_empty()
+    for id in request.exposure_ids {
+      waiter =
+        before.assessments.first_where(each => each.exposure.id == id) else panic("no such id")
+      expect waiter.verdict is :awaiting_calibration
+      expect if request.wanted is :flat(_) { waiter.flat is none } else { waiter.dark is none }
+    }
+
+    match request.wanted {
+      :flat(filter) =>
+        night.flats.push(Flat { id: "new {n}", span: Span { start: now, length: 3 }, filter })
+      :dark(length, asked) => {
+        temperature: Celsius = if Sim.below(2) == 0 { asked - 0.5 } else { asked + 0.5 }
+        night.darks.push(Dark { id: "new {n}", span: Span { start: now, length }, temperature })
+      }
+    }
+  }
+
+  after = triage(night, now + 2m)
+  expect after.requests.is_empty()
+  expect after.totals.waiting == 0
+  expect after.totals.kept == before.totals.kept + before.totals.waiting
+}
+
+test "the generated nights reach every verdict" {
+  var seen = Set<Verdict>()
+  for seed in 0..100 {
+    seen.extend(
+      triage(make_night(u64(seed)), minute(now_minute)).assessments.map(each => each.verdict)
+    )
+  }
+
+  expect seen.size == 8
+}
