@@ -1,0 +1,136 @@
+// Reads exposures, references and the equipment log from CSV.
+import csv { Csv }
+import time
+import ./equipment { Change, Part }
+import ./frames {
+  Celsius, Dark, Degrees, Exposure, Flat, Fwhm, Length, Seconds, Span, Start, Width,
+}
+
+type Id = Text where not it.is_empty(), "can't be blank"
+
+// Capture programs write as many digits as they like, so these are read as floats and then rounded.
+type LengthCell = F64 where 0.000001 <= it <= 86_400.0, "must be from 0.000001 to 86400"
+type TemperatureCell = F64 where -273.1 <= it <= 200.0, "must be from -273.1 to 200"
+
+// A Timestamp has to give its time zone. A guess could put an image on the wrong side of a change.
+data ExposureRow {
+  id: Id,
+  time: time.Timestamp,
+  seconds: LengthCell,
+  filter: Text,
+  target: Text = "",
+  temperature: TemperatureCell,
+  stars: u32,
+  fwhm: F64?,
+}
+
+type Kind = dark | flat
+
+data ReferenceRow {
+  id: Id,
+  kind: Kind,
+  time: time.Timestamp,
+  seconds: LengthCell,
+  filter: Text,
+  temperature: TemperatureCell?,
+}
+
+data ChangeRow { time: time.Timestamp, part: Part }
+
+ExposureRow is Csv
+ReferenceRow is Csv
+ChangeRow is Csv
+
+pub data References { darks: List<Dark> = [], flats: List<Flat> = [] }
+
+pub type Mistake = missing_column(Text) | dark_without_temperature(line: Int) | bad_fwhm(line: Int)
+
+pub Mistake is Shown {
+  fn text(self) -> Text {
+    match self {
+      :missing_column(name) => "the first line has no column called {name}"
+      :dark_without_temperature(line) => "line {line}: a dark needs a temperature"
+      :bad_fwhm(line) => "line {line}: the fwhm is negative or too large"
+    }
+  }
+}
+
+pub fn read_exposures(text: Str) -> List<Exposure> {
+  var exposures = List<Exposure>(), sheet = open<ExposureRow>(text)
+  while sheet.next() {
+    row = sheet.decode<ExposureRow>(row_options)
+    exposures.push(Exposure {
+      id: row.id,
+      span: to_span(row.time, row.seconds),
+      filter: row.filter,
+      target: row.target,
+      temperature: to_celsius(row.temperature),
+      stars: row.stars,
+      fwhm: to_fwhm(row.fwhm, sheet.line),
+    })
+  }
+
+  exposures
+}
+
+pub fn read_references(text: Str) -> References {
+  var references = References {}, sheet = open<ReferenceRow>(text)
+  while sheet.next() {
+    row = sheet.decode<ReferenceRow>(row_options)
+    span = to_span(row.time, row.seconds)
+    match row.kind {
+      :flat => references.flats.push(Flat { id: row.id, span, filter: row.filter })
+      :dark => {
+        temperature = row.temperature else fail Mistake.dark_without_temperature(sheet.line)
+        references.darks.push(Dark { id: row.id, span, temperature: to_celsius(temperature) })
+      }
+    }
+  }
+
+  references
+}
+
+pub fn read_log(text: Str) -> List<Change> {
+  var log = List<Change>(), sheet = open<ChangeRow>(text)
+  while sheet.next() {
+    row = sheet.decode<ChangeRow>(row_options)
+    log.push(Change { time: row.time.moment(), part: row.part })
+  }
+
+  log
+}
+
+const optional_columns: [Str; 1] = ["target"]
+const row_options = csv.RecordOptions { allow_missing: optional_columns, trim_cells: true }
+
+// The header is checked even if no row follows. Otherwise, a log of one change that lacked its
+// header would read as a log of none.
+fn open<Row: Csv>(text: Str) -> csv.Reader {
+  var sheet = csv.named_reader(text, ',')
+  sheet.rename_columns(name => name.trim().lower_ascii())
+  for name in csv.column_names<Row>() {
+    if not sheet.names.has(name) and not optional_columns.has(name) {
+      fail Mistake.missing_column(name)
+    }
+  }
+
+  sheet
+}
+
+fn to_span(start: time.Timestamp, seconds: LengthCell) -> Span {
+  length = Seconds.from_float(seconds, :half_even) else panic("a day fits in Seconds")
+  Span { start: start.moment(), length }
+}
+
+fn to_celsius(cell: TemperatureCell) -> Celsius {
+  Degrees.from_float(cell, :half_even) else panic("a temperature fits in Degrees")
+}
+
+// When they find no stars, capture programs write a blank, 0 or NaN.
+fn to_fwhm(cell: F64?, line: Int) -> Fwhm? {
+  number = try cell
+  if number.is_nan() { return none }
+  width = Width.from_float(number, :half_even) else fail Mistake.bad_fwhm(line)
+  if width < 0 { fail Mistake.bad_fwhm(line) }
+  Fwhm.of(width)
+}

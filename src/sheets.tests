@@ -1,0 +1,91 @@
+import ./samples { change, span }
+
+const header = "id,time,seconds,filter,temperature,stars,fwhm\n"
+const reference_header = "id,kind,time,seconds,filter,temperature\n"
+
+fn read_one(row: Str) -> Exposure { read_exposures(header + row)[0] }
+
+test "an exposure is read in any time zone, and its numbers are rounded" {
+  expect read_one("a.fits, 2027-01-06T18:05:00-06:00, 300.0000001, Ha, -9.96, 812, 2.34567")
+    == Exposure {
+      id: "a.fits",
+      span: span(5),
+      filter: "Ha",
+      temperature: -10,
+      stars: 812,
+      fwhm: some(2.346),
+    }
+}
+
+test "columns may be in any order and any case, and others are ignored" {
+  text = "FWHM,Stars,Moon, Target ,Temperature,Filter,Seconds,Time,ID\r\n2,9,up,M31,0,,1,2027-01-07T00:00:00Z,a\r\n"
+  expect read_exposures(text) == [
+    Exposure {
+      id: "a",
+      span: span(0, 1),
+      filter: "",
+      target: "M31",
+      temperature: 0,
+      stars: 9,
+      fwhm: some(2),
+    },
+  ]
+}
+
+test "a blank, 0 or NaN is no measurement" {
+  expect read_one("a,2027-01-07T00:00:00Z,300,Ha,-10,0,{each("", "0", "NaN")}").fwhm is none
+  expect read_one(
+    "a,2027-01-07T00:00:00Z,300,Ha,-10,0,{each("-1", "1e30")}"
+  ) fails Mistake.bad_fwhm(2)
+}
+
+test "the ends of each range are read" {
+  expect read_one("a,9999-12-31T23:59:59.9999999Z,86400,L,200,1,1").span.length == 86_400
+  expect read_one("a,0000-01-01T00:00:00Z,0.000001,L,-273.1,1,1").temperature == -273.1
+}
+
+test "a cell that's out of range is refused" {
+  row = each(
+    ",2027-01-07T00:00:00Z,300,Ha,-10,5,2",
+    "a,2027-01-07T00:00:00,300,Ha,-10,5,2",
+    "a,2027-01-07T00:00:00Z,0,Ha,-10,5,2",
+    "a,2027-01-07T00:00:00Z,86401,Ha,-10,5,2",
+    "a,2027-01-07T00:00:00Z,NaN,Ha,-10,5,2",
+    "a,2027-01-07T00:00:00Z,300,Ha,-999,5,2",
+    "a,2027-01-07T00:00:00Z,300,Ha,-10,-5,2",
+  )
+
+  expect read_one(row) fails csv.RecordError { line: 2, .. }
+}
+
+test "references are sorted into darks and flats" {
+  rows = "d,dark,2027-01-07T00:00:00Z,300,,-10\nf,flat,2027-01-07T00:10:00Z,2.5,Ha,\n"
+  expect read_references(reference_header + rows) == References {
+    darks: [Dark { id: "d", span: span(0), temperature: -10 }],
+    flats: [Flat { id: "f", span: span(10, 2.5), filter: "Ha" }],
+  }
+
+  expect read_references(
+    reference_header + "d,dark,2027-01-07T00:00:00Z,300,,\n"
+  ) fails Mistake.dark_without_temperature(2)
+}
+
+test "no change in the log is ever skipped" {
+  expect read_log("time,part,note\n2027-01-07T00:10:00Z,optics,\"cleaned, at last\"\n")
+    == [change(10, :optics)]
+  expect read_log("time,part\n").is_empty()
+  expect read_log(each("", "2027-01-07T00:10:00Z,optics\n")) fails Mistake.missing_column("time")
+  expect read_log("time,part\n2027-01-07T00:10:00Z,optiks\n") fails csv.RecordError {
+    column: "part",
+    ..,
+  }
+
+  expect read_log("time,part\n2027-01-07,optics\n") fails csv.RecordError { column: "time", .. }
+}
+
+test "a damaged sheet is read or refused, and never panics" (position: u16, new_byte: u8?) {
+  var input = copy (header + "a,2027-01-07T00:00:00Z,300.5,Ha,-10.2,812,2.3e0\n").bytes
+  at = Int(position) % input.size
+  if new_byte is some(byte) { input[at] = byte } else { input.truncate(at) }
+  _ = read_exposures(input.utf8_lossy()) catch _ { [] }
+}
