@@ -5,6 +5,7 @@ import system
 import time
 import ./calibration { Tolerance }
 import ./frames { Fwhm }
+import ./json_report
 import ./quality { FwhmPercent, Limits, StarPercent }
 import ./sheets
 import ./text_report
@@ -24,6 +25,7 @@ data Options {
   max_fwhm: Fwhm?,  // whatever the benchmark is
   dark_tolerance: Tolerance = defaults.dark_tolerance,  // in degrees Celsius
   now: time.Timestamp?,  // use this time in place of the clock's
+  json: Bool,  // print the report as JSON
 }
 
 Options is cli.Cli {
@@ -60,7 +62,7 @@ fn run(options: Options) {
     fail Failure { exit_code: 1, message: "{e}" }
   }
 
-  output = text_report.render(report)
+  output = if options.json { json_report.render(report) } else { text_report.render(report) }
   io.with_stdout(add => add(output)) catch e {
     fail Failure { exit_code: 3, message: "the output is incomplete: {e}" }
   }

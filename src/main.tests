@@ -30,6 +30,12 @@ test "the example's report" with scenarios {
   })
 }
 
+test "--json chooses the other format" with scenarios {
+  with_example(() => {
+    expect run_command("{example} --json").stdout.starts_with(`{"exposures":[{"id":"ha-1",`)
+  })
+}
+
 test "each option moves its own limit" with scenarios {
   with_example(() => {
     expect line_for("ha-4", "--min-stars-percent 10") == "ha-4 keep dark-300 flat-ha"
