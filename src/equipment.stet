@@ -20,6 +20,11 @@ pub table affects(part: Part, concern: Concern) -> Bool {
   _       | :comparisons => true
 }
 
+// Other claims use the table too, so these keep a slip in it from passing them all.
+claim every part: Part { affects(part, :comparisons) }
+claim every part: Part { affects(part, :flats) == (part is :optics | :camera) }
+claim every part: Part { affects(part, :darks) == (part is :camera) }
+
 // The time from one change to the next. An end is none if the log has no change on that side.
 pub data Period { since: Moment?, until: Moment? }
 

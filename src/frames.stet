@@ -23,7 +23,11 @@ pub type Start = Moment where it.micros() < 253_402_300_800_000_000
 // The time for which the shutter was open.
 pub data Span { start: Start, length: Length }
 
-pub fn Span.end(self) -> Moment { @start + @length.units * 1us }
+pub fn Span.end(self) -> Moment {
+  claim result.micros() == @start.micros() + @length.units
+
+  @start + @length.units * 1us
+}
 
 pub data Exposure {
   id: Text,

@@ -67,6 +67,20 @@ pub fn triage(records: Records, now: Moment, policy: Policy = Policy {}) -> Repo
     }
   }
 
+  // The references that are named are real ones that serve the exposure, and a kept one names both.
+  claim if succeeds {
+    every each in result.assessments {
+      (if each.flat is some(flat) {
+        records.flats.has(flat) and flat_serves(flat, each.exposure, records.log)
+      })
+        and (if each.dark is some(dark) {
+          records.darks.has(dark)
+            and dark_serves(dark, each.exposure, records.log, policy.dark_tolerance)
+        })
+        and (if each.verdict is :keep { each.flat is not none and each.dark is not none })
+    }
+  }
+
   // An exposure's benchmark comes from the comparable exposures alone.
   claim if succeeds {
     every each in result.assessments {
