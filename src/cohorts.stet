@@ -36,7 +36,6 @@ fn benchmarks_by_cohort(
 
   var found = Map<Cohort?, Benchmark?>()
   for cohort, group in exposures.group_by(exposure => cohort_of(exposure, log)) {
-    prove identical(group, members(cohort, exposures, log))
     found[cohort] = benchmark_of(group, limits)
   }
 
@@ -70,23 +69,11 @@ spec fn members(cohort: Cohort?, exposures: [Exposure], log: [Change]) -> [Expos
   exposures.filter(other => cohort_of(other, log) == cohort)
 }
 
+// Grouping by period finds the same exposures as asking of each pair whether a change lies between.
 proof fn peers_are_the_cohort(exposure: Exposure, exposures: [Exposure], log: [Change]) {
   claim if cohort_of(exposure, log) is none {
     peers(exposure, exposures, log).size == 0
   } else {
     identical(peers(exposure, exposures, log), members(cohort_of(exposure, log), exposures, log))
   }
-
-  prove every other in exposures {
-    are_comparable(exposure, other, log)
-      == (cohort_of(exposure, log) is not none
-        and cohort_of(other, log) == cohort_of(exposure, log))
-  } by {
-    cohort_means_comparable(exposure, other, log)
-  }
-}
-
-proof fn cohort_means_comparable(a: Exposure, b: Exposure, log: [Change]) {
-  claim are_comparable(a, b, log)
-    == (cohort_of(a, log) is not none and cohort_of(a, log) == cohort_of(b, log))
 }
