@@ -22,3 +22,20 @@ SPEC.md's "evenly lit reference" is called a *flat* here, and its dark reference
 5. A kept exposure has both references, and a good exposure that has both is kept.
 6. An exposure is never rejected for its quality while a comparable one that's no better passes.
 7. If I take the references on the list, nothing is left waiting. It lists only what's waited for.
+
+## Other rules
+- A change at the instant when an image starts is before it, and one at the instant when it ends is
+  after it. A reference with a change that affects it in the middle serves nothing.
+- A change that's logged for later than now is a plan. It's the deadline for the references that it
+  affects, which have to be finished by then.
+- The whole input is refused if two images share an id, or one starts later than now.
+- Filters and targets match only if they're spelled alike, case included, since R and r are different
+  filters. A blank one is a name like any other.
+- A comparison reaches across nights, so adding exposures can change the verdict on earlier ones.
+- An exposure with no stars, or an FWHM that's blank, 0 or NaN, is rejected and sets no benchmark.
+- An exposure that's exactly at a limit passes. Of two equally near references, the lower id is used.
+- An image lasts from a microsecond to a day, and a sensor is from -273.1 to 200 °C. CSV is rounded to
+  the microsecond, a tenth of a degree and a thousandth of FWHM as it's read.
+- The list asks for one flat for each filter, and one dark for each length and band of temperatures.
+  A dark that misses the listed temperature by a quarter of the tolerance still serves. The request
+  that the most seconds wait for comes first.
