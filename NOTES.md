@@ -6,6 +6,10 @@ SPEC.md's "evenly lit reference" is called a *flat* here, and its dark reference
 - **What is a good exposure whose missing reference can no longer be taken?** If the optics have
   changed since, no new flat can serve it, so it would wait forever. It's rejected, with a reason
   that says so. If an old reference turns up and is added, it's kept.
+- **What if a planned change leaves too little time?** The log is believed. If a dark that's begun now
+  wouldn't be finished by a planned change to the camera, its exposures are rejected as too late. Put
+  the change off in the log, and they wait again. Each reference is judged alone, so there may be
+  time for each one on the list and not for all. A flat has no set length, so any time left will do.
 - **Is the same filter and setup enough to make exposures comparable?** A galaxy field has far fewer
   stars than a nebula, and a short exposure fewer than a long one. So the target and the length have
   to match too.

@@ -66,8 +66,8 @@ master. A change's `part` is one of these:
 - **Its flat** is the nearest in time with the same filter. **Its dark** has the same length, and is
   the nearest in temperature within 2 °C, and then in time. Either may be taken before or after it,
   but not across a change that ends its use.
-- **A good exposure is kept** if it has both. If what it lacks can still be taken, it's awaiting
-  calibration. Otherwise it's rejected, with a note that says so.
+- **A good exposure is kept** if it has both. If what it lacks can still be taken, and finished by
+  any planned change, it's awaiting calibration. Otherwise it's rejected, with a note that says so.
 
 ## The library
 

@@ -1,5 +1,5 @@
 // The log of equipment changes, and the periods for which the equipment stood as it was.
-import ./frames { Span }
+import ./frames { Length, Span }
 
 pub type Part =
   | optics  // Anything in the light's path: a lens, a filter, cleaning, or turning the camera.
@@ -75,8 +75,16 @@ pub fn period_at(time: Moment, concern: Concern, log: [Change]) -> Period {
   Period { since, until }
 }
 
-// Whether the equipment at `now` still stands as it did at `then`, as far as `concern` goes. A
-// change that's logged for later than `now` is only planned.
-pub fn still_stands(then: Moment, now: Moment, concern: Concern, log: [Change]) -> Bool {
-  not log.any(change => affects(change.part, concern) and then < change.time <= now)
+// Whether a reference that's begun at `now` would be finished with the equipment still as it stood
+// at `then`, as far as `concern` goes. A change that's planned may leave too little time.
+pub fn can_still_take(
+  length: Length,
+  then: Moment,
+  now: Moment,
+  concern: Concern,
+  log: [Change],
+) -> Bool {
+  not log.any(change => {
+    affects(change.part, concern) and then < change.time and change.time - now < length.units * 1us
+  })
 }

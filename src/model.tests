@@ -113,17 +113,16 @@ fn expected_verdict(exposure: Exposure, night: Records) -> Verdict {
   good_width = quarter_down(clear.filter_map(other => other.fwhm?.units).sorted())
   if fwhm.units * 2 > good_width * 3 { return :reject(:poor(:blurred)) }
 
-  since = night.log.filter(change => exposure.span.start < change.time <= minute(now_minute))
+  // Try taking the ideal references at once.
+  now = minute(now_minute)
+  dark_helps = same_side(Span { ..exposure.span, start: now }, exposure.span, [:camera], night.log)
+  flat_helps =
+    same_side(Span { start: now, length: 0.000001 }, exposure.span, [:optics, :camera], night.log)
+
   lacks_dark = valid_darks(exposure, night).is_empty()
   lacks_flat = valid_flats(exposure, night).is_empty()
-  if lacks_dark and since.any(change => change.part is :camera) {
-    return :reject(:too_late_for_dark)
-  }
-
-  if lacks_flat and since.any(change => change.part is not :other) {
-    return :reject(:too_late_for_flat)
-  }
-
+  if lacks_dark and not dark_helps { return :reject(:too_late_for_dark) }
+  if lacks_flat and not flat_helps { return :reject(:too_late_for_flat) }
   if lacks_dark or lacks_flat { :awaiting_calibration } else { :keep }
 }
 
@@ -165,10 +164,7 @@ test "taking the listed references keeps all that waited, even if the cooler is 
   seed: u64,
 ) {
   var night = make_night(seed)
-
-  // The references take two minutes at most, and have to be done before any planned change.
   now = minute(now_minute)
-  night.log.retain(change => not (now < change.time < now + 2m))
   before = triage(night, now)
   for n, request in before.requests {
     expect not request.exposure_ids.is_empty()

@@ -41,3 +41,16 @@ test "a planned change is the deadline for the references that it affects" {
   expect requests(Records { exposures: [light(0)], log }).map(each => (each.wanted, each.deadline))
     == [(:flat("Ha"), some(minute(800))), (:dark(300, -10), some(minute(900)))]
 }
+
+test "a dark of 600 s isn't asked for when the camera is to be changed in 60 s" {
+  exposures = [light(0, length: 600), light(20, length: 60)]
+  records = Records { exposures, flats: [flat_at(90)], log: [change(601, :camera)] }
+  expect requests(records) == [
+    Request {
+      wanted: :dark(60, -10),
+      exposure_ids: ["light 20"],
+      seconds: 60,
+      deadline: minute(601),
+    },
+  ]
+}

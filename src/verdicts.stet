@@ -1,7 +1,7 @@
 // Decides what becomes of one exposure.
 import ./calibration { Tolerance, best_dark, best_flat }
-import ./equipment { Change, is_unchanged, still_stands }
-import ./frames { Dark, Exposure, Flat }
+import ./equipment { Change, can_still_take, is_unchanged }
+import ./frames { Dark, Exposure, Flat, Length }
 import ./quality { Benchmark, Flaw, Limits, flaw_of }
 
 // Everything that's known about one telescope. Each list may be in any order.
@@ -19,7 +19,7 @@ pub type Verdict = keep | awaiting_calibration | reject(Reason)
 pub type Reason =
   | interrupted  // The equipment changed while the shutter was open.
   | poor(Flaw)
-  | too_late_for_dark  // It has no dark, and the camera has changed since.
+  | too_late_for_dark  // It has no dark, and the camera has changed, or will before one is done.
   | too_late_for_flat  // It has no flat, and the optics or the camera have changed since.
 
 // An exposure is matched with references whatever its verdict, in case its owner overrules that.
@@ -42,6 +42,9 @@ pub spec fn is_good(
     and flaw_of(exposure, benchmark, policy.quality) is none
 }
 
+// A dark is as long as its exposure, but a flat of any length will do.
+const shortest_flat: Length = 0.000001
+
 pub fn assess(
   exposure: Exposure,
   benchmark: Benchmark?,
@@ -61,9 +64,10 @@ pub fn assess(
     :reject(:interrupted)
   } else if flaw_of(exposure, benchmark, policy.quality) is some(flaw) {
     :reject(:poor(flaw))
-  } else if dark is none and not still_stands(span.start, now, :darks, records.log) {
+  } else if dark is none and not can_still_take(span.length, span.start, now, :darks, records.log) {
     :reject(:too_late_for_dark)
-  } else if flat is none and not still_stands(span.start, now, :flats, records.log) {
+  } else if flat is none
+      and not can_still_take(shortest_flat, span.start, now, :flats, records.log) {
     :reject(:too_late_for_flat)
   } else if dark is none or flat is none {
     :awaiting_calibration

@@ -38,6 +38,19 @@ test "a later change doesn't undo a calibration" {
 }
 
 test "a change that's only planned leaves time to take references" {
-  expect verdict(light(0), [], [], [change(each(601, 50_000_000), :camera)])
+  expect verdict(light(0), [], [], [change(each(605, 50_000_000), :camera)])
     == :awaiting_calibration
+}
+
+test "a dark has to be finished by a planned change to the camera" {
+  expect verdict(light(0), [], [], [change(601, :camera)]) == :reject(:too_late_for_dark)
+  expect verdict(light(0, length: 300.000001), [], [], [change(605, :camera)])
+    == :reject(:too_late_for_dark)
+  expect verdict(light(0), [], [], [change(601, each(Part.optics, Part.other))])
+    == :awaiting_calibration
+}
+
+test "a flat can be short, so any time before a planned change will do" {
+  planned = Change { time: minute(600) + 1us, part: each(Part.all) }
+  expect verdict(light(0), [dark_at(9)], [], [planned]) == :awaiting_calibration
 }
