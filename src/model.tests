@@ -2,11 +2,13 @@
 // and calls none of the library's rules.
 import random
 import sim
+import ./calibration { Tolerance }
 import ./equipment { Change, Part }
 import ./frames { Celsius, Dark, Exposure, Flat, Fwhm, Length, Span }
+import ./quality { Benchmark, Flaw, FwhmPercent, Limits, StarPercent }
 import ./samples { minute }
 import ./triage { triage }
-import ./verdicts { Records, Verdict }
+import ./verdicts { Policy, Records, Verdict }
 
 const now_minute = 60
 
@@ -14,7 +16,8 @@ const now_minute = 60
 fn make_night(seed: u64) -> Records {
   var rng = random.new(seed), records = Records { exposures: [] }
   for _ in 0..rng.below(4) {
-    records.log.push(Change { time: minute(rng.below(80)), part: pick(edit rng, Part.all) })
+    at = if rng.below(3) == 0 { now_minute + rng.below(4) } else { rng.below(80) }
+    records.log.push(Change { time: minute(at), part: pick(edit rng, Part.all) })
   }
 
   for n in 0..rng.below(40) {
@@ -48,6 +51,24 @@ fn make_night(seed: u64) -> Records {
   records
 }
 
+// One in four is the default. The others take each limit from a list that has its extremes.
+fn make_policy(seed: u64) -> Policy {
+  var rng = random.new(seed)
+  if rng.below(4) == 0 { return Policy {} }
+  Policy {
+    quality: Limits {
+      min_stars_percent: pick(edit rng, star_percents),
+      max_fwhm_percent: pick(edit rng, fwhm_percents),
+      min_stars: if rng.below(2) == 0 { 0 } else { pick(edit rng, star_counts) },
+      max_fwhm: if rng.below(2) == 0 { none } else { pick(edit rng, widths) },
+    },
+    dark_tolerance: pick(edit rng, tolerances),
+  }
+}
+
+const star_percents: List<StarPercent> = [0, 10, 50, 90, 100]
+const fwhm_percents: List<FwhmPercent> = [100, 110, 150, 300, 4_294_967_295]
+const tolerances: List<Tolerance> = [0, 0.1, 0.7, 1, 1.1, 2, 3.1, 500]
 const filters: List<Text> = ["Ha", "L"]
 const lengths: List<Length> = [60, 120, 120]
 const temperatures: List<Celsius> = [-13.1, -12, -10, -10, -9, -7.9]
@@ -76,29 +97,22 @@ fn valid_flats(exposure: Exposure, night: Records) -> List<Flat> {
   })
 }
 
-fn valid_darks(exposure: Exposure, night: Records) -> List<Dark> {
+fn valid_darks(exposure: Exposure, night: Records, tolerance: Tolerance) -> List<Dark> {
   night.darks.filter(dark => {
     dark.span.length == exposure.span.length
-      and -2 <= dark.temperature - exposure.temperature <= 2
+      and -tolerance <= dark.temperature - exposure.temperature <= tolerance
       and same_side(dark.span, exposure.span, [:camera], night.log)
   })
 }
 
 // Walks down from the best value until at least a quarter of the others have been passed.
-fn quarter_down(best_first: [Int]) -> Int {
+fn quarter_down<T: Copy>(best_first: [T]) -> T {
   var passed = 0
   while passed * 4 < best_first.size - 1 { passed += 1 }
   best_first[passed]
 }
 
-fn expected_verdict(exposure: Exposure, night: Records) -> Verdict {
-  if not same_side(exposure.span, exposure.span, Part.all, night.log) {
-    return :reject(:interrupted)
-  }
-
-  fwhm = exposure.fwhm else return :reject(:poor(:no_stars))
-  if exposure.stars == 0 { return :reject(:poor(:no_stars)) }
-
+fn expected_benchmark(exposure: Exposure, night: Records, limits: Limits) -> Benchmark? {
   group = night.exposures.filter(other => {
     (other.filter, other.target, other.span.length)
         == (exposure.filter, exposure.target, exposure.span.length)
@@ -107,11 +121,34 @@ fn expected_verdict(exposure: Exposure, night: Records) -> Verdict {
       and other.fwhm is not none
   })
 
-  good_stars = quarter_down(group.map(other => Int(other.stars)).sorted().reversed())
-  if exposure.stars * 2 < good_stars { return :reject(:poor(:few_stars)) }
-  clear = group.filter(other => other.stars * 2 >= good_stars)
-  good_width = quarter_down(clear.filter_map(other => other.fwhm?.units).sorted())
-  if fwhm.units * 2 > good_width * 3 { return :reject(:poor(:blurred)) }
+  if group.is_empty() { return none }
+  stars = quarter_down(group.map(other => other.stars).sorted().reversed())
+  clear = group.filter(other => other.stars >= fewest_stars(stars, limits))
+  fwhm = quarter_down(clear.filter_map(other => other.fwhm).sorted())
+  Benchmark { stars, fwhm, drawn_from: group.size }
+}
+
+fn fewest_stars(benchmark_stars: u32, limits: Limits) -> Int {
+  (Int(benchmark_stars) * limits.min_stars_percent).ceil_div(100)
+}
+
+fn expected_flaw(exposure: Exposure, night: Records, limits: Limits) -> Flaw? {
+  fwhm = exposure.fwhm else return :no_stars
+  if exposure.stars == 0 { return :no_stars }
+
+  good = expected_benchmark(exposure, night, limits) else panic("it's in its own group")
+  if exposure.stars < max(fewest_stars(good.stars, limits), limits.min_stars) { return :few_stars }
+  if fwhm.units > good.fwhm.units * limits.max_fwhm_percent / 100 { return :blurred }
+  if fwhm > (limits.max_fwhm else fwhm) { return :blurred }
+  none
+}
+
+fn expected_verdict(exposure: Exposure, night: Records, policy: Policy) -> Verdict {
+  if not same_side(exposure.span, exposure.span, Part.all, night.log) {
+    return :reject(:interrupted)
+  }
+
+  if expected_flaw(exposure, night, policy.quality) is some(flaw) { return :reject(:poor(flaw)) }
 
   // Try taking the ideal references at once.
   now = minute(now_minute)
@@ -119,36 +156,39 @@ fn expected_verdict(exposure: Exposure, night: Records) -> Verdict {
   flat_helps =
     same_side(Span { start: now, length: 0.000001 }, exposure.span, [:optics, :camera], night.log)
 
-  lacks_dark = valid_darks(exposure, night).is_empty()
+  lacks_dark = valid_darks(exposure, night, policy.dark_tolerance).is_empty()
   lacks_flat = valid_flats(exposure, night).is_empty()
   if lacks_dark and not dark_helps { return :reject(:too_late_for_dark) }
   if lacks_flat and not flat_helps { return :reject(:too_late_for_flat) }
   if lacks_dark or lacks_flat { :awaiting_calibration } else { :keep }
 }
 
-test "verdicts and references match the model" (seed: u64) {
+test "verdicts, benchmarks and references match the model" (seed: u64, policy_seed: u64) {
   night = make_night(seed)
-  report = triage(night, minute(now_minute))
+  policy = make_policy(policy_seed)
+  report = triage(night, minute(now_minute), policy)
   expect report.assessments.map(each => each.verdict)
-    == night.exposures.map(exposure => expected_verdict(exposure, night))
+    == night.exposures.map(exposure => expected_verdict(exposure, night, policy))
 
   for each in report.assessments {
     exposure = each.exposure
     start = exposure.span.start.seconds()
+    expect each.benchmark == expected_benchmark(exposure, night, policy.quality)
     expect each.flat
       == valid_flats(exposure, night)
         .sorted_by(flat => (flat.span.start.seconds() - start).abs())
         .first()
     expect each.dark
-      == valid_darks(exposure, night)
+      == valid_darks(exposure, night, policy.dark_tolerance)
         .sorted_by(dark => (dark.span.start.seconds() - start).abs())
         .sorted_by(dark => (dark.temperature - exposure.temperature).abs())
         .first()
   }
 }
 
-test "the order of the lists doesn't matter" (seed: u64) {
+test "the order of the lists doesn't matter" (seed: u64, policy_seed: u64) {
   night = make_night(seed)
+  policy = make_policy(policy_seed)
   reversed = Records {
     exposures: night.exposures.reversed(),
     darks: night.darks.reversed(),
@@ -156,8 +196,8 @@ test "the order of the lists doesn't matter" (seed: u64) {
     log: night.log.reversed(),
   }
 
-  expect triage(reversed, minute(now_minute)).assessments.reversed()
-    == triage(night, minute(now_minute)).assessments
+  expect triage(reversed, minute(now_minute), policy).assessments.reversed()
+    == triage(night, minute(now_minute), policy).assessments
 }
 
 test "taking the listed references keeps all that waited, even if the cooler is a little off" (

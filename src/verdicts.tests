@@ -54,3 +54,10 @@ test "a flat can be short, so any time before a planned change will do" {
   planned = Change { time: minute(600) + 1us, part: each(Part.all) }
   expect verdict(light(0), [dark_at(9)], [], [planned]) == :awaiting_calibration
 }
+
+test "the default limits are those that README.md gives" {
+  expect Policy {} == Policy {
+    quality: Limits { min_stars_percent: 50, max_fwhm_percent: 150, min_stars: 0, max_fwhm: none },
+    dark_tolerance: 2,
+  }
+}
