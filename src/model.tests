@@ -6,6 +6,7 @@ import ./calibration { Tolerance }
 import ./equipment { Change, Part }
 import ./frames { Celsius, Dark, Exposure, Flat, Fwhm, Length, Span }
 import ./quality { Benchmark, Flaw, FwhmPercent, Limits, StarPercent }
+import ./requests { Request }
 import ./samples { minute }
 import ./triage { triage }
 import ./verdicts { Policy, Records, Verdict }
@@ -200,35 +201,107 @@ test "the order of the lists doesn't matter" (seed: u64, policy_seed: u64) {
     == triage(night, minute(now_minute), policy).assessments
 }
 
-test "taking the listed references keeps all that waited, even if the cooler is a little off" (
-  seed: u64,
-) {
-  var night = make_night(seed)
-  now = minute(now_minute)
-  before = triage(night, now)
-  for n, request in before.requests {
-    expect not request.exposure_ids.is_empty()
-    for id in request.exposure_ids {
-      waiter =
-        before.assessments.first_where(each => each.exposure.id == id) else panic("no such id")
-      expect waiter.verdict is :awaiting_calibration
-      expect if request.wanted is :flat(_) { waiter.flat is none } else { waiter.dark is none }
-    }
-
-    match request.wanted {
-      :flat(filter) =>
-        night.flats.push(Flat { id: "new {n}", span: Span { start: now, length: 3 }, filter })
-      :dark(length, asked) => {
-        temperature: Celsius = if Sim.below(2) == 0 { asked - 0.5 } else { asked + 0.5 }
-        night.darks.push(Dark { id: "new {n}", span: Span { start: now, length }, temperature })
-      }
+// Adds the reference, begun now. A dark misses its temperature by as much as it may, either way.
+fn take_reference(edit night: Records, id: Str, request: Request, tolerance: Tolerance) {
+  start = minute(now_minute)
+  match request.wanted {
+    :flat(filter) => night.flats.push(Flat { id, span: Span { start, length: 3 }, filter })
+    :dark(length, asked) => {
+      miss = tolerance.div(4, :down)
+      temperature: Celsius = if Sim.below(2) == 0 { asked - miss } else { asked + miss }
+      night.darks.push(Dark { id, span: Span { start, length }, temperature })
     }
   }
+}
 
-  after = triage(night, now + 2m)
-  expect after.requests.is_empty()
-  expect after.totals.waiting == 0
-  expect after.totals.kept == before.totals.kept + before.totals.waiting
+fn named_by(request: Request, night: Records) -> List<Exposure> {
+  night.exposures.filter(exposure => request.exposure_ids.has(exposure.id))
+}
+
+test "taking the listed references keeps all that waited, even if the cooler is a little off" (
+  seed: u64,
+  policy_seed: u64,
+) {
+  var night = make_night(seed)
+  policy = make_policy(policy_seed)
+  before = triage(night, minute(now_minute), policy)
+  for n, request in before.requests {
+    take_reference(edit night, "new {n}", request, policy.dark_tolerance)
+  }
+
+  // The references take two minutes at most, and every planned change is made within the hour.
+  for later in [2, 60] {
+    after = triage(night, minute(now_minute + later), policy)
+    expect after.requests.is_empty()
+    expect after.totals.waiting == 0
+    expect after.totals.kept == before.totals.kept + before.totals.waiting
+  }
+}
+
+test "each listed reference serves the exposures that it names" (seed: u64, policy_seed: u64) {
+  night = make_night(seed)
+  policy = make_policy(policy_seed)
+  for request in triage(night, minute(now_minute), policy).requests {
+    var alone = Records { exposures: [], log: night.log }
+    take_reference(edit alone, "new", request, policy.dark_tolerance)
+    for exposure in named_by(request, night) {
+      expect valid_flats(exposure, alone).size
+          + valid_darks(exposure, alone, policy.dark_tolerance).size
+        == 1
+    }
+  }
+}
+
+test "an exposure is named once for each reference that it waits for" (
+  seed: u64,
+  policy_seed: u64,
+) {
+  report = triage(make_night(seed), minute(now_minute), make_policy(policy_seed))
+  for each in report.assessments {
+    naming = report.requests.filter(request => request.exposure_ids.has(each.exposure.id))
+    waits = each.verdict is :awaiting_calibration
+    expect naming.count(request => request.wanted is :flat(_)) == Int(waits and each.flat is none)
+    expect naming.count(request => request.wanted is :dark(_, _))
+      == Int(waits and each.dark is none)
+  }
+}
+
+test "a request has the right seconds, deadline and place in the list" (
+  seed: u64,
+  policy_seed: u64,
+) {
+  night = make_night(seed)
+  now = minute(now_minute)
+  listed = triage(night, now, make_policy(policy_seed)).requests
+  expect listed.map(request => request.seconds).reversed().is_sorted()
+  for request in listed {
+    named = named_by(request, night)
+    expect named.size == request.exposure_ids.size and named.size > 0
+    expect request.seconds == named.sum(exposure => exposure.span.length)
+    expect listed.count(other => other.wanted == request.wanted) == 1
+
+    parts: List<Part> = if request.wanted is :flat(_) { [:optics, :camera] } else { [:camera] }
+    planned = night.log.filter(change => change.time > now and parts.has(change.part))
+    expect request.deadline == planned.map(change => change.time).min()
+    if request.wanted is :dark(length, _) and request.deadline is some(deadline) {
+      expect now.micros() + length.units <= deadline.micros()
+    }
+  }
+}
+
+test "no one dark could stand in for two that are listed" (seed: u64, policy_seed: u64) {
+  night = make_night(seed)
+  policy = make_policy(policy_seed)
+  reach = policy.dark_tolerance.units - policy.dark_tolerance.units / 4
+  bands = triage(night, minute(now_minute), policy).requests
+    .filter(request => request.wanted is :dark(_, _))
+    .map(request => named_by(request, night))
+  for at, band in bands {
+    for other in bands[..at].filter(each => each[0].span.length == band[0].span.length) {
+      tenths = (band + other).map(exposure => exposure.temperature.units).sorted()
+      expect tenths[tenths.size - 1] - tenths[0] > 2 * reach
+    }
+  }
 }
 
 test "the generated nights reach every verdict" {
@@ -240,4 +313,16 @@ test "the generated nights reach every verdict" {
   }
 
   expect seen.size == 8
+}
+
+test "the generated nights reach a dark that only just meets its deadline" {
+  var count = 0
+  for seed in 0..100 {
+    count += triage(make_night(u64(seed)), minute(now_minute)).requests.count(request => {
+      request.wanted is :dark(length, _)
+        and request.deadline == minute(now_minute) + length.units * 1us
+    })
+  }
+
+  expect count > 0
 }
