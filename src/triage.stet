@@ -28,7 +28,24 @@ pub Problem is Shown {
   }
 }
 
+spec fn image_ids(records: Records) -> [Text] {
+  records.exposures.map(each => each.id)
+    + records.darks.map(each => each.id)
+    + records.flats.map(each => each.id)
+}
+
+// No two images share an id, and none starts later than `now`.
+pub spec fn are_valid(records: Records, now: Moment) -> Bool {
+  image_ids(records).all_distinct(id => id)
+    and (every exposure in records.exposures { exposure.span.start <= now })
+    and (every dark in records.darks { dark.span.start <= now })
+    and (every flat in records.flats { flat.span.start <= now })
+}
+
 pub fn triage(records: Records, now: Moment, policy: Policy = Policy {}) -> Report {
+  // Valid records are accepted, and no others.
+  claim succeeds == are_valid(records, now)
+
   // Each exposure is assessed once.
   claim if succeeds {
     result.assessments.map(each => each.exposure) == records.exposures
@@ -109,13 +126,45 @@ pub fn triage(records: Records, now: Moment, policy: Policy = Policy {}) -> Repo
 }
 
 fn check_images(records: Records, now: Moment) {
+  claim succeeds == are_valid(records, now)
+
+  spec ids = image_ids(records)
   var seen = Set<Text>()
-  for exposure in records.exposures {
+  for at, exposure in records.exposures {
+    invariant has_first(seen, ids, at)
+    invariant every each in records.exposures[..at] { each.span.start <= now }
+
+    prove ids[at] == exposure.id
     check_image(exposure.id, exposure.span.start, now, edit seen)
   }
 
-  for dark in records.darks { check_image(dark.id, dark.span.start, now, edit seen) }
-  for flat in records.flats { check_image(flat.id, flat.span.start, now, edit seen) }
+  for at, dark in records.darks {
+    invariant has_first(seen, ids, records.exposures.size + at)
+    invariant every each in records.darks[..at] { each.span.start <= now }
+
+    prove ids[records.exposures.size + at] == dark.id
+    check_image(dark.id, dark.span.start, now, edit seen)
+  }
+
+  for at, flat in records.flats {
+    invariant has_first(seen, ids, records.exposures.size + records.darks.size + at)
+    invariant every each in records.flats[..at] { each.span.start <= now }
+
+    prove ids[records.exposures.size + records.darks.size + at] == flat.id
+    check_image(flat.id, flat.span.start, now, edit seen)
+  }
+}
+
+// The first `count` ids are all different, and are just those that have been seen.
+spec fn has_first(seen: Set<Text>, ids: [Text], count: Int) -> Bool {
+  0 <= count <= ids.size
+    and (every i in 0..count {
+      every j in 0..i { ids[i] != ids[j] }
+    })
+    and (every i in 0..count { seen.has(ids[i]) })
+    and (every id in seen {
+      any i in 0..count { ids[i] == id }
+    })
 }
 
 fn check_image(id: Str, start: Moment, now: Moment, edit seen: Set<Text>) {

@@ -1,3 +1,4 @@
+import ./frames { Flat }
 import ./samples { change, dark_at, flat_at, light, minute }
 
 test "a night with a turn of the camera in the middle" {
@@ -39,6 +40,14 @@ test "an image that's listed twice is refused" {
     Records { exposures: [], flats: [flat_at(0), flat_at(0)] },
     minute(600),
   ) fails :repeated_id("flat 0")
+}
+
+test "images of different kinds can't share an id either" {
+  flats = [Flat { ..flat_at(9), id: each("light 0", "dark 5") }]
+  expect triage(
+    Records { exposures: [light(0)], darks: [dark_at(5)], flats },
+    minute(600),
+  ) fails :repeated_id(_)
 }
 
 test "an image from the future is refused" {
