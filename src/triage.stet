@@ -42,6 +42,22 @@ pub spec fn are_valid(records: Records, now: Moment) -> Bool {
     and (every flat in records.flats { flat.span.start <= now })
 }
 
+// Each of the three sums is the length of the exposures that have its verdict.
+pub spec fn match_verdicts(totals: Totals, assessments: [Assessment]) -> Bool {
+  totals.kept
+      == assessments.sum(each => if each.verdict is :keep { each.exposure.span.length } else { 0 })
+    and totals.rejected == assessments.sum(each => if each.verdict is :reject(_) {
+      each.exposure.span.length
+    } else {
+      0
+    })
+    and totals.waiting == assessments.sum(each => if each.verdict is :awaiting_calibration {
+      each.exposure.span.length
+    } else {
+      0
+    })
+}
+
 pub fn triage(records: Records, now: Moment, policy: Policy = Policy {}) -> Report {
   // Valid records are accepted, and no others.
   claim succeeds == are_valid(records, now)
@@ -52,6 +68,7 @@ pub fn triage(records: Records, now: Moment, policy: Policy = Policy {}) -> Repo
   }
 
   // The seconds add up.
+  claim if succeeds { match_verdicts(result.totals, result.assessments) }
   claim if succeeds {
     totals = result.totals
     totals.kept + totals.rejected + totals.waiting == totals.total
@@ -180,13 +197,7 @@ fn assess_all(records: Records, policy: Policy, now: Moment) -> List<Assessment>
 fn add_up(assessments: [Assessment]) -> Totals {
   claim result.kept + result.rejected + result.waiting == result.total
   claim result.total == assessments.sum(each => each.exposure.span.length)
-  claim result.kept
-    == assessments.sum(each => if each.verdict is :keep { each.exposure.span.length } else { 0 })
-  claim result.waiting == assessments.sum(each => if each.verdict is :awaiting_calibration {
-    each.exposure.span.length
-  } else {
-    0
-  })
+  claim match_verdicts(result, assessments)
 
   var totals = Totals { kept: 0, rejected: 0, waiting: 0, total: 0 }
   for assessment in assessments {
