@@ -19,6 +19,59 @@ pub data Benchmark { stars: u32, fwhm: Fwhm, drawn_from: Size }
 
 pub type Flaw = no_stars | few_stars | blurred
 
+// The spec functions here say in README.md's words what the code has to find. They call none of it,
+// so that a slip in the code can't change them too.
+pub spec fn is_measured(exposure: Exposure) -> Bool {
+  exposure.stars > 0 and exposure.fwhm is not none
+}
+
+// In thousandths. It's only asked of an exposure that was measured.
+spec fn width(exposure: Exposure) -> Int { exposure.fwhm?.units else 0 }
+
+// If the scores were lined up from the highest, `score` would be a quarter of the way down, rounded
+// toward the lowest.
+spec fn is_quarter_down(score: Int, scores: [Int]) -> Bool {
+  place = (scores.size - 1).ceil_div(4)
+  scores.count(other => other > score) <= place < scores.count(other => other >= score)
+}
+
+pub spec fn is_benchmark(benchmark: Benchmark?, group: [Exposure], limits: Limits) -> Bool {
+  measured = group.filter(is_measured)
+  good = benchmark else return measured.size == 0
+  clear = measured.filter(each => each.stars * 100 >= good.stars * limits.min_stars_percent)
+  good.drawn_from == measured.size
+    and is_quarter_down(good.stars, measured.map(each => Int(each.stars)))
+    and is_quarter_down(-good.fwhm.units, clear.map(each => -width(each)))
+}
+
+spec fn has_few_stars(exposure: Exposure, benchmark: Benchmark?, limits: Limits) -> Bool {
+  exposure.stars < limits.min_stars
+    or (benchmark is some(good) and exposure.stars * 100 < good.stars * limits.min_stars_percent)
+}
+
+spec fn is_blurred(exposure: Exposure, benchmark: Benchmark?, limits: Limits) -> Bool {
+  (limits.max_fwhm is some(widest) and width(exposure) > widest.units)
+    or (benchmark is some(good)
+      and width(exposure) * 100 > good.fwhm.units * limits.max_fwhm_percent)
+}
+
+// Whether `flaw` is the first of the three that the exposure has, or is none and it has none.
+pub spec fn is_first_flaw(
+  flaw: Flaw?,
+  exposure: Exposure,
+  benchmark: Benchmark?,
+  limits: Limits,
+) -> Bool {
+  few_stars = has_few_stars(exposure, benchmark, limits)
+  blurred = is_blurred(exposure, benchmark, limits)
+  match flaw {
+    some(:no_stars) => not is_measured(exposure)
+    some(:few_stars) => is_measured(exposure) and few_stars
+    some(:blurred) => is_measured(exposure) and not few_stars and blurred
+    none => is_measured(exposure) and not few_stars and not blurred
+  }
+}
+
 data Measurement { stars: u32, fwhm: Fwhm }
 
 fn measure(exposure: Exposure) -> Measurement? {
@@ -28,6 +81,8 @@ fn measure(exposure: Exposure) -> Measurement? {
 
 // Returns none if no exposure has stars that could be measured.
 pub fn benchmark_of(group: [Exposure], limits: Limits) -> Benchmark? {
+  claim is_benchmark(result, group, limits)
+
   measured = group.filter_map(measure)
   if measured.is_empty() { return none }
 
@@ -38,7 +93,23 @@ pub fn benchmark_of(group: [Exposure], limits: Limits) -> Benchmark? {
   // say in how sharp the others should be.
   clear = measured.filter(each => has_enough_stars(each.stars, stars, limits))
   widths = clear.map(each => each.fwhm).sorted()
-  Benchmark { stars, fwhm: widths[benchmark_rank(widths.size)], drawn_from: measured.size }
+  fwhm = widths[benchmark_rank(widths.size)]
+
+  proof {
+    measuring_keeps_scores(group, stars, limits)
+    place_in_sorted(
+      star_counts,
+      star_counts.size - 1 - benchmark_rank(star_counts.size),
+      each => Int(each),
+    )
+    place_in_sorted(widths, benchmark_rank(widths.size), each => each.units)
+    prove is_quarter_down(stars, star_counts.map(each => Int(each)))
+    prove is_quarter_down(-fwhm.units, widths.map(each => -each.units))
+    prove is_quarter_down(stars, measured.map(each => Int(each.stars)))
+    prove is_quarter_down(-fwhm.units, clear.map(each => -each.fwhm.units))
+  }
+
+  Benchmark { stars, fwhm, drawn_from: measured.size }
 }
 
 // How many of `count` values rank above the benchmark, which is a quarter of the way down from the
@@ -56,6 +127,8 @@ fn is_sharp_enough(fwhm: Fwhm, benchmark_fwhm: Fwhm, limits: Limits) -> Bool {
 
 // Returns none if the exposure is good enough to keep.
 pub fn flaw_of(exposure: Exposure, benchmark: Benchmark?, limits: Limits) -> Flaw? {
+  claim is_first_flaw(result, exposure, benchmark, limits)
+
   Measurement { stars, fwhm } = measure(exposure) else return :no_stars
   if stars < limits.min_stars { return :few_stars }
   if benchmark is some(good) {
@@ -78,4 +151,29 @@ pub proof fn better_passes_too(
   require better.fwhm is some(narrow) and worse.fwhm is some(wide) and narrow <= wide
 
   claim if flaw_of(worse, benchmark, limits) is none { flaw_of(better, benchmark, limits) is none }
+}
+
+// An item's place in a sorted list says how many items are below it, and how many above.
+proof fn place_in_sorted<T: Exact>(items: [T], at: Int, key: fn(T) -> Int) {
+  require 0 <= at < items.size, items.sorted((a, b) => key(a) < key(b))
+
+  claim items.count(each => key(each) < key(items[at]))
+    <= at
+    < items.count(each => key(each) <= key(items[at]))
+  claim items.count(each => key(each) > key(items[at]))
+    < items.size - at
+    <= items.count(each => key(each) >= key(items[at]))
+}
+
+// The code ranks Measurements, and `is_benchmark` ranks the exposures that they came from.
+proof fn measuring_keeps_scores(group: [Exposure], stars: u32, limits: Limits) {
+  claim group.filter_map(measure).map(each => Int(each.stars))
+    == group.filter(is_measured).map(each => Int(each.stars))
+  claim group.filter_map(measure)
+      .filter(each => has_enough_stars(each.stars, stars, limits))
+      .map(each => -each.fwhm.units)
+    == group
+      .filter(is_measured)
+      .filter(each => each.stars * 100 >= stars * limits.min_stars_percent)
+      .map(each => -width(each))
 }

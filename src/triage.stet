@@ -2,7 +2,7 @@
 import ./calibration { dark_serves, flat_serves }
 import ./cohorts { benchmarks, peers }
 import ./frames { Seconds }
-import ./quality { benchmark_of }
+import ./quality { benchmark_of, is_benchmark }
 import ./requests { Request, requests_for }
 import ./verdicts { Assessment, Policy, Records, assess, is_good }
 
@@ -120,6 +120,17 @@ pub fn triage(records: Records, now: Moment, policy: Policy = Policy {}) -> Repo
     every each in result.assessments {
       each.benchmark
         == benchmark_of(peers(each.exposure, records.exposures, records.log), policy.quality)
+    }
+  }
+
+  // Its values are a quarter of the way down from the best of theirs.
+  claim if succeeds {
+    every each in result.assessments {
+      is_benchmark(
+        each.benchmark,
+        peers(each.exposure, records.exposures, records.log),
+        policy.quality,
+      )
     }
   }
 

@@ -2,7 +2,7 @@
 import ./calibration { Tolerance, best_dark, best_flat }
 import ./equipment { Change, can_still_take, is_unchanged }
 import ./frames { Dark, Exposure, Flat, Length }
-import ./quality { Benchmark, Flaw, Limits, flaw_of }
+import ./quality { Benchmark, Flaw, Limits, flaw_of, is_first_flaw }
 
 // Everything that's known about one telescope. Each list may be in any order.
 pub data Records {
@@ -39,7 +39,7 @@ pub spec fn is_good(
   policy: Policy,
 ) -> Bool {
   is_unchanged(exposure.span, exposure.span, :comparisons, log)
-    and flaw_of(exposure, benchmark, policy.quality) is none
+    and is_first_flaw(none, exposure, benchmark, policy.quality)
 }
 
 // A dark is as long as its exposure, but a flat of any length will do.
