@@ -1,10 +1,10 @@
 // The library's entry point: `triage` turns a telescope's records into a report.
 import ./calibration { dark_serves, flat_serves }
 import ./cohorts { benchmarks, peers }
-import ./frames { Seconds }
+import ./frames { Dark, Flat, Seconds }
 import ./quality { benchmark_of, is_benchmark }
 import ./requests { Request, requests_for }
-import ./verdicts { Assessment, Policy, Records, assess, is_good }
+import ./verdicts { Assessment, Policy, Records, assess, is_deserved, is_good }
 
 pub data Totals { kept: Seconds, rejected: Seconds, waiting: Seconds, total: Seconds }
 
@@ -143,6 +143,32 @@ pub fn triage(records: Records, now: Moment, policy: Policy = Policy {}) -> Repo
           and (any dark in records.darks {
             dark_serves(dark, each.exposure, records.log, policy.dark_tolerance)
           }))
+    }
+  }
+
+  // Each verdict, and the reason for it, is the one that the rules give.
+  claim if succeeds {
+    every each in result.assessments { is_deserved(each, records.log, policy, now) }
+  }
+
+  // Its owner may delete an exposure that's too late, so nothing could have saved it: no reference
+  // that's on record, and none that's begun from now on.
+  claim if succeeds {
+    every each in result.assessments {
+      (if each.verdict is :reject(:too_late_for_dark) {
+        every dark: Dark {
+          if records.darks.has(dark) or dark.span.start >= now {
+            not dark_serves(dark, each.exposure, records.log, policy.dark_tolerance)
+          }
+        }
+      })
+        and (if each.verdict is :reject(:too_late_for_flat) {
+          every flat: Flat {
+            if records.flats.has(flat) or flat.span.start >= now {
+              not flat_serves(flat, each.exposure, records.log)
+            }
+          }
+        })
     }
   }
 

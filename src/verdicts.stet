@@ -42,6 +42,44 @@ pub spec fn is_good(
     and is_first_flaw(none, exposure, benchmark, policy.quality)
 }
 
+// The camera has changed since the exposure, or will before a dark that's begun now is finished.
+spec fn is_too_late_for_dark(exposure: Exposure, log: [Change], now: Moment) -> Bool {
+  any change in log {
+    change.part is :camera
+      and exposure.span.start < change.time
+      and change.time.micros() < now.micros() + exposure.span.length.units
+  }
+}
+
+spec fn is_too_late_for_flat(exposure: Exposure, log: [Change], now: Moment) -> Bool {
+  any change in log {
+    change.part is not :other and exposure.span.start < change.time <= now
+  }
+}
+
+// What has to be true of an exposure to be given each verdict. No two of these can hold at once.
+pub spec fn is_deserved(
+  assessment: Assessment,
+  log: [Change],
+  policy: Policy,
+  now: Moment,
+) -> Bool {
+  Assessment { exposure, verdict, benchmark, dark, flat } = assessment
+  whole = is_unchanged(exposure.span, exposure.span, :comparisons, log)
+  good = is_good(exposure, benchmark, log, policy)
+  missed_dark = dark is none and is_too_late_for_dark(exposure, log, now)
+  missed_flat = flat is none and is_too_late_for_flat(exposure, log, now)
+  match verdict {
+    :keep => good and dark is not none and flat is not none
+    :awaiting_calibration =>
+      good and (dark is none or flat is none) and not missed_dark and not missed_flat
+    :reject(:interrupted) => not whole
+    :reject(:poor(flaw)) => whole and is_first_flaw(flaw, exposure, benchmark, policy.quality)
+    :reject(:too_late_for_dark) => good and missed_dark
+    :reject(:too_late_for_flat) => good and not missed_dark and missed_flat
+  }
+}
+
 // A dark is as long as its exposure, but a flat of any length will do.
 const shortest_flat: Length = 0.000001
 
@@ -56,6 +94,7 @@ pub fn assess(
     == (is_good(exposure, benchmark, records.log, policy)
       and result.dark is not none
       and result.flat is not none)
+  claim is_deserved(result, records.log, policy, now)
 
   dark = best_dark(exposure, records.darks, records.log, policy.dark_tolerance)
   flat = best_flat(exposure, records.flats, records.log)
