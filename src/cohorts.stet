@@ -49,6 +49,14 @@ pub fn benchmarks(exposures: [Exposure], log: [Change], limits: Limits) -> List<
     result[at] == benchmark_of(peers(exposure, exposures, log), limits)
   }
 
+  claim every i, a in exposures {
+    every j, b in exposures {
+      if are_comparable(a, b, log) { result[i] == result[j] }
+    }
+  } by {
+    comparable_exposures_share_peers(a, b, exposures, log)
+  }
+
   by_cohort = benchmarks_by_cohort(exposures, log, limits)
   var found = List<Benchmark?>()
   for done, exposure in exposures {
@@ -75,5 +83,16 @@ proof fn peers_are_the_cohort(exposure: Exposure, exposures: [Exposure], log: [C
     peers(exposure, exposures, log).size == 0
   } else {
     identical(peers(exposure, exposures, log), members(cohort_of(exposure, log), exposures, log))
+  }
+}
+
+proof fn comparable_exposures_share_peers(
+  a: Exposure,
+  b: Exposure,
+  exposures: [Exposure],
+  log: [Change],
+) {
+  claim if are_comparable(a, b, log) {
+    identical(peers(a, exposures, log), peers(b, exposures, log))
   }
 }

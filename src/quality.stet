@@ -72,6 +72,11 @@ pub spec fn is_first_flaw(
   }
 }
 
+// `a` has no more stars than `b`, and is no sharper. Having no FWHM is the least sharp of all.
+pub spec fn is_no_better(a: Exposure, b: Exposure) -> Bool {
+  a.stars <= b.stars and (a.fwhm is none or (b.fwhm is not none and width(a) >= width(b)))
+}
+
 data Measurement { stars: u32, fwhm: Fwhm }
 
 fn measure(exposure: Exposure) -> Measurement? {

@@ -1,8 +1,8 @@
 // The library's entry point: `triage` turns a telescope's records into a report.
 import ./calibration { dark_serves, flat_serves }
-import ./cohorts { benchmarks, peers }
+import ./cohorts { are_comparable, benchmarks, peers }
 import ./frames { Dark, Flat, Seconds }
-import ./quality { benchmark_of, is_benchmark }
+import ./quality { benchmark_of, is_benchmark, is_no_better }
 import ./requests { Request, requests_for }
 import ./verdicts { Assessment, Policy, Records, assess, is_deserved, is_good }
 
@@ -143,6 +143,19 @@ pub fn triage(records: Records, now: Moment, policy: Policy = Policy {}) -> Repo
           and (any dark in records.darks {
             dark_serves(dark, each.exposure, records.log, policy.dark_tolerance)
           }))
+    }
+  }
+
+  // If an exposure is rejected for its quality, so is each comparable one that's no better.
+  claim if succeeds {
+    every poor in result.assessments {
+      every other in result.assessments {
+        if poor.verdict is :reject(:poor(_))
+            and are_comparable(poor.exposure, other.exposure, records.log)
+            and is_no_better(other.exposure, poor.exposure) {
+          other.verdict is :reject(:poor(_))
+        }
+      }
     }
   }
 
