@@ -13,6 +13,77 @@ pub data Request {
   deadline: Moment?,         // After this planned change, it would be of no use to them.
 }
 
+spec fn is_flat_for(wanted: Wanted, exposure: Exposure) -> Bool {
+  wanted is :flat(filter) and filter == exposure.filter
+}
+
+// Its temperature is near enough even if the cooler misses it by a quarter of the tolerance.
+spec fn is_dark_for(wanted: Wanted, exposure: Exposure, tolerance: Tolerance) -> Bool {
+  wanted is :dark(length, temperature)
+    and length == exposure.span.length
+    and (temperature.units - exposure.temperature.units).abs() + tolerance.units / 4
+      <= tolerance.units
+}
+
+// The exposure is waiting, it lacks this kind of reference, and this one would suit it.
+spec fn waits_for(assessment: Assessment, wanted: Wanted, tolerance: Tolerance) -> Bool {
+  assessment.verdict is :awaiting_calibration
+    and ((assessment.flat is none and is_flat_for(wanted, assessment.exposure))
+      or (assessment.dark is none and is_dark_for(wanted, assessment.exposure, tolerance)))
+}
+
+spec fn is_for(request: Request, assessment: Assessment, tolerance: Tolerance) -> Bool {
+  request.exposure_ids.has(assessment.exposure.id)
+    and waits_for(assessment, request.wanted, tolerance)
+}
+
+// Each reference that a waiting exposure lacks is asked for, in its name.
+pub spec fn lists_all_that_is_lacked(
+  requests: [Request],
+  assessments: [Assessment],
+  tolerance: Tolerance,
+) -> Bool {
+  every each in assessments {
+    if each.verdict is :awaiting_calibration {
+      (each.flat is not none or any request in requests {
+        request.wanted is :flat(_) and is_for(request, each, tolerance)
+      })
+        and (each.dark is not none or any request in requests {
+          request.wanted is :dark(_, _) and is_for(request, each, tolerance)
+        })
+    }
+  }
+}
+
+// The request names at least one exposure, and each that it names is waiting for it.
+pub spec fn is_waited_for(
+  request: Request,
+  assessments: [Assessment],
+  tolerance: Tolerance,
+) -> Bool {
+  request.exposure_ids.size > 0 and every id in request.exposure_ids {
+    any each in assessments {
+      each.exposure.id == id and waits_for(each, request.wanted, tolerance)
+    }
+  }
+}
+
+spec fn would_spoil(change: Change, wanted: Wanted) -> Bool {
+  change.part is :camera or (change.part is :optics and wanted is :flat(_))
+}
+
+// The deadline is the first planned change that would spoil the reference, if there is one.
+pub spec fn has_true_deadline(request: Request, log: [Change], now: Moment) -> Bool {
+  (request.deadline is none or any change in log {
+    would_spoil(change, request.wanted) and change.time > now and request.deadline == change.time
+  })
+    and every change in log {
+      if would_spoil(change, request.wanted) and change.time > now {
+        request.deadline is some(deadline) and deadline <= change.time
+      }
+    }
+}
+
 // The request that the most seconds are waiting for comes first.
 pub fn requests_for(
   assessments: [Assessment],
@@ -20,27 +91,131 @@ pub fn requests_for(
   tolerance: Tolerance,
   now: Moment,
 ) -> List<Request> {
+  claim lists_all_that_is_lacked(result, assessments, tolerance)
+  claim every each in result {
+    is_waited_for(each, assessments, tolerance) and has_true_deadline(each, log, now)
+  }
+
+  claim every at in 1..result.size { result[at - 1].seconds >= result[at].seconds }
+
   // An exposure only waits while the equipment still stands as it did, so there's no need to tell
   // periods apart here.
   waiting = assessments.filter(each => each.verdict is :awaiting_calibration)
   without_flat = waiting.filter(each => each.flat is none).map(each => each.exposure)
   without_dark = waiting.filter(each => each.dark is none).map(each => each.exposure)
 
-  var requests = List<Request>()
-  for filter, group in without_flat.group_by(exposure => exposure.filter) {
-    requests.push(request(:flat(filter), group, log, now))
+  for_flats = flat_requests(without_flat, log, now)
+  for_darks = dark_requests(without_dark, log, tolerance, now)
+
+  proof {
+    prove every each in assessments {
+      if each.verdict is :awaiting_calibration {
+        (each.flat is not none or without_flat.has(each.exposure))
+          and (each.dark is not none or without_dark.has(each.exposure))
+      }
+    }
+
+    prove every exposure in without_flat {
+      any each in assessments {
+        each.exposure == exposure and each.verdict is :awaiting_calibration and each.flat is none
+      }
+    }
+
+    prove every exposure in without_dark {
+      any each in assessments {
+        each.exposure == exposure and each.verdict is :awaiting_calibration and each.dark is none
+      }
+    }
+
+    prove every each in for_flats { is_waited_for(each, assessments, tolerance) }
+    prove every each in for_darks { is_waited_for(each, assessments, tolerance) }
+    prove lists_all_that_is_lacked(for_flats + for_darks, assessments, tolerance)
   }
 
-  for length, group in without_dark.group_by(exposure => exposure.span.length) {
-    for band in temperature_bands(group, tolerance) {
-      requests.push(request(:dark(length, middle_temperature(band)), band, log, now))
+  (for_flats + for_darks).sorted_by(each => -each.seconds)
+}
+
+fn flat_requests(exposures: [Exposure], log: [Change], now: Moment) -> List<Request> {
+  claim every exposure in exposures {
+    any each in result {
+      each.exposure_ids.has(exposure.id) and is_flat_for(each.wanted, exposure)
     }
   }
 
-  requests.sorted_by(each => -each.seconds)
+  claim every each in result {
+    has_true_deadline(each, log, now)
+      and each.exposure_ids.size > 0
+      and every id in each.exposure_ids {
+        any exposure in exposures { exposure.id == id and is_flat_for(each.wanted, exposure) }
+      }
+  }
+
+  var requests = List<Request>()
+  for filter, group in exposures.group_by(exposure => exposure.filter) {
+    requests.push(request(:flat(filter), group, log, now))
+  }
+
+  requests
+}
+
+fn dark_requests(
+  exposures: [Exposure],
+  log: [Change],
+  tolerance: Tolerance,
+  now: Moment,
+) -> List<Request> {
+  claim every exposure in exposures {
+    any each in result {
+      each.exposure_ids.has(exposure.id) and is_dark_for(each.wanted, exposure, tolerance)
+    }
+  }
+
+  claim every each in result {
+    has_true_deadline(each, log, now)
+      and each.exposure_ids.size > 0
+      and every id in each.exposure_ids {
+        any exposure in exposures {
+          exposure.id == id and is_dark_for(each.wanted, exposure, tolerance)
+        }
+      }
+  }
+
+  dark_groups(exposures, tolerance)
+    .map(band => request(:dark(band[0].span.length, middle_temperature(band)), band, log, now))
+}
+
+// Splits the exposures into groups that can share a dark.
+fn dark_groups(exposures: [Exposure], tolerance: Tolerance) -> List<List<Exposure>> {
+  claim every band in result {
+    is_band(band, exposures, tolerance)
+      and every each in band { each.span.length == band[0].span.length }
+  }
+
+  claim every exposure in exposures {
+    any band in result { band.has(exposure) }
+  }
+
+  by_length = exposures.group_by(exposure => exposure.span.length)
+  var bands = List<List<Exposure>>()
+  for _, group in by_length {
+    invariant every band in bands {
+      is_band(band, exposures, tolerance)
+        and every each in band { each.span.length == band[0].span.length }
+    }
+
+    invariant every exposure in exposures {
+      _rest.has(exposure.span.length) or any band in bands { band.has(exposure) }
+    }
+
+    bands.append(temperature_bands(group, tolerance))
+  }
+
+  bands
 }
 
 fn request(take wanted: Wanted, exposures: [Exposure], log: [Change], now: Moment) -> Request {
+  claim has_true_deadline(result, log, now)
+
   concern: Concern = match wanted {
     :flat(_) => :flats
     :dark(_, _) => :darks
@@ -54,12 +229,35 @@ fn request(take wanted: Wanted, exposures: [Exposure], log: [Change], now: Momen
   }
 }
 
+// Some of the exposures, with the coldest first, the warmest last, and both in reach of the middle.
+spec fn is_band(band: [Exposure], exposures: [Exposure], tolerance: Tolerance) -> Bool {
+  if band.size == 0 { return false }
+  coldest = band[0].temperature.units
+  warmest = band[band.size - 1].temperature.units
+  warmest - coldest <= 2 * (tolerance.units - tolerance.units / 4) and every each in band {
+    exposures.has(each) and coldest <= each.temperature.units <= warmest
+  }
+}
+
 // Splits the exposures into the fewest bands that a dark each can serve, coldest first. A quarter
 // of the tolerance is kept in hand, since a cooler doesn't hit its mark exactly.
 fn temperature_bands(exposures: [Exposure], tolerance: Tolerance) -> List<List<Exposure>> {
+  claim every band in result { is_band(band, exposures, tolerance) }
+  claim every exposure in exposures {
+    any band in result { band.has(exposure) }
+  }
+
   reach = tolerance - tolerance.div(4, :down)
   var bands = List<List<Exposure>>()
-  for exposure in exposures.sorted_by(each => each.temperature) {
+  coldest_first = exposures.sorted_by(each => each.temperature)
+  for done, exposure in coldest_first {
+    invariant every band in bands { is_band(band, exposures, tolerance) }
+    invariant every at in 0..done {
+      any band in bands { band.has(coldest_first[at]) }
+    }
+
+    invariant if bands.last() is some(band) { done > 0 and band.last() == coldest_first[done - 1] }
+
     if edit bands.last() is some(band)
         and (exposure.temperature - band[0].temperature).div(2, :up) <= reach {
       band.push(exposure)

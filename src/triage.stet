@@ -3,7 +3,9 @@ import ./calibration { dark_serves, flat_serves }
 import ./cohorts { are_comparable, benchmarks, peers }
 import ./frames { Dark, Flat, Seconds }
 import ./quality { benchmark_of, is_benchmark, is_no_better }
-import ./requests { Request, requests_for }
+import ./requests {
+  Request, has_true_deadline, is_waited_for, lists_all_that_is_lacked, requests_for,
+}
 import ./verdicts { Assessment, Policy, Records, assess, is_deserved, is_good }
 
 pub data Totals { kept: Seconds, rejected: Seconds, waiting: Seconds, total: Seconds }
@@ -181,6 +183,24 @@ pub fn triage(records: Records, now: Moment, policy: Policy = Policy {}) -> Repo
               not flat_serves(flat, each.exposure, records.log)
             }
           }
+        })
+    }
+  }
+
+  // The list has every reference that's waited for, and no other.
+  claim if succeeds {
+    lists_all_that_is_lacked(result.requests, result.assessments, policy.dark_tolerance)
+      and every request in result.requests {
+        is_waited_for(request, result.assessments, policy.dark_tolerance)
+      }
+  }
+
+  // Each deadline is right, and a dark that's begun now would be finished by it.
+  claim if succeeds {
+    every request in result.requests {
+      has_true_deadline(request, records.log, now)
+        and (if request.wanted is :dark(length, _) and request.deadline is some(deadline) {
+          now.micros() + length.units <= deadline.micros()
         })
     }
   }
