@@ -6,6 +6,15 @@ pub type Seconds = Decimal(6)
 // An image is taken within one night, so none is longer than a day.
 pub type Length = Seconds where 0 < it <= 86_400
 
+// The length of any number of images together.
+pub type Total = Seconds where it >= 0
+
+pub fn add_length(total: Total, length: Length) -> Total {
+  total.checked_add(length) else too_many_seconds()
+}
+
+pub fn too_many_seconds() -> never { panic("the exposures last over 292,000 years in all") }
+
 pub type Degrees = Decimal(1)
 
 // A sensor's temperature. The range keeps out the likes of -999, which stand for no reading.

@@ -1,7 +1,7 @@
 // Works out the references to take, so that no exposure is left waiting.
 import ./calibration { Tolerance }
 import ./equipment { Change, Concern, period_at }
-import ./frames { Celsius, Exposure, Length, Seconds }
+import ./frames { Celsius, Exposure, Length, Total, add_length }
 import ./verdicts { Assessment }
 
 pub type Wanted = flat(filter: Text) | dark(length: Length, temperature: Celsius)
@@ -9,7 +9,7 @@ pub type Wanted = flat(filter: Text) | dark(length: Length, temperature: Celsius
 pub data Request {
   wanted: Wanted,
   exposure_ids: List<Text>,  // These exposures are waiting for it.
-  seconds: Seconds,          // This is their length in all.
+  seconds: Total,            // This is their length in all.
   deadline: Moment?,         // After this planned change, it would be of no use to them.
 }
 
@@ -214,17 +214,22 @@ fn dark_groups(exposures: [Exposure], tolerance: Tolerance) -> List<List<Exposur
 }
 
 fn request(take wanted: Wanted, exposures: [Exposure], log: [Change], now: Moment) -> Request {
-  claim has_true_deadline(result, log, now)
+  claim result.wanted == old wanted and has_true_deadline(result, log, now)
+  claim identical(result.exposure_ids, exposures.map(exposure => exposure.id))
+  claim result.seconds == exposures.sum(exposure => exposure.span.length)
 
   concern: Concern = match wanted {
     :flat(_) => :flats
     :dark(_, _) => :darks
   }
 
+  var seconds: Total = 0
+  for exposure in exposures { seconds = add_length(seconds, exposure.span.length) }
+
   Request {
     wanted,
     exposure_ids: exposures.map(exposure => exposure.id),
-    seconds: exposures.sum(exposure => exposure.span.length),
+    seconds,
     deadline: period_at(now, concern, log).until,
   }
 }
@@ -269,7 +274,9 @@ fn temperature_bands(exposures: [Exposure], tolerance: Tolerance) -> List<List<E
   bands
 }
 
-// The band is sorted by temperature, and isn't empty.
+// The band is sorted by temperature.
 fn middle_temperature(band: [Exposure]) -> Celsius {
+  require band.size > 0
+
   (band[0].temperature + band[band.size - 1].temperature).div(2, :half_even)
 }

@@ -1,14 +1,14 @@
 // The library's entry point: `triage` turns a telescope's records into a report.
 import ./calibration { dark_serves, flat_serves }
 import ./cohorts { are_comparable, benchmarks, peers }
-import ./frames { Dark, Flat, Seconds }
+import ./frames { Dark, Flat, Total, add_length, too_many_seconds }
 import ./quality { benchmark_of, is_benchmark, is_no_better }
 import ./requests {
   Request, has_true_deadline, is_waited_for, lists_all_that_is_lacked, requests_for,
 }
 import ./verdicts { Assessment, Policy, Records, assess, is_deserved, is_good }
 
-pub data Totals { kept: Seconds, rejected: Seconds, waiting: Seconds, total: Seconds }
+pub data Totals { kept: Total, rejected: Total, waiting: Total, total: Total }
 
 pub data Report {
   assessments: List<Assessment>,  // There's one for each exposure, in the same order.
@@ -63,6 +63,7 @@ pub spec fn match_verdicts(totals: Totals, assessments: [Assessment]) -> Bool {
 pub fn triage(records: Records, now: Moment, policy: Policy = Policy {}) -> Report {
   // Valid records are accepted, and no others.
   claim succeeds == are_valid(records, now)
+  claim never panics except [too_many_seconds]
 
   // Each exposure is assessed once.
   claim if succeeds {
@@ -272,11 +273,11 @@ fn add_up(assessments: [Assessment]) -> Totals {
   var totals = Totals { kept: 0, rejected: 0, waiting: 0, total: 0 }
   for assessment in assessments {
     length = assessment.exposure.span.length
-    totals.total += length
+    totals.total = add_length(totals.total, length)
     match assessment.verdict {
-      :keep => totals.kept += length
-      :reject(_) => totals.rejected += length
-      :awaiting_calibration => totals.waiting += length
+      :keep => totals.kept = add_length(totals.kept, length)
+      :reject(_) => totals.rejected = add_length(totals.rejected, length)
+      :awaiting_calibration => totals.waiting = add_length(totals.waiting, length)
     }
   }
 
