@@ -1,4 +1,4 @@
-import ./samples { change, dark_at, flat_at, light, minute }
+import ./samples { change, dark_at, every_verdict, flat_at, light, minute }
 import ./triage { triage }
 import ./verdicts { Records }
 
@@ -29,4 +29,23 @@ test "a good exposure's rejection says which reference it lacks" {
   expect render(triage(late, minute(600))).contains(`"reason":"too_late_for_flat"`)
   later = Records { ..late, flats: [flat_at(9)], log: [change(60, :camera)] }
   expect render(triage(later, minute(600))).contains(`"reason":"too_late_for_dark"`)
+}
+
+test "each verdict is written with its own reason, and each request with its own deadline" {
+  document = json.decode<Document>(render(triage(every_verdict(), minute(600))))
+  expect document.exposures.map(each => "{each.verdict} {each.reason else "-"}") == [
+    "reject too_late_for_dark",
+    "reject interrupted",
+    "reject too_late_for_flat",
+    "keep -",
+    "keep -",
+    "reject no_stars",
+    "reject no_stars",
+    "reject few_stars",
+    "reject blurred",
+    "awaiting_calibration -",
+  ]
+
+  expect document.references_to_take.map(each => each.before?.moment())
+    == [some(minute(660)), some(minute(720))]
 }

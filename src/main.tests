@@ -73,6 +73,34 @@ test "bad input gets a message, an exit code and no report" with scenarios {
   })
 }
 
+test "a mistake in a row is named" with scenarios {
+  with_example(() => {
+    (file, rows, row, message) = each(
+      (
+        "e.csv",
+        exposures,
+        "flat-l,2027-01-07T05:00:00Z,60,L,M42,-5,9,3",
+        "more than one image is called flat-l",
+      ),
+      (
+        "e.csv",
+        exposures,
+        "x,2027-01-07T05:00:00Z,60,L,M42,-5,9,-3",
+        "e.csv: line 11: the fwhm is negative or too large",
+      ),
+      (
+        "r.csv",
+        references,
+        "x,dark,2027-01-07T05:00:00Z,60,,",
+        "r.csv: line 5: a dark needs a temperature",
+      ),
+    )
+
+    write_file(file, concat([rows, row]))
+    expect run_command(example) == CommandResult { exit_code: 1, stderr: "usable: {message}\n" }
+  })
+}
+
 test "a reader that goes away ends the tool with 141" with scenarios {
   with_example(() => {
     process = start_command(example)

@@ -1,6 +1,7 @@
 // Short ways for tests to write frames and changes. Times are minutes from the start of a night.
 import ./equipment { Change, Part }
 import ./frames { Celsius, Dark, Exposure, Flat, Fwhm, Length, Span }
+import ./verdicts { Records }
 
 pub fn minute(n: Int) -> Moment { Moment.from_seconds(1_799_280_000 + n * 60) }
 
@@ -26,4 +27,25 @@ pub fn dark_at(start: Int, length: Length = 300, temperature: Celsius = -10) -> 
 
 pub fn flat_at(start: Int, filter: Str = "Ha", length: Length = 60) -> Flat {
   Flat { id: "flat {start}", span: span(start, length), filter }
+}
+
+// At minute 600, these get every verdict and reason, and a request of each kind has a deadline.
+pub fn every_verdict() -> Records {
+  Records {
+    exposures: [
+      light(0),
+      light(8),
+      light(20),
+      light(40),
+      light(45),
+      light(50, stars: 0),
+      light(55, fwhm: none),
+      light(60, stars: 9),
+      light(65, fwhm: some(7)),
+      light(70, "", length: 0.000001),
+    ],
+    darks: [dark_at(100)],
+    flats: [flat_at(90)],
+    log: [change(10, :camera), change(30, :optics), change(660, :optics), change(720, :camera)],
+  }
 }

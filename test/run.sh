@@ -14,3 +14,11 @@ code=0
 "$PROGRAM" e.csv r.csv missing.csv 2> err || code=$?
 test "$code" = 2
 grep -q 'no such file or folder' err
+
+# A report that couldn't be written isn't a success.
+if [ -c /dev/full ]; then
+  code=0
+  "$PROGRAM" e.csv r.csv c.csv > /dev/full 2> err || code=$?
+  test "$code" = 3
+  grep -q 'the output is incomplete' err
+fi

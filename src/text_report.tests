@@ -1,0 +1,44 @@
+import ./samples { dark_at, every_verdict, flat_at, light, minute }
+import ./triage { triage }
+import ./verdicts { Records }
+
+// The report at minute 600, with single spaces between the columns.
+fn lines_for(records: Records) -> List<Text> {
+  render(triage(records, minute(600))).lines().map(line => line.words().list().join(" "))
+}
+
+test "each verdict is printed with its own reason, and each sum on its own line" {
+  expect lines_for(every_verdict()) == [
+    "exposure verdict dark flat note",
+    "light 0 reject - - good, but it's too late to take its dark",
+    "light 8 reject - - the equipment changed during it",
+    "light 20 reject dark 100 - good, but it's too late to take its flat",
+    "light 40 keep dark 100 flat 90",
+    "light 45 keep dark 100 flat 90",
+    "light 50 reject dark 100 flat 90 no stars measured",
+    "light 55 reject dark 100 flat 90 no stars measured",
+    "light 60 reject dark 100 flat 90 few stars: 9, benchmark 1000",
+    "light 65 reject dark 100 flat 90 blurred: FWHM 7, benchmark 2",
+    "light 70 awaiting calibration - - too few like it to compare",
+    "",
+    "kept 600 s",
+    "rejected 2100 s",
+    "waiting 0.000001 s",
+    "total 2700.000001 s",
+    "",
+    "References to take:",
+    "flat with no filter for 1 exposure, 0.000001 s before 2027-01-07T11:00:00Z",
+    "dark of 0.000001 s at -10.0 °C for 1 exposure, 0.000001 s before 2027-01-07T12:00:00Z",
+  ]
+}
+
+test "a group of two is too few to compare, and one of three isn't" {
+  pair = Records { exposures: [light(0), light(5)], darks: [dark_at(100)], flats: [flat_at(90)] }
+  expect lines_for(pair)[1] == "light 0 keep dark 100 flat 90 too few like it to compare"
+  expect lines_for(Records { ..pair, exposures: pair.exposures + [light(10)] })[1]
+    == "light 0 keep dark 100 flat 90"
+}
+
+test "an empty list says so" {
+  expect lines_for(Records { exposures: [] }).last() == "No references to take."
+}
