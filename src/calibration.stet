@@ -1,6 +1,6 @@
 // Matches an exposure with the dark and the flat that calibrate it.
 import ./equipment { Change, is_unchanged, period_at }
-import ./frames { Celsius, Dark, Degrees, Exposure, Flat }
+import ./frames { Celsius, Dark, Degrees, Exposure, Flat, Span }
 
 // How far a dark's temperature may be from its exposure's.
 pub type Tolerance = Degrees where it >= 0
@@ -20,11 +20,54 @@ pub spec fn dark_serves(
     and is_unchanged(dark.span, exposure.span, :darks, log)
 }
 
+spec fn micros_between(a: Span, b: Span) -> Int { (a.start.micros() - b.start.micros()).abs() }
+
+spec fn tenths_between(a: Celsius, b: Celsius) -> Int { (a.units - b.units).abs() }
+
+// If any of the flats can serve the exposure, one was chosen, and none that can is nearer.
+pub spec fn is_nearest_flat(
+  choice: Flat?,
+  exposure: Exposure,
+  flats: [Flat],
+  log: [Change],
+) -> Bool {
+  every flat in flats {
+    if flat_serves(flat, exposure, log) {
+      choice is some(chosen)
+        and micros_between(chosen.span, exposure.span) <= micros_between(flat.span, exposure.span)
+    }
+  }
+}
+
+// Likewise for darks, by temperature and then by time.
+pub spec fn is_nearest_dark(
+  choice: Dark?,
+  exposure: Exposure,
+  darks: [Dark],
+  log: [Change],
+  tolerance: Tolerance,
+) -> Bool {
+  every dark in darks {
+    if dark_serves(dark, exposure, log, tolerance) {
+      choice is some(chosen)
+        and (
+          tenths_between(chosen.temperature, exposure.temperature),
+          micros_between(chosen.span, exposure.span),
+        )
+          <= (
+            tenths_between(dark.temperature, exposure.temperature),
+            micros_between(dark.span, exposure.span),
+          )
+    }
+  }
+}
+
 // Of the flats that can serve the exposure, returns the nearest in time, since dust moves even when
 // nobody logs it. The id breaks ties, so that the list's order doesn't matter.
 pub fn best_flat(exposure: Exposure, flats: [Flat], log: [Change]) -> Flat? {
   claim (result is not none) == any flat in flats { flat_serves(flat, exposure, log) }
   claim if result is some(flat) { flats.has(flat) and flat_serves(flat, exposure, log) }
+  claim is_nearest_flat(result, exposure, flats, log)
 
   period = period_at(exposure.span.start, :flats, log)
   if not period.covers(exposure.span) { return none }
@@ -40,6 +83,8 @@ pub fn best_dark(exposure: Exposure, darks: [Dark], log: [Change], tolerance: To
   claim if result is some(dark) {
     darks.has(dark) and dark_serves(dark, exposure, log, tolerance)
   }
+
+  claim is_nearest_dark(result, exposure, darks, log, tolerance)
 
   period = period_at(exposure.span.start, :darks, log)
   if not period.covers(exposure.span) { return none }

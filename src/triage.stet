@@ -1,5 +1,5 @@
 // The library's entry point: `triage` turns a telescope's records into a report.
-import ./calibration { dark_serves, flat_serves }
+import ./calibration { dark_serves, flat_serves, is_nearest_dark, is_nearest_flat }
 import ./cohorts { are_comparable, benchmarks, peers }
 import ./frames { Dark, Flat, Total, add_length, too_many_seconds }
 import ./quality { benchmark_of, is_benchmark, is_no_better }
@@ -115,6 +115,16 @@ pub fn triage(records: Records, now: Moment, policy: Policy = Policy {}) -> Repo
             and dark_serves(dark, each.exposure, records.log, policy.dark_tolerance)
         })
         and (if each.verdict is :keep { each.flat is not none and each.dark is not none })
+    }
+  }
+
+  // No reference that could serve is overlooked, or passed over for one that's further off.
+  claim if succeeds {
+    every each in result.assessments {
+      is_nearest_flat(each.flat, each.exposure, records.flats, records.log)
+        and is_nearest_dark(
+          each.dark, each.exposure, records.darks, records.log, policy.dark_tolerance,
+        )
     }
   }
 
