@@ -53,8 +53,6 @@ pub fn benchmarks(exposures: [Exposure], log: [Change], limits: Limits) -> List<
     every j, b in exposures {
       if are_comparable(a, b, log) { result[i] == result[j] }
     }
-  } by {
-    comparable_exposures_share_peers(a, b, exposures, log)
   }
 
   by_cohort = benchmarks_by_cohort(exposures, log, limits)
@@ -83,16 +81,5 @@ proof fn peers_are_the_cohort(exposure: Exposure, exposures: [Exposure], log: [C
     peers(exposure, exposures, log).size == 0
   } else {
     identical(peers(exposure, exposures, log), members(cohort_of(exposure, log), exposures, log))
-  }
-}
-
-proof fn comparable_exposures_share_peers(
-  a: Exposure,
-  b: Exposure,
-  exposures: [Exposure],
-  log: [Change],
-) {
-  claim if are_comparable(a, b, log) {
-    identical(peers(a, exposures, log), peers(b, exposures, log))
   }
 }

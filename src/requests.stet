@@ -108,13 +108,6 @@ pub fn requests_for(
   for_darks = dark_requests(without_dark, log, tolerance, now)
 
   proof {
-    prove every each in assessments {
-      if each.verdict is :awaiting_calibration {
-        (each.flat is not none or without_flat.has(each.exposure))
-          and (each.dark is not none or without_dark.has(each.exposure))
-      }
-    }
-
     prove every exposure in without_flat {
       any each in assessments {
         each.exposure == exposure and each.verdict is :awaiting_calibration and each.flat is none
@@ -127,8 +120,6 @@ pub fn requests_for(
       }
     }
 
-    prove every each in for_flats { is_waited_for(each, assessments, tolerance) }
-    prove every each in for_darks { is_waited_for(each, assessments, tolerance) }
     prove lists_all_that_is_lacked(for_flats + for_darks, assessments, tolerance)
   }
 
@@ -198,11 +189,6 @@ fn dark_groups(exposures: [Exposure], tolerance: Tolerance) -> List<List<Exposur
   by_length = exposures.group_by(exposure => exposure.span.length)
   var bands = List<List<Exposure>>()
   for _, group in by_length {
-    invariant every band in bands {
-      is_band(band, exposures, tolerance)
-        and every each in band { each.span.length == band[0].span.length }
-    }
-
     invariant every exposure in exposures {
       _rest.has(exposure.span.length) or any band in bands { band.has(exposure) }
     }

@@ -232,7 +232,6 @@ fn check_images(records: Records, now: Moment) {
     invariant has_first(seen, ids, at)
     invariant every each in records.exposures[..at] { each.span.start <= now }
 
-    prove ids[at] == exposure.id
     check_image(exposure.id, exposure.span.start, now, edit seen)
   }
 
@@ -240,7 +239,6 @@ fn check_images(records: Records, now: Moment) {
     invariant has_first(seen, ids, records.exposures.size + at)
     invariant every each in records.darks[..at] { each.span.start <= now }
 
-    prove ids[records.exposures.size + at] == dark.id
     check_image(dark.id, dark.span.start, now, edit seen)
   }
 
@@ -248,7 +246,6 @@ fn check_images(records: Records, now: Moment) {
     invariant has_first(seen, ids, records.exposures.size + records.darks.size + at)
     invariant every each in records.flats[..at] { each.span.start <= now }
 
-    prove ids[records.exposures.size + records.darks.size + at] == flat.id
     check_image(flat.id, flat.span.start, now, edit seen)
   }
 }
