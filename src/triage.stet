@@ -216,6 +216,13 @@ pub fn triage(records: Records, now: Moment, policy: Policy = Policy {}) -> Repo
     }
   }
 
+  // The request with the most seconds comes first.
+  claim if succeeds {
+    every at in 1..result.requests.size {
+      result.requests[at - 1].seconds >= result.requests[at].seconds
+    }
+  }
+
   check_images(records, now)
   assessments = assess_all(records, policy, now)
   totals = add_up(assessments)
