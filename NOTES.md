@@ -26,13 +26,16 @@ SPEC.md's "evenly lit reference" is called a *flat* here, and its dark reference
 5. A kept exposure has both references, and a good exposure that has both is kept.
 6. An exposure is never rejected for its quality while a comparable one that's no better passes.
 7. If I take the references on the list, nothing is left waiting. It lists only what's waited for.
+8. An exposure is rejected as too late only if no reference that I could still take would serve it,
+   as the log stands. The list never asks for a dark that can't be finished by its deadline.
 
 ## Other rules
 - A change at the instant when an image starts is before it, and one at the instant when it ends is
   after it. A reference with a change that affects it in the middle serves nothing.
 - A change that's logged for later than now is a plan. It's the deadline for the references that it
   affects, which have to be finished by then.
-- The whole input is refused if two images share an id, or one starts later than now.
+- The whole input is refused if two images share an id, or one starts later than now. The library
+  refuses nothing else.
 - Filters and targets match only if they're spelled alike, case included, since R and r are different
   filters. A blank one is a name like any other.
 - A comparison reaches across nights, so adding exposures can change the verdict on earlier ones.

@@ -94,23 +94,50 @@ A third argument, a `Policy`, moves the limits. src/sheets.stet reads the CSV fi
 
 ## What's proved, and what's only tested
 
-These are proved of every report that `triage` returns:
+It's proved that `triage` accepts records exactly when no two images share an id and none starts in
+the future, and that it can't panic unless the exposures last over 292,000 years in all. These are
+proved of every report, whatever the limits are:
 
-- A flat never serves an exposure on the other side of a logged change to the optics or the camera,
-  and it has the exposure's filter.
-- A dark never serves across a logged change to the camera. It has the exposure's length, and a
-  temperature within the tolerance.
-- An exposure's benchmark is drawn from exactly the exposures that are comparable with it.
-- Each exposure has one verdict, and kept, rejected and waiting seconds add up exactly to the length
-  of all the exposures.
-- An exposure is kept exactly when nothing changed during it, it passes the quality test, and a dark
-  and a flat that can serve it exist.
+- **References.** A flat has its exposure's filter, and never serves across a change to the optics or
+  the camera. A dark has its exposure's length and a temperature within the tolerance, and never
+  serves across a change to the camera. If any can serve, the nearest is chosen.
+- **Comparison.** An exposure's benchmark is drawn from exactly the exposures that are comparable
+  with it, and has the values described above. If an exposure is rejected for its quality, so is each
+  comparable one that has no more stars and is no sharper.
+- **Verdicts.** Each exposure has one verdict, and it and its reason are those that the rules above
+  give. So it's kept exactly when it's good and both references exist, and it waits exactly when it's
+  good, lacks a reference, and there's time for each one that it lacks.
+- **Too late.** If an exposure is rejected as too late for a dark or a flat, none that's on record
+  can serve it, and nor could any that's begun from now on.
+- **Seconds.** Kept, rejected and waiting seconds are each the length of the exposures with that
+  verdict, and add up exactly to the length of them all.
+- **The list.** It asks for every reference that an exposure waits for, and names only exposures that
+  wait for it. A deadline is the first planned change that would spoil the reference, and a dark
+  that's begun now would be finished by it. Requests are in order of their seconds, most first.
+- **Taking the list.** If you take each listed reference by its deadline and change nothing else, the
+  next report keeps all that waited or was kept, and nothing waits. A dark may miss its temperature
+  by a quarter of the tolerance, rounded down to a tenth of a degree.
 
-It's also proved that if an exposure passes the quality test against a benchmark, so does any that
-has as many stars and is as sharp.
+The claims are on `triage` in src/triage.stet, and the last is in src/proved.stet. They stop here:
 
-These are only tested, against a slow model on generated nights and by examples: the benchmark's
-values and the quality limits, which reference is the nearest, whether an exposure that isn't kept
-waits or is rejected, and that taking the listed references leaves nothing waiting. Which records
-are refused, reading CSV and printing are tested by examples. So is size: 300,000 exposures with
-6,000 references take about 3 seconds and 220 MB.
+- They believe the records. A change that wasn't logged is unknown to them, and a planned one is
+  taken to happen on time. So before you delete an exposure that's too late, consider whether a
+  planned change could be put off, or an older reference added.
+- There's time for each listed reference alone, and not always for all of them in a row. A flat has
+  no set length, so any time before its deadline counts as enough.
+- They begin with the values that `triage` is given, and end with the report that it returns. They
+  say nothing of time or memory.
+
+These are only tested:
+
+- **On generated nights and limits:** that a request's seconds are the length of the exposures that
+  it names, that no exposure is named twice for one kind of reference, that no one dark could stand
+  in for two that are listed, how ties between references are broken, and that the order of the input
+  changes no verdict or match. A slow model checks verdicts, benchmarks and references there too.
+- **On generated groups:** that comparison alone never rejects a whole group.
+- **By examples:** the default limits, which image a refusal names, reading CSV, the options, the
+  exit codes, and printing text and JSON.
+- **At size:** a script checks the totals and the list for 300,000 exposures with 6,000 references.
+  Measured by hand, that takes 3 to 6 seconds and about 220 MB.
+
+The ranges of lengths, temperatures and limits are checked at run time, as they're read.
