@@ -1,10 +1,10 @@
 // Rule 7 compares two reports, one from before the listed references are taken and one from after,
 // so it can't be a claim on `triage` itself.
-import ./calibration { Tolerance }
+import ./calibration { Tolerance, dark_serves, flat_serves }
 import ./frames { Span }
-import ./requests { Request }
+import ./requests { Request, has_true_deadline, lists_all_that_is_lacked }
 import ./triage { triage }
-import ./verdicts { Policy, Records }
+import ./verdicts { Assessment, Policy, Records, is_deserved }
 
 spec fn is_in_time(span: Span, request: Request, now: Moment) -> Bool {
   span.start >= now and if request.deadline is some(deadline) { span.end() <= deadline }
@@ -54,6 +54,68 @@ pub proof fn taking_the_list_leaves_nothing_waiting(
         second.assessments[at].verdict is :reject(_)
       } else {
         second.assessments[at].verdict is :keep
+      }
+    }
+  }
+
+  if triage(before, now, policy) returns first
+      and triage(after, later, policy) returns second
+      and (every request in first.requests {
+        was_taken(request, after, policy.dark_tolerance, now)
+      }) {
+    // References have no say in an exposure's quality.
+    prove second.assessments.size == first.assessments.size
+      and every at, each in first.assessments {
+        second.assessments[at].exposure == each.exposure
+          and second.assessments[at].benchmark == each.benchmark
+      }
+
+    // What was taken in time is on the same side of every change as what waited for it.
+    prove every each in first.assessments { each.exposure.span.start <= now }
+    taken_references_serve(first.assessments, first.requests, after, policy, now)
+
+    // An exposure that wasn't rejected has its old flat or the new one.
+    prove every each in first.assessments {
+      each.verdict is :reject(_)
+        or any flat in after.flats { flat_serves(flat, each.exposure, after.log) }
+    }
+
+    // The same goes for its dark.
+    prove every each in first.assessments {
+      each.verdict is :reject(_) or any dark in after.darks {
+        dark_serves(dark, each.exposure, after.log, policy.dark_tolerance)
+      }
+    }
+  }
+}
+
+proof fn taken_references_serve(
+  assessments: [Assessment],
+  listed: [Request],
+  after: Records,
+  policy: Policy,
+  now: Moment,
+) {
+  require every each in assessments {
+    is_deserved(each, after.log, policy, now) and each.exposure.span.start <= now
+  }
+
+  require lists_all_that_is_lacked(listed, assessments, policy.dark_tolerance)
+  require every request in listed {
+    has_true_deadline(request, after.log, now)
+      and was_taken(request, after, policy.dark_tolerance, now)
+  }
+
+  claim every each in assessments {
+    if each.verdict is :awaiting_calibration and each.flat is none {
+      any flat in after.flats { flat_serves(flat, each.exposure, after.log) }
+    }
+  }
+
+  claim every each in assessments {
+    if each.verdict is :awaiting_calibration and each.dark is none {
+      any dark in after.darks {
+        dark_serves(dark, each.exposure, after.log, policy.dark_tolerance)
       }
     }
   }
