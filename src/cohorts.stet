@@ -59,6 +59,8 @@ pub fn benchmarks(exposures: [Exposure], log: [Change], limits: Limits) -> List<
   var found = List<Benchmark?>()
   for done, exposure in exposures {
     invariant found.size == done
+
+    // Each benchmark so far was looked up by cohort, and is the one that its peers give.
     invariant every at in 0..done {
       found[at] == benchmark_of(peers(exposures[at], exposures, log), limits)
     }
