@@ -1,10 +1,11 @@
+import ./quality { Limits }
 import ./samples { dark_at, every_verdict, flat_at, light, minute }
 import ./triage { triage }
-import ./verdicts { Records }
+import ./verdicts { Policy, Records }
 
 // The report at minute 600, with single spaces between the columns.
-fn lines_for(records: Records) -> List<Text> {
-  render(triage(records, minute(600))).lines().map(line => line.words().list().join(" "))
+fn lines_for(records: Records, policy: Policy = Policy {}) -> List<Text> {
+  render(triage(records, minute(600), policy)).lines().map(line => line.words().list().join(" "))
 }
 
 test "each verdict is printed with its own reason, and each sum on its own line" {
@@ -37,6 +38,14 @@ test "a group of two is too few to compare, and one of three isn't" {
   expect lines_for(pair)[1] == "light 0 keep dark 100 flat 90 too few like it to compare"
   expect lines_for(Records { ..pair, exposures: pair.exposures + [light(10)] })[1]
     == "light 0 keep dark 100 flat 90"
+}
+
+test "an exposure that misses a fixed limit is told that limit" {
+  alone = Records { exposures: [light(0, stars: 30, fwhm: some(6))] }
+  expect lines_for(alone, Policy { quality: Limits { min_stars: 50 } })[1]
+    == "light 0 reject - - few stars: 30, limit 50"
+  expect lines_for(alone, Policy { quality: Limits { max_fwhm: some(4) } })[1]
+    == "light 0 reject - - blurred: FWHM 6, limit 4"
 }
 
 test "an empty list says so" {
