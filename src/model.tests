@@ -11,10 +11,10 @@ import ./samples { minute }
 import ./triage { triage }
 import ./verdicts { Policy, Records, Verdict }
 
-const now_minute = 60
+pub const now_minute = 60
 
 // Each value comes from a short list, so that images often match, touch a change or sit at a limit.
-fn make_night(seed: u64) -> Records {
+pub fn make_night(seed: u64) -> Records {
   var rng = random.new(seed), records = Records { exposures: [] }
   for _ in 0..rng.below(4) {
     at = if rng.below(3) == 0 { now_minute + rng.below(4) } else { rng.below(80) }
@@ -53,7 +53,7 @@ fn make_night(seed: u64) -> Records {
 }
 
 // One in four is the default. The others take each limit from a list that has its extremes.
-fn make_policy(seed: u64) -> Policy {
+pub fn make_policy(seed: u64) -> Policy {
   var rng = random.new(seed)
   if rng.below(4) == 0 { return Policy {} }
   Policy {

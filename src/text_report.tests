@@ -1,3 +1,4 @@
+import ./model { make_night, make_policy, now_minute }
 import ./quality { Limits }
 import ./samples { dark_at, every_verdict, flat_at, light, minute }
 import ./triage { triage }
@@ -46,6 +47,32 @@ test "an exposure that misses a fixed limit is told that limit" {
     == "light 0 reject - - few stars: 30, limit 50"
   expect lines_for(alone, Policy { quality: Limits { max_fwhm: some(4) } })[1]
     == "light 0 reject - - blurred: FWHM 6, limit 4"
+}
+
+// Reads a number that a note prints, in billionths.
+fn figure(word: Str) -> i128 {
+  number = word.trim_suffix(",").to_float() else panic("it's a number")
+  (number * 1e9).round().to_int() else panic("it fits")
+}
+
+test "the two figures in a note are enough to reject the exposure" (seed: u64, policy_seed: u64) {
+  policy = make_policy(policy_seed)
+  limits = policy.quality
+  report = triage(make_night(seed), minute(now_minute), policy)
+  lines = render(report).lines()
+  for at, each in report.assessments {
+    if each.verdict is not :reject(:poor(:few_stars | :blurred)) { continue }
+    words = lines[at + 1].words().list()
+    [flaw, own, standard, bar] = words.last_items(4) else panic("a note has four words")
+    expect match (flaw, standard) {
+      ("stars:", "limit") => bar == "{limits.min_stars}" and figure(own) < figure(bar)
+      ("stars:", "benchmark") => figure(own) * 100 < figure(bar) * limits.min_stars_percent
+      ("FWHM", "limit") => limits.max_fwhm.map(widest => figure("{widest}")) == figure(bar)
+        and figure(own) > figure(bar)
+      ("FWHM", "benchmark") => figure(own) * 100 > figure(bar) * limits.max_fwhm_percent
+      else => false
+    }
+  }
 }
 
 test "an empty list says so" {
