@@ -40,10 +40,9 @@ test "each option moves its own limit" with scenarios {
   with_example(() => {
     expect line_for("ha-4", "--min-stars-percent 10") == "ha-4 keep dark-300 flat-ha"
     expect line_for("ha-3", "--max-fwhm-percent 200") == "ha-3 keep dark-300 flat-ha"
-    expect line_for("ha-6", "--min-stars 385")
-      == "ha-6 reject dark-300 - few stars: 380, benchmark 390"
+    expect line_for("ha-6", "--min-stars 385") == "ha-6 reject dark-300 - few stars: 380, limit 385"
     expect line_for("ha-6", "--max-fwhm 3.45")
-      == "ha-6 reject dark-300 - blurred: FWHM 3.5, benchmark 3.4"
+      == "ha-6 reject dark-300 - blurred: FWHM 3.5, limit 3.45"
     expect line_for("ha-2", "--dark-tolerance 0") == "ha-2 awaiting calibration - flat-ha"
     expect run_command("{example} --max-fwhm-percent 99").exit_code == 2
   })

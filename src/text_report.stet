@@ -1,8 +1,8 @@
 // Writes a report for a person to read.
 import time
 import unicode
-import ./frames { Seconds }
-import ./quality { Flaw }
+import ./frames { Fwhm, Seconds }
+import ./quality { Benchmark, Flaw, Limits }
 import ./requests { Request }
 import ./triage { Report, Totals }
 import ./verdicts { Assessment }
@@ -10,20 +10,20 @@ import ./verdicts { Assessment }
 // The totals and the requests come last, so that they're on the screen after hundreds of exposures.
 pub fn render(report: Report) -> Text {
   [
-    exposures_table(report.assessments),
+    exposures_table(report.assessments, report.policy.quality),
     totals_table(report.totals),
     requests_table(report.requests),
   ].join("\n")
 }
 
-fn exposures_table(assessments: [Assessment]) -> Text {
+fn exposures_table(assessments: [Assessment], limits: Limits) -> Text {
   var rows: List<List<Text>> = [["exposure", "verdict", "dark", "flat", "note"]]
   for each in assessments {
     (verdict, note): (Text, Text) = match each.verdict {
       :keep => ("keep", comparison_note(each))
       :awaiting_calibration => ("awaiting calibration", comparison_note(each))
       :reject(:interrupted) => ("reject", "the equipment changed during it")
-      :reject(:poor(flaw)) => ("reject", flaw_note(flaw, each))
+      :reject(:poor(flaw)) => ("reject", flaw_note(flaw, each, limits))
       :reject(:too_late_for_dark) => ("reject", "good, but it's too late to take its dark")
       :reject(:too_late_for_flat) => ("reject", "good, but it's too late to take its flat")
     }
@@ -40,15 +40,34 @@ fn comparison_note(assessment: Assessment) -> Text {
   "too few like it to compare"
 }
 
-fn flaw_note(flaw: Flaw, assessment: Assessment) -> Text {
-  (some(benchmark), some(fwhm)) =
-    (assessment.benchmark, assessment.exposure.fwhm) else return "no stars measured"
+// Gives the exposure's own figure, and the fixed limit or the benchmark that it fell short of.
+fn flaw_note(flaw: Flaw, assessment: Assessment, limits: Limits) -> Text {
   match flaw {
     :no_stars => "no stars measured"
-    :few_stars => "few stars: {assessment.exposure.stars}, benchmark {benchmark.stars}"
-    :blurred => "blurred: FWHM {fwhm.text().without_trailing_zeros()}, benchmark {benchmark.fwhm.text().without_trailing_zeros()}"
+    :few_stars => few_stars_note(assessment.exposure.stars, assessment.benchmark, limits)
+    :blurred => {
+      fwhm = assessment.exposure.fwhm else panic("a blurred exposure was measured")
+      blurred_note(fwhm, assessment.benchmark, limits)
+    }
   }
 }
+
+fn few_stars_note(stars: u32, benchmark: Benchmark?, limits: Limits) -> Text {
+  if stars < limits.min_stars { return "few stars: {stars}, limit {limits.min_stars}" }
+  good = benchmark else panic("within the fixed limit, only a benchmark can reject it")
+  "few stars: {stars}, benchmark {good.stars}"
+}
+
+fn blurred_note(fwhm: Fwhm, benchmark: Benchmark?, limits: Limits) -> Text {
+  if limits.max_fwhm is some(widest) and fwhm > widest {
+    return "blurred: FWHM {width_text(fwhm)}, limit {width_text(widest)}"
+  }
+
+  good = benchmark else panic("within the fixed limit, only a benchmark can reject it")
+  "blurred: FWHM {width_text(fwhm)}, benchmark {width_text(good.fwhm)}"
+}
+
+fn width_text(fwhm: Fwhm) -> Text { fwhm.text().without_trailing_zeros() }
 
 fn totals_table(totals: Totals) -> Text {
   unicode.format_table(

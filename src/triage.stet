@@ -14,6 +14,7 @@ pub data Report {
   assessments: List<Assessment>,  // There's one for each exposure, in the same order.
   totals: Totals,
   requests: List<Request>,
+  policy: Policy,  // The exposures were judged by this.
 }
 
 // Each holds an image's id.
@@ -227,7 +228,7 @@ pub fn triage(records: Records, now: Moment, policy: Policy = Policy {}) -> Repo
   assessments = assess_all(records, policy, now)
   totals = add_up(assessments)
   requests = requests_for(assessments, records.log, policy.dark_tolerance, now)
-  Report { assessments, totals, requests }
+  Report { assessments, totals, requests, policy }
 }
 
 fn check_images(records: Records, now: Moment) {
