@@ -50,6 +50,18 @@ test "fixed limits catch a night that was bad throughout" {
   expect flaws(with_widths([6, 6.001]), Limits { max_fwhm: some(6) }) == [none, :blurred]
 }
 
+test "a fixed limit on stars saves the clear exposures of a cloudy night" {
+  hot_pixels = light(0, stars: 9, fwhm: some(0.8))
+  night = [light(0), light(0)] + List.filled(6, hot_pixels)
+  expect flaws(night, Limits { min_stars: 100 })[..3] == [none, none, :few_stars]
+}
+
+test "a fixed limit on width saves the sharp exposures from noise that's counted as stars" {
+  noise = light(0, stars: 5000, fwhm: some(9))
+  expect flaws([light(0), light(0), light(0), noise, noise], Limits { max_fwhm: some(4) })
+    == [none, none, none, :blurred, :blurred]
+}
+
 test "comparison never rejects a whole group" (
   first: (u32, Fwhm),
   rest: List<(u32, Fwhm)>,
