@@ -201,6 +201,24 @@ test "the order of the lists doesn't matter" (seed: u64, policy_seed: u64) {
     == triage(night, minute(now_minute), policy).assessments
 }
 
+test "leaving out what misses a fixed limit changes nothing for the others" (
+  seed: u64,
+  policy_seed: u64,
+) {
+  night = make_night(seed)
+  policy = make_policy(policy_seed)
+  limits = policy.quality
+  others = night.exposures.filter(exposure => {
+    exposure.stars >= limits.min_stars
+      and exposure.fwhm is some(fwhm)
+      and fwhm <= (limits.max_fwhm else fwhm)
+  })
+
+  expect triage(Records { ..night, exposures: others }, minute(now_minute), policy).assessments
+    == triage(night, minute(now_minute), policy).assessments
+      .filter(each => others.has(each.exposure))
+}
+
 // Adds the reference, begun now. A dark misses its temperature by as much as it may, either way.
 fn take_reference(edit night: Records, id: Str, request: Request, tolerance: Tolerance) {
   start = minute(now_minute)

@@ -88,6 +88,9 @@ fn measure(exposure: Exposure) -> Measurement? {
 pub fn benchmark_of(group: [Exposure], limits: Limits) -> Benchmark? {
   claim is_benchmark(result, group, limits)
 
+  // A benchmark is never one that no exposure could meet.
+  claim result is none or any each in group { is_first_flaw(none, each, result, limits) }
+
   measured = group.filter_map(measure)
   if measured.is_empty() { return none }
 

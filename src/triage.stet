@@ -2,7 +2,7 @@
 import ./calibration { dark_serves, flat_serves, is_nearest_dark, is_nearest_flat }
 import ./cohorts { are_comparable, benchmarks, peers }
 import ./frames { Dark, Flat, Total, add_length, too_many_seconds }
-import ./quality { benchmark_of, is_benchmark, is_no_better }
+import ./quality { benchmark_of, is_benchmark, is_first_flaw, is_no_better }
 import ./requests {
   Request, has_true_deadline, is_waited_for, lists_all_that_is_lacked, requests_for,
 }
@@ -168,6 +168,18 @@ pub fn triage(records: Records, now: Moment, policy: Policy = Policy {}) -> Repo
             and are_comparable(poor.exposure, other.exposure, records.log)
             and is_no_better(other.exposure, poor.exposure) {
           other.verdict is :reject(:poor(_))
+        }
+      }
+    }
+  }
+
+  // Comparison never costs a whole group. If an exposure would pass with no benchmark, then it or a
+  // comparable one passes with its benchmark.
+  claim if succeeds {
+    every each in result.assessments {
+      if is_good(each.exposure, none, records.log, policy) {
+        any other in peers(each.exposure, records.exposures, records.log) {
+          is_first_flaw(none, other, each.benchmark, policy.quality)
         }
       }
     }
