@@ -28,6 +28,7 @@ SPEC.md's "evenly lit reference" is called a *flat* here, and its dark reference
 7. If I take the references on the list, nothing is left waiting. It lists only what's waited for.
 8. An exposure is rejected as too late only if no reference that I could still take would serve it,
    as the log stands. The list never asks for a dark that can't be finished by its deadline.
+9. An exposure that misses a fixed limit never gets another one rejected.
 
 ## Other rules
 - A change at the instant when an image starts is before it, and one at the instant when it ends is

@@ -62,7 +62,7 @@ master. A change's `part` is one of these:
 - **An exposure is rejected** if the equipment changed during it, or it has no stars, under half of
   the benchmark's stars, or over one and a half times its FWHM. A group that's nearly all bad has a
   bad benchmark, and one of two or fewer has nothing to go by, so `--min-stars` and `--max-fwhm` set
-  fixed limits too.
+  fixed limits too. An exposure that misses either is rejected, and has no say in the benchmark.
 - **Its flat** is the nearest in time with the same filter. **Its dark** has the same length, and is
   the nearest in temperature within 2 °C, and then in time. Either may be taken before or after it,
   but not across a change that ends its use.
@@ -101,9 +101,10 @@ proved of every report, whatever the limits are:
 - **References.** A flat has its exposure's filter, and never serves across a change to the optics or
   the camera. A dark has its exposure's length and a temperature within the tolerance, and never
   serves across a change to the camera. If any can serve, the nearest is chosen.
-- **Comparison.** An exposure's benchmark is drawn from exactly the exposures that are comparable
-  with it, and has the values described above. If an exposure is rejected for its quality, so is each
-  comparable one that has no more stars and is no sharper.
+- **Comparison.** An exposure's benchmark is drawn from exactly the comparable exposures that were
+  measured and are within the fixed limits, and has the values described above. If there are any, at
+  least one is good enough to pass. If an exposure is rejected for its quality, so is each comparable
+  one that has no more stars and is no sharper.
 - **Verdicts.** Each exposure has one verdict, and it and its reason are those that the rules above
   give. So it's kept exactly when it's good and both references exist, and it waits exactly when it's
   good, lacks a reference, and there's time for each one that it lacks.
@@ -133,8 +134,8 @@ These are only tested:
 - **On generated nights and limits:** that a request's seconds are the length of the exposures that
   it names, that no exposure is named twice for one kind of reference, that no one dark could stand
   in for two that are listed, how ties between references are broken, and that the order of the input
-  changes no verdict or match. A slow model checks verdicts, benchmarks and references there too.
-- **On generated groups:** that comparison alone never rejects a whole group.
+  changes no verdict or match. A slow model checks verdicts, benchmarks and references there too, and
+  the figures that are printed for a poor exposure are checked against the limits.
 - **By examples:** the default limits, which image a refusal names, reading CSV, the options, the
   exit codes, and printing text and JSON.
 - **At size:** a script checks the totals and the list for 300,000 exposures with 6,000 references.

@@ -119,7 +119,9 @@ fn expected_benchmark(exposure: Exposure, night: Records, limits: Limits) -> Ben
         == (exposure.filter, exposure.target, exposure.span.length)
       and same_side(other.span, exposure.span, Part.all, night.log)
       and other.stars > 0
-      and other.fwhm is not none
+      and other.stars >= limits.min_stars
+      and other.fwhm is some(fwhm)
+      and fwhm <= (limits.max_fwhm else fwhm)
   })
 
   if group.is_empty() { return none }
@@ -136,10 +138,12 @@ fn fewest_stars(benchmark_stars: u32, limits: Limits) -> Int {
 fn expected_flaw(exposure: Exposure, night: Records, limits: Limits) -> Flaw? {
   fwhm = exposure.fwhm else return :no_stars
   if exposure.stars == 0 { return :no_stars }
+  if exposure.stars < limits.min_stars { return :few_stars }
+  if expected_benchmark(exposure, night, limits) is some(good) {
+    if exposure.stars < fewest_stars(good.stars, limits) { return :few_stars }
+    if fwhm.units > good.fwhm.units * limits.max_fwhm_percent / 100 { return :blurred }
+  }
 
-  good = expected_benchmark(exposure, night, limits) else panic("it's in its own group")
-  if exposure.stars < max(fewest_stars(good.stars, limits), limits.min_stars) { return :few_stars }
-  if fwhm.units > good.fwhm.units * limits.max_fwhm_percent / 100 { return :blurred }
   if fwhm > (limits.max_fwhm else fwhm) { return :blurred }
   none
 }

@@ -9,12 +9,13 @@ pub data Limits {
   min_stars_percent: StarPercent = 50,
   // Its stars may be at most this wide, as a share of the benchmark's.
   max_fwhm_percent: FwhmPercent = 150,
-  // These two hold whatever the others are like, so they catch a night that was bad throughout.
+  // These two hold whatever the others are like, so they catch a night that was bad throughout. An
+  // exposure that misses either has no say in the benchmark.
   min_stars: u32 = 0,
   max_fwhm: Fwhm? = none,
 }
 
-// What a good exposure in a group looks like, and how many measured exposures it was drawn from.
+// What a good exposure in a group looks like, and how many exposures it was drawn from.
 pub data Benchmark { stars: u32, fwhm: Fwhm, drawn_from: Size }
 
 pub type Flaw = no_stars | few_stars | blurred
@@ -35,8 +36,13 @@ spec fn is_quarter_down(score: Int, scores: [Int]) -> Bool {
   scores.count(other => other > score) <= place < scores.count(other => other >= score)
 }
 
+// It was measured, and is within the fixed limits.
+spec fn has_a_say(exposure: Exposure, limits: Limits) -> Bool {
+  is_first_flaw(none, exposure, none, limits)
+}
+
 pub spec fn is_benchmark(benchmark: Benchmark?, group: [Exposure], limits: Limits) -> Bool {
-  measured = group.filter(is_measured)
+  measured = group.filter(each => has_a_say(each, limits))
   good = benchmark else return measured.size == 0
   clear = measured.filter(each => each.stars * 100 >= good.stars * limits.min_stars_percent)
   good.drawn_from == measured.size
@@ -84,14 +90,18 @@ fn measure(exposure: Exposure) -> Measurement? {
   Measurement { stars: exposure.stars, fwhm: try exposure.fwhm }
 }
 
-// Returns none if no exposure has stars that could be measured.
+fn measure_within_limits(exposure: Exposure, limits: Limits) -> Measurement? {
+  if flaw_of(exposure, none, limits) is none { measure(exposure) } else { none }
+}
+
+// Returns none if no exposure has stars that could be measured and are within the fixed limits.
 pub fn benchmark_of(group: [Exposure], limits: Limits) -> Benchmark? {
   claim is_benchmark(result, group, limits)
 
   // A benchmark is never one that no exposure could meet.
   claim result is none or any each in group { is_first_flaw(none, each, result, limits) }
 
-  measured = group.filter_map(measure)
+  measured = group.filter_map(each => measure_within_limits(each, limits))
   if measured.is_empty() { return none }
 
   star_counts = measured.map(each => each.stars).sorted()
@@ -175,13 +185,14 @@ proof fn place_in_sorted<T: Exact>(items: [T], at: Int, key: fn(T) -> Int) {
 
 // The code ranks Measurements, and `is_benchmark` ranks the exposures that they came from.
 proof fn measuring_keeps_scores(group: [Exposure], stars: u32, limits: Limits) {
-  claim group.filter_map(measure).map(each => Int(each.stars))
-    == group.filter(is_measured).map(each => Int(each.stars))
-  claim group.filter_map(measure)
+  claim group.filter_map(each => measure_within_limits(each, limits)).map(each => Int(each.stars))
+    == group.filter(each => has_a_say(each, limits)).map(each => Int(each.stars))
+  claim group
+      .filter_map(each => measure_within_limits(each, limits))
       .filter(each => has_enough_stars(each.stars, stars, limits))
       .map(each => -each.fwhm.units)
     == group
-      .filter(is_measured)
+      .filter(each => has_a_say(each, limits))
       .filter(each => each.stars * 100 >= stars * limits.min_stars_percent)
       .map(each => -width(each))
 }
