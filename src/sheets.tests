@@ -39,6 +39,11 @@ test "a blank, 0 or NaN is no measurement" {
   ) fails Mistake.bad_fwhm(2)
 }
 
+test "a width in degrees is still a measurement" {
+  fwhm = read_one("a,2027-01-07T00:00:00Z,300,Ha,-10,800,0.00047").fwhm
+  expect fwhm.map(width => width.text().without_trailing_zeros()) == "0.00047"
+}
+
 test "the ends of each range are read" {
   expect read_one("a,9999-12-31T23:59:59.9999999Z,86400,L,200,1,1").span.length == 86_400
   expect read_one("a,0000-01-01T00:00:00Z,0.000001,L,-273.1,1,1").temperature == -273.1
