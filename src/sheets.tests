@@ -1,4 +1,6 @@
-import ./samples { change, span }
+import ./samples { change, minute, span }
+import ./triage { triage }
+import ./verdicts { Records, Verdict }
 
 const header = "id,time,seconds,filter,temperature,stars,fwhm\n"
 const reference_header = "id,kind,time,seconds,filter,temperature\n"
@@ -42,6 +44,24 @@ test "a blank, 0 or NaN is no measurement" {
 test "a width in degrees is still a measurement" {
   fwhm = read_one("a,2027-01-07T00:00:00Z,300,Ha,-10,800,0.00047").fwhm
   expect fwhm.map(width => width.text().without_trailing_zeros()) == "0.00047"
+}
+
+// The verdicts on a group whose widths are written as these numbers times 10 to the `power`.
+fn verdicts_for(widths: [u16], power: Int) -> List<Verdict> {
+  var text: Text = header
+  for n, width in widths {
+    text.add("{n},2027-01-07T00:00:00Z,300,Ha,-10,800,{width}e{power}\n")
+  }
+
+  triage(Records { exposures: read_exposures(text) }, minute(600)).assessments
+    .map(each => each.verdict)
+}
+
+// A star is about 1e-5 radians wide on the sky, and 1e4 nanometers on the sensor.
+test "the unit of width changes no verdict" (widths: List<u16>) {
+  for power in -9..=1 {
+    expect verdicts_for(widths, power) == verdicts_for(widths, 0)
+  }
 }
 
 test "the ends of each range are read" {
