@@ -43,7 +43,8 @@ SPEC.md's "evenly lit reference" is called a *flat* here, and its dark reference
 - An exposure with no stars, or an FWHM that's blank, 0 or NaN, is rejected and sets no benchmark.
 - An exposure that's exactly at a limit passes. Of two equally near references, the lower id is used.
 - An image lasts from a microsecond to a day, and a sensor is from -273.1 to 200 °C. CSV is rounded to
-  the microsecond, a tenth of a degree and a thousandth of FWHM as it's read.
+  the microsecond, a tenth of a degree and a billionth of FWHM as it's read. A FWHM over 9.2 billion
+  is refused.
 - The list asks for one flat for each filter, and one dark for each length and band of temperatures.
   A dark that misses the listed temperature by a quarter of the tolerance still serves. The request
   that the most seconds wait for comes first.

@@ -20,9 +20,10 @@ pub type Degrees = Decimal(1)
 // A sensor's temperature. The range keeps out the likes of -999, which stand for no reading.
 pub type Celsius = Degrees where -273.1 <= it <= 200
 
-pub type Width = Decimal(3)
+// Nine places keep a width's detail even in radians, where it's about 0.00001.
+pub type Width = Decimal(9)
 
-// A star's full width at half maximum, in pixels or arcseconds. Smaller is sharper.
+// A star's full width at half maximum, in any one unit. Smaller is sharper.
 pub type Fwhm = Width where it > 0
 
 // A time before the year 10000. A Moment's arithmetic stops at the end of its range, so an image

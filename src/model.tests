@@ -141,7 +141,7 @@ fn expected_flaw(exposure: Exposure, night: Records, limits: Limits) -> Flaw? {
   if exposure.stars < limits.min_stars { return :few_stars }
   if expected_benchmark(exposure, night, limits) is some(good) {
     if exposure.stars < fewest_stars(good.stars, limits) { return :few_stars }
-    if fwhm.units > good.fwhm.units * limits.max_fwhm_percent / 100 { return :blurred }
+    if fwhm.units > i128(good.fwhm.units) * limits.max_fwhm_percent / 100 { return :blurred }
   }
 
   if fwhm > (limits.max_fwhm else fwhm) { return :blurred }

@@ -26,7 +26,7 @@ pub spec fn is_measured(exposure: Exposure) -> Bool {
   exposure.stars > 0 and exposure.fwhm is not none
 }
 
-// In thousandths. It's only asked of an exposure that was measured.
+// In billionths. It's only asked of an exposure that was measured.
 spec fn width(exposure: Exposure) -> Int { exposure.fwhm?.units else 0 }
 
 // If the scores were lined up from the highest, `score` would be a quarter of the way down, rounded

@@ -8,14 +8,14 @@ const reference_header = "id,kind,time,seconds,filter,temperature\n"
 fn read_one(row: Str) -> Exposure { read_exposures(header + row)[0] }
 
 test "an exposure is read in any time zone, and its numbers are rounded" {
-  expect read_one("a.fits, 2027-01-06T18:05:00-06:00, 300.0000001, Ha, -9.96, 812, 2.34567")
+  expect read_one("a.fits, 2027-01-06T18:05:00-06:00, 300.0000001, Ha, -9.96, 812, 2.3456789016")
     == Exposure {
       id: "a.fits",
       span: span(5),
       filter: "Ha",
       temperature: -10,
       stars: 812,
-      fwhm: some(2.346),
+      fwhm: some(2.345678902),
     }
 }
 
