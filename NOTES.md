@@ -3,6 +3,10 @@
 SPEC.md's "evenly lit reference" is called a *flat* here, and its dark reference a *dark*.
 
 ## Open questions
+- **Should `--min-stars` have a default?** It has none, since a fair count depends on the telescope.
+  So if six of eight exposures are cloud with 9 hot pixels of FWHM 0.8, they set the benchmark and
+  are kept, and the two clear ones are rejected as blurred. Sparing an exposure that has far more
+  stars than the benchmark would save those two, but would also keep noise that's counted as stars.
 - **What is a good exposure whose missing reference can no longer be taken?** If the optics have
   changed since, no new flat can serve it, so it would wait forever. It's rejected, with a reason
   that says so. If an old reference turns up and is added, it's kept.
@@ -10,9 +14,16 @@ SPEC.md's "evenly lit reference" is called a *flat* here, and its dark reference
   wouldn't be finished by a planned change to the camera, its exposures are rejected as too late. Put
   the change off in the log, and they wait again. Each reference is judged alone, so there may be
   time for each one on the list and not for all. A flat has no set length, so any time left will do.
+  The note doesn't say when a plan is the cause. Should such an exposure wait until the change is made?
 - **Is the same filter and setup enough to make exposures comparable?** A galaxy field has far fewer
   stars than a nebula, and a short exposure fewer than a long one. So the target and the length have
-  to match too.
+  to match too. Without a column called `target`, as when it's called `object`, all count as one
+  target and a galaxy's exposures may be rejected. Should the column be required?
+- **When should a report warn that there was too little to compare?** The text does for a group of two
+  or fewer, and the JSON never does. Nor is there a warning if a larger group has only two with enough
+  stars, though neither of them can then be found blurred by comparison.
+- **Should exposures that overlap in time be refused?** Only ids are checked, so one that's listed
+  again under another name counts twice. An image that hasn't finished yet is accepted too.
 - **How bad is too bad?** The spec gives no numbers. The defaults are half of the benchmark's stars,
   one and a half times its star width, and 2 °C for a dark. The caller can change each.
 - **Do references go stale?** The spec ties them only to the equipment, so age alone never rules one

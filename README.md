@@ -63,6 +63,8 @@ master. A change's `part` is one of these:
   the benchmark's stars, or over one and a half times its FWHM. A group that's nearly all bad has a
   bad benchmark, and one of two or fewer has nothing to go by, so `--min-stars` and `--max-fwhm` set
   fixed limits too. An exposure that misses either is rejected, and has no say in the benchmark.
+  Set `--min-stars` if you can: without it, on a night that's three quarters cloud, hot pixels can
+  pass for sharp stars and get the clear exposures rejected as blurred.
 - **Its flat** is the nearest in time with the same filter. **Its dark** has the same length, and is
   the nearest in temperature within 2 °C, and then in time. Either may be taken before or after it,
   but not across a change that ends its use.
@@ -95,8 +97,8 @@ A third argument, a `Policy`, moves the limits. src/sheets.stet reads the CSV fi
 ## What's proved, and what's only tested
 
 It's proved that `triage` accepts records exactly when no two images share an id and none starts in
-the future, and that it can't panic unless the exposures last over 292,000 years in all. These are
-proved of every report, whatever the limits are:
+the future, and that its only panic is the check that a sum of seconds fits in 292,000 years. These
+are proved of every report, whatever the limits are:
 
 - **References.** A flat has its exposure's filter, and never serves across a change to the optics or
   the camera. A dark has its exposure's length and a temperature within the tolerance, and never
@@ -139,6 +141,8 @@ These are only tested:
 - **By examples:** the default limits, which image a refusal names, reading CSV, the options, the
   exit codes, and printing text and JSON.
 - **At size:** a script checks the totals and the list for 300,000 exposures with 6,000 references.
-  Measured by hand, that takes 3 to 6 seconds and about 220 MB.
+  Measured by hand, that takes 3 to 6 seconds and about 220 MB. Time grows with exposures times
+  references, and more of them can serve if changes are rare: with none, that size takes about 30
+  seconds. One night takes a hundredth of a second.
 
 The ranges of lengths, temperatures and limits are checked at run time, as they're read.
