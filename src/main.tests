@@ -107,3 +107,59 @@ test "a reader that goes away ends the tool with 141" with scenarios {
     expect process.wait_for_exit(1m) == 141
   })
 }
+
+const dark_and_flat = """
+  id,kind,time,seconds,filter,temperature
+  d,dark,2027-01-05T18:00:00Z,300,,-10
+  f,flat,2027-01-05T23:00:00Z,4,Ha,
+  """
+
+// What the command prints for these files on the afternoon of January 6, less the last newline.
+fn report_for(
+  exposure_sheet: Str,
+  options: Str = "",
+  reference_sheet: Str = dark_and_flat,
+  change_sheet: Str = "time,part",
+) -> Text {
+  write_file("e.csv", "{exposure_sheet}\n")
+  write_file("r.csv", "{reference_sheet}\n")
+  write_file("c.csv", "{change_sheet}\n")
+  ran = run_command("e.csv r.csv c.csv --now 2027-01-06T15:00:00Z {options}")
+  expect ran.exit_code == 0 and ran.stderr == ""
+  ran.stdout.strip_suffix("\n") else panic("a report ends with a newline")
+}
+
+test "with no options, a cloudy night keeps its clear exposures and not the cloud" with scenarios {
+  night = """
+    id,time,seconds,filter,target,temperature,stars,fwhm
+    c1,2027-01-06T01:00:00Z,300,Ha,M42,-10,9,0.8
+    c2,2027-01-06T02:00:00Z,300,Ha,M42,-10,9,0.8
+    c3,2027-01-06T03:00:00Z,300,Ha,M42,-10,9,0.8
+    c4,2027-01-06T04:00:00Z,300,Ha,M42,-10,9,0.8
+    c5,2027-01-06T05:00:00Z,300,Ha,M42,-10,9,0.8
+    c6,2027-01-06T06:00:00Z,300,Ha,M42,-10,9,0.8
+    g1,2027-01-06T07:00:00Z,300,Ha,M42,-10,800,2.2
+    g2,2027-01-06T08:00:00Z,300,Ha,M42,-10,800,2.2
+    """
+
+  scenarios.run(main, autostart: false, () => {
+    expect report_for(night) == """
+      exposure  verdict  dark  flat  note
+      c1        reject   d     f     few stars: 9, limit 20
+      c2        reject   d     f     few stars: 9, limit 20
+      c3        reject   d     f     few stars: 9, limit 20
+      c4        reject   d     f     few stars: 9, limit 20
+      c5        reject   d     f     few stars: 9, limit 20
+      c6        reject   d     f     few stars: 9, limit 20
+      g1        keep     d     f     too few like it to compare
+      g2        keep     d     f     too few like it to compare
+
+      kept       600 s
+      rejected  1800 s
+      waiting      0 s
+      total     2400 s
+
+      No references to take.
+      """
+  })
+}
