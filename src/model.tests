@@ -223,6 +223,27 @@ test "leaving out what misses a fixed limit changes nothing for the others" (
       .filter(each => others.has(each.exposure))
 }
 
+type HotPixels = u32 where 1 <= it < 20
+
+test "by default, any amount of cloud is rejected and changes nothing for the others" (
+  seed: u64,
+  clouds: List<(HotPixels, Fwhm)>,
+) {
+  night = make_night(seed)
+  var cloudy = copy night
+  for n, (stars, fwhm) in clouds {
+    for clear in night.exposures.first_items(5) {
+      cloudy.exposures.push(Exposure { ..clear, id: "cloud {n} like {clear.id}", stars, fwhm })
+    }
+  }
+
+  found = triage(cloudy, minute(now_minute)).assessments
+  expect found[..night.exposures.size] == triage(night, minute(now_minute)).assessments
+  expect found[night.exposures.size..].all(each => {
+    each.verdict is :reject(:poor(:few_stars) | :interrupted)
+  })
+}
+
 // Adds the reference, begun now. A dark misses its temperature by as much as it may, either way.
 fn take_reference(edit night: Records, id: Str, request: Request, tolerance: Tolerance) {
   start = minute(now_minute)
