@@ -3,10 +3,6 @@
 SPEC.md's "evenly lit reference" is called a *flat* here, and its dark reference a *dark*.
 
 ## Open questions
-- **Should `--min-stars` have a default?** It has none, since a fair count depends on the telescope.
-  So if six of eight exposures are cloud with 9 hot pixels of FWHM 0.8, they set the benchmark and
-  are kept, and the two clear ones are rejected as blurred. Sparing an exposure that has far more
-  stars than the benchmark would save those two, but would also keep noise that's counted as stars.
 - **What is a good exposure whose missing reference can no longer be taken?** If the optics have
   changed since, no new flat can serve it, so it would wait forever. It's rejected, with a reason
   that says so. If an old reference turns up and is added, it's kept.

@@ -63,8 +63,9 @@ master. A change's `part` is one of these:
   the benchmark's stars, or over one and a half times its FWHM. A group that's nearly all bad has a
   bad benchmark, and one of two or fewer has nothing to go by, so `--min-stars` and `--max-fwhm` set
   fixed limits too. An exposure that misses either is rejected, and has no say in the benchmark.
-  Set `--min-stars` if you can: without it, on a night that's three quarters cloud, hot pixels can
-  pass for sharp stars and get the clear exposures rejected as blurred.
+- **`--min-stars` is 20 by default,** since on a cloudy night hot pixels can pass for sharp stars and
+  get the clear exposures rejected as blurred. Raise it for a camera with more hot pixels, and lower
+  it for a sparse field. Exactly 20 passes, and `--min-stars 0` turns it off.
 - **Its flat** is the nearest in time with the same filter. **Its dark** has the same length, and is
   the nearest in temperature within 2 °C, and then in time. Either may be taken before or after it,
   but not across a change that ends its use.

@@ -21,7 +21,7 @@ data Options {
   changes: cli.File,
   min_stars_percent: StarPercent = defaults.quality.min_stars_percent,  // of the benchmark's stars
   max_fwhm_percent: FwhmPercent = defaults.quality.max_fwhm_percent,  // of the benchmark's FWHM
-  min_stars: u32 = defaults.quality.min_stars,  // whatever the benchmark is
+  min_stars: u32 = defaults.quality.min_stars,  // whatever the benchmark is, or 0 for no limit
   max_fwhm: Fwhm?,  // whatever the benchmark is
   dark_tolerance: Tolerance = defaults.dark_tolerance,  // in degrees Celsius
   now: time.Timestamp?,  // use this time in place of the clock's

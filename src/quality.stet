@@ -11,7 +11,7 @@ pub data Limits {
   max_fwhm_percent: FwhmPercent = 150,
   // These two hold whatever the others are like, so they catch a night that was bad throughout. An
   // exposure that misses either has no say in the benchmark.
-  min_stars: u32 = 0,
+  min_stars: u32 = 20,  // Fewer are likely to be hot pixels, under cloud.
   max_fwhm: Fwhm? = none,
 }
 

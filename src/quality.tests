@@ -35,7 +35,8 @@ test "one freak exposure doesn't get the others rejected" {
 
 test "hot pixels under cloud don't make clear exposures look blurred" {
   cloudy = light(0, stars: 9, fwhm: some(0.8))
-  expect flaws([cloudy, cloudy, light(0), light(0)]) == [:few_stars, :few_stars, none, none]
+  expect flaws([cloudy, cloudy, light(0), light(0)], Limits { min_stars: 0 })
+    == [:few_stars, :few_stars, none, none]
 }
 
 test "an exposure with nothing to measure is rejected, and sets no standard" {
@@ -48,6 +49,11 @@ test "an exposure with nothing to measure is rejected, and sets no standard" {
 test "fixed limits catch a night that was bad throughout" {
   expect flaws(with_stars([40, 39]), Limits { min_stars: 40 }) == [none, :few_stars]
   expect flaws(with_widths([6, 6.001]), Limits { max_fwhm: some(6) }) == [none, :blurred]
+}
+
+test "an exposure needs 20 stars, unless that limit is turned off" {
+  expect flaws(with_stars([19, 20, 21])) == [:few_stars, none, none]
+  expect flaws(with_stars([1, 1, 1]), Limits { min_stars: 0 }) == [none, none, none]
 }
 
 test "a fixed limit on stars saves the clear exposures of a cloudy night" {
@@ -69,6 +75,6 @@ test "comparison never rejects a whole group" (
   max_fwhm_percent: FwhmPercent,
 ) {
   group = ([first] + rest).map(((stars, fwhm)) => light(0, stars: stars, fwhm: fwhm))
-  expect flaws(group, Limits { min_stars_percent, max_fwhm_percent }).has(none)
+  expect flaws(group, Limits { min_stars_percent, max_fwhm_percent, min_stars: 0 }).has(none)
     == group.any(exposure => exposure.stars > 0)
 }

@@ -40,7 +40,7 @@ pub fn every_verdict() -> Records {
       light(45),
       light(50, stars: 0),
       light(55, fwhm: none),
-      light(60, stars: 9),
+      light(60, stars: 90),
       light(65, fwhm: some(7)),
       light(70, "", length: 0.000001),
     ],

@@ -19,7 +19,7 @@ test "each verdict is printed with its own reason, and each sum on its own line"
     "light 45 keep dark 100 flat 90",
     "light 50 reject dark 100 flat 90 no stars measured",
     "light 55 reject dark 100 flat 90 no stars measured",
-    "light 60 reject dark 100 flat 90 few stars: 9, benchmark 1000",
+    "light 60 reject dark 100 flat 90 few stars: 90, benchmark 1000",
     "light 65 reject dark 100 flat 90 blurred: FWHM 7, benchmark 2",
     "light 70 awaiting calibration - - too few like it to compare",
     "",

@@ -57,7 +57,7 @@ test "a flat can be short, so any time before a planned change will do" {
 
 test "the default limits are those that README.md gives" {
   expect Policy {} == Policy {
-    quality: Limits { min_stars_percent: 50, max_fwhm_percent: 150, min_stars: 0, max_fwhm: none },
+    quality: Limits { min_stars_percent: 50, max_fwhm_percent: 150, min_stars: 20, max_fwhm: none },
     dark_tolerance: 2,
   }
 }
