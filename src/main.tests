@@ -163,3 +163,52 @@ test "with no options, a cloudy night keeps its clear exposures and not the clou
       """
   })
 }
+
+// There's no dark on record. Two changes have been made, and three are planned within minutes.
+fn report_before_plans(options: Str) -> Text {
+  nights = """
+    id,time,seconds,filter,target,temperature,stars,fwhm
+    old-camera,2027-01-03T02:00:00Z,300,Ha,M42,-10,800,2
+    old-optics,2027-01-05T02:00:00Z,300,Ha,M42,-10,800,2
+    long,2027-01-06T02:00:00Z,300,Ha,M42,-10,800,2
+    long-oiii,2027-01-06T03:00:00Z,300,OIII,M42,-10,800,2
+    short,2027-01-06T04:00:00Z,120,Ha,M42,-10,800,2
+    """
+
+  flat = """
+    id,kind,time,seconds,filter,temperature
+    f,flat,2027-01-05T23:00:00Z,4,Ha,
+    """
+
+  log = """
+    time,part
+    2027-01-04T12:00:00Z,camera
+    2027-01-05T12:00:00Z,optics
+    2027-01-06T15:04:00Z,camera
+    2027-01-06T15:01:00Z,optics
+    2027-01-06T09:02:00-06:00,camera
+    """
+
+  report_for(nights, options, flat, log)
+}
+
+test "an exposure that only a plan stands in the way of isn't called too late" with scenarios {
+  scenarios.run(main, autostart: false, () => {
+    expect report_before_plans("") == """
+      exposure    verdict               dark  flat  note
+      old-camera  reject                -     -     good, but it's too late to take its dark
+      old-optics  reject                -     -     good, but it's too late to take its flat
+      long        reject                -     f     good, but no time for its dark unless the change planned for 2027-01-06T15:02:00Z is put off
+      long-oiii   reject                -     -     good, but no time for its dark unless the change planned for 2027-01-06T15:02:00Z is put off
+      short       awaiting calibration  -     f     too few like it to compare
+
+      kept         0 s
+      rejected  1200 s
+      waiting    120 s
+      total     1320 s
+
+      References to take:
+      dark of 120 s at -10.0 °C  for 1 exposure, 120 s  before 2027-01-06T15:02:00Z
+      """
+  })
+}
