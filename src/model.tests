@@ -52,6 +52,16 @@ pub fn make_night(seed: u64) -> Records {
   records
 }
 
+// A night that isn't over: a few images, some of them unfinished, and a camera change that's due.
+fn make_last_minutes(seed: u64) -> Records {
+  var rng = random.new(seed), night = make_night(seed)
+  night.exposures.truncate(10)
+  for edit exposure in night.exposures { exposure.span.start = minute(now_minute - rng.below(3)) }
+  for edit dark in night.darks { dark.span.start = minute(now_minute - rng.below(3)) }
+  night.log.push(Change { time: minute(now_minute + 1), part: :camera })
+  night
+}
+
 // One in four is the default. The others take each limit from a list that has its extremes.
 pub fn make_policy(seed: u64) -> Policy {
   var rng = random.new(seed)
@@ -148,6 +158,10 @@ fn expected_flaw(exposure: Exposure, night: Records, limits: Limits) -> Flaw? {
   none
 }
 
+fn without_plans(night: Records) -> Records {
+  Records { ..night, log: night.log.filter(change => change.time <= minute(now_minute)) }
+}
+
 fn expected_verdict(exposure: Exposure, night: Records, policy: Policy) -> Verdict {
   if not same_side(exposure.span, exposure.span, Part.all, night.log) {
     return :reject(:interrupted)
@@ -242,6 +256,20 @@ test "by default, any amount of cloud is rejected and changes nothing for the ot
   expect found[night.exposures.size..].all(each => {
     each.verdict is :reject(:poor(:few_stars) | :interrupted)
   })
+}
+
+test "a good exposure's reason says whether dropping the plans would save it" (
+  seed: u64,
+  policy_seed: u64,
+) {
+  policy = make_policy(policy_seed)
+  for night in [make_night(seed), make_last_minutes(seed)] {
+    unplanned = triage(without_plans(night), minute(now_minute), policy).assessments
+    for at, each in triage(night, minute(now_minute), policy).assessments {
+      is_saved = unplanned[at].verdict is :keep | :awaiting_calibration
+      if each.verdict is :reject(:too_late_for_dark | :too_late_for_flat) { expect not is_saved }
+    }
+  }
 }
 
 // Adds the reference, begun now. A dark misses its temperature by as much as it may, either way.

@@ -1,5 +1,5 @@
-// Rule 7 compares two reports, one from before the listed references are taken and one from after,
-// so it can't be a claim on `triage` itself.
+// These rules compare two reports, from before and after the listed references are taken or the
+// planned changes are dropped, so they can't be claims on `triage` itself.
 import ./calibration { Tolerance, dark_serves, flat_serves }
 import ./frames { Span }
 import ./requests { Request, has_true_deadline, lists_all_that_is_lacked }
@@ -116,6 +116,30 @@ proof fn taken_references_serve(
     if each.verdict is :awaiting_calibration and each.dark is none {
       any dark in after.darks {
         dark_serves(dark, each.exposure, after.log, policy.dark_tolerance)
+      }
+    }
+  }
+}
+
+spec fn only_drops_plans(before: Records, after: Records, now: Moment) -> Bool {
+  after.exposures == before.exposures
+    and after.darks == before.darks
+    and after.flats == before.flats
+    and after.log == before.log.filter(change => change.time <= now)
+}
+
+pub proof fn dropping_plans_saves_nothing_that_is_too_late(
+  before: Records,
+  after: Records,
+  now: Moment,
+  policy: Policy,
+) {
+  require only_drops_plans(before, after, now)
+
+  claim if triage(before, now, policy) returns first and triage(after, now, policy) returns second {
+    every at, each in first.assessments {
+      if each.verdict is :reject(:too_late_for_dark | :too_late_for_flat) {
+        second.assessments[at].verdict is :reject(_)
       }
     }
   }
