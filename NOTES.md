@@ -6,11 +6,6 @@ SPEC.md's "evenly lit reference" is called a *flat* here, and its dark reference
 - **What is a good exposure whose missing reference can no longer be taken?** If the optics have
   changed since, no new flat can serve it, so it would wait forever. It's rejected, with a reason
   that says so. If an old reference turns up and is added, it's kept.
-- **What if a planned change leaves too little time?** The log is believed. If a dark that's begun now
-  wouldn't be finished by a planned change to the camera, its exposures are rejected as too late. Put
-  the change off in the log, and they wait again. Each reference is judged alone, so there may be
-  time for each one on the list and not for all. A flat has no set length, so any time left will do.
-  The note doesn't say when a plan is the cause. Should such an exposure wait until the change is made?
 - **Is the same filter and setup enough to make exposures comparable?** A galaxy field has far fewer
   stars than a nebula, and a short exposure fewer than a long one. So the target and the length have
   to match too. Without a column called `target`, as when it's called `object`, all count as one
@@ -36,12 +31,14 @@ SPEC.md's "evenly lit reference" is called a *flat* here, and its dark reference
 8. An exposure is rejected as too late only if no reference that I could still take would serve it,
    as the log stands. The list never asks for a dark that can't be finished by its deadline.
 9. An exposure that misses a fixed limit never gets another one rejected.
+10. An exposure is called too late only if putting off every planned change wouldn't save it.
 
 ## Other rules
 - A change at the instant when an image starts is before it, and one at the instant when it ends is
   after it. A reference with a change that affects it in the middle serves nothing.
 - A change that's logged for later than now is a plan. It's the deadline for the references that it
-  affects, which have to be finished by then.
+  affects, which have to be finished by then. A change at exactly now is already made.
+- Each listed reference need only fit its deadline alone, and any time left will do for a flat.
 - The whole input is refused if two images share an id, or one starts later than now. The library
   refuses nothing else.
 - Filters and targets match only if they're spelled alike, case included, since R and r are different

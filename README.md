@@ -70,7 +70,10 @@ master. A change's `part` is one of these:
   the nearest in temperature within 2 °C, and then in time. Either may be taken before or after it,
   but not across a change that ends its use.
 - **A good exposure is kept** if it has both. If what it lacks can still be taken, and finished by
-  any planned change, it's awaiting calibration. Otherwise it's rejected, with a note that says so.
+  any planned change, it's awaiting calibration. Otherwise it's rejected. It's *too late* for its
+  dark, or else for its flat, if a change that's already made rules that out. If only a planned
+  change to the camera is in the way, it has *no time* for its dark (`no_time_for_dark` in JSON), and
+  the note names the first such change. Put that off in the log, and run the command again.
 
 ## The library
 

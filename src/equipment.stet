@@ -1,5 +1,5 @@
 // The log of equipment changes, and the periods for which the equipment stood as it was.
-import ./frames { Length, Span }
+import ./frames { Span }
 
 pub type Part =
   | optics  // Anything in the light's path: a lens, a filter, cleaning, or turning the camera.
@@ -75,16 +75,8 @@ pub fn period_at(time: Moment, concern: Concern, log: [Change]) -> Period {
   Period { since, until }
 }
 
-// Whether a reference that's begun at `now` would be finished with the equipment still as it stood
-// at `then`, as far as `concern` goes. A change that's planned may leave too little time.
-pub fn can_still_take(
-  length: Length,
-  then: Moment,
-  now: Moment,
-  concern: Concern,
-  log: [Change],
-) -> Bool {
-  not log.any(change => {
-    affects(change.part, concern) and then < change.time and change.time - now < length.units * 1us
-  })
+// Whether something that affects `concern` has changed since `then`. A change at `now` is already
+// made, and a later one is only planned.
+pub fn has_changed(then: Moment, now: Moment, concern: Concern, log: [Change]) -> Bool {
+  log.any(change => affects(change.part, concern) and then < change.time <= now)
 }

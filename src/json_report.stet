@@ -48,6 +48,7 @@ fn entry(assessment: Assessment) -> Entry {
     :reject(:poor(flaw)) => ("reject", flaw.name)
     :reject(:too_late_for_dark) => ("reject", "too_late_for_dark")
     :reject(:too_late_for_flat) => ("reject", "too_late_for_flat")
+    :reject(:no_time_for_dark(_)) => ("reject", "no_time_for_dark")
   }
 
   Entry {

@@ -29,6 +29,8 @@ test "a good exposure's rejection says which reference it lacks" {
   expect render(triage(late, minute(600))).contains(`"reason":"too_late_for_flat"`)
   later = Records { ..late, flats: [flat_at(9)], log: [change(60, :camera)] }
   expect render(triage(later, minute(600))).contains(`"reason":"too_late_for_dark"`)
+  planned = Records { ..late, log: [change(602, :camera)] }
+  expect render(triage(planned, minute(600))).contains(`"reason":"no_time_for_dark"`)
 }
 
 test "each verdict is written with its own reason, and each request with its own deadline" {

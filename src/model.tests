@@ -171,14 +171,21 @@ fn expected_verdict(exposure: Exposure, night: Records, policy: Policy) -> Verdi
 
   // Try taking the ideal references at once.
   now = minute(now_minute)
-  dark_helps = same_side(Span { ..exposure.span, start: now }, exposure.span, [:camera], night.log)
+  new_dark = Span { ..exposure.span, start: now }
+  dark_helps = same_side(new_dark, exposure.span, [:camera], night.log)
+  dark_could_help = same_side(new_dark, exposure.span, [:camera], without_plans(night).log)
   flat_helps =
     same_side(Span { start: now, length: 0.000001 }, exposure.span, [:optics, :camera], night.log)
 
   lacks_dark = valid_darks(exposure, night, policy.dark_tolerance).is_empty()
   lacks_flat = valid_flats(exposure, night).is_empty()
-  if lacks_dark and not dark_helps { return :reject(:too_late_for_dark) }
+  if lacks_dark and not dark_could_help { return :reject(:too_late_for_dark) }
   if lacks_flat and not flat_helps { return :reject(:too_late_for_flat) }
+  if lacks_dark and not dark_helps {
+    planned = night.log.filter(change => change.part is :camera and change.time > now)
+    return :reject(:no_time_for_dark(planned.map(change => change.time).sorted()[0]))
+  }
+
   if lacks_dark or lacks_flat { :awaiting_calibration } else { :keep }
 }
 
@@ -383,7 +390,7 @@ test "the generated nights reach every verdict" {
     )
   }
 
-  expect seen.size == 8
+  expect seen.size == 9
 }
 
 test "the generated nights reach a dark that only just meets its deadline" {

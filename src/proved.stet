@@ -143,4 +143,24 @@ pub proof fn dropping_plans_saves_nothing_that_is_too_late(
       }
     }
   }
+
+  if triage(before, now, policy) returns first and triage(after, now, policy) returns second {
+    prove second.assessments.size == first.assessments.size
+      and every at, each in first.assessments { second.assessments[at].exposure == each.exposure }
+
+    // A change that's already made rules out every reference that a later one would.
+    prove every each in first.assessments {
+      if each.verdict is :reject(:too_late_for_dark) {
+        every dark in after.darks {
+          not dark_serves(dark, each.exposure, after.log, policy.dark_tolerance)
+        }
+      }
+    }
+
+    prove every each in first.assessments {
+      if each.verdict is :reject(:too_late_for_flat) {
+        every flat in after.flats { not flat_serves(flat, each.exposure, after.log) }
+      }
+    }
+  }
 }

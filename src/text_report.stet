@@ -26,6 +26,7 @@ fn exposures_table(assessments: [Assessment], limits: Limits) -> Text {
       :reject(:poor(flaw)) => ("reject", flaw_note(flaw, each, limits))
       :reject(:too_late_for_dark) => ("reject", "good, but it's too late to take its dark")
       :reject(:too_late_for_flat) => ("reject", "good, but it's too late to take its flat")
+      :reject(:no_time_for_dark(deadline)) => ("reject", no_time_note(deadline))
     }
 
     rows.push([each.exposure.id, verdict, each.dark?.id else "-", each.flat?.id else "-", note])
@@ -38,6 +39,11 @@ fn exposures_table(assessments: [Assessment], limits: Limits) -> Text {
 fn comparison_note(assessment: Assessment) -> Text {
   if assessment.benchmark is some(benchmark) and benchmark.drawn_from > 2 { return "" }
   "too few like it to compare"
+}
+
+fn no_time_note(deadline: Moment) -> Text {
+  planned = time.Timestamp.of(deadline)
+  "good, but no time for its dark unless the change planned for {planned} is put off"
 }
 
 // Gives the exposure's own figure, and the fixed limit or the benchmark that it fell short of.

@@ -190,11 +190,11 @@ pub fn triage(records: Records, now: Moment, policy: Policy = Policy {}) -> Repo
     every each in result.assessments { is_deserved(each, records.log, policy, now) }
   }
 
-  // Its owner may delete an exposure that's too late, so nothing could have saved it: no reference
+  // If an exposure is rejected for want of a reference, none could save it as the log stands: none
   // that's on record, and none that's begun from now on.
   claim if succeeds {
     every each in result.assessments {
-      (if each.verdict is :reject(:too_late_for_dark) {
+      (if each.verdict is :reject(:too_late_for_dark | :no_time_for_dark(_)) {
         every dark: Dark {
           if records.darks.has(dark) or dark.span.start >= now {
             not dark_serves(dark, each.exposure, records.log, policy.dark_tolerance)

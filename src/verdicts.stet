@@ -1,7 +1,7 @@
 // Decides what becomes of one exposure.
 import ./calibration { Tolerance, best_dark, best_flat }
-import ./equipment { Change, can_still_take, is_unchanged }
-import ./frames { Dark, Exposure, Flat, Length }
+import ./equipment { Change, has_changed, is_unchanged, period_at }
+import ./frames { Dark, Exposure, Flat }
 import ./quality { Benchmark, Flaw, Limits, flaw_of, is_first_flaw }
 
 // Everything that's known about one telescope. Each list may be in any order.
@@ -19,8 +19,9 @@ pub type Verdict = keep | awaiting_calibration | reject(Reason)
 pub type Reason =
   | interrupted  // The equipment changed while the shutter was open.
   | poor(Flaw)
-  | too_late_for_dark  // It has no dark, and the camera has changed, or will before one is done.
+  | too_late_for_dark  // It has no dark, and the camera has changed since.
   | too_late_for_flat  // It has no flat, and the optics or the camera have changed since.
+  | no_time_for_dark(deadline: Moment)  // Only a planned change to the camera is in the way.
 
 // An exposure is matched with references whatever its verdict, in case its owner overrules that.
 pub data Assessment {
@@ -42,12 +43,9 @@ pub spec fn is_good(
     and is_first_flaw(none, exposure, benchmark, policy.quality)
 }
 
-// The camera has changed since the exposure, or will before a dark that's begun now is finished.
 spec fn is_too_late_for_dark(exposure: Exposure, log: [Change], now: Moment) -> Bool {
   any change in log {
-    change.part is :camera
-      and exposure.span.start < change.time
-      and change.time.micros() < now.micros() + exposure.span.length.units
+    change.part is :camera and exposure.span.start < change.time <= now
   }
 }
 
@@ -55,6 +53,21 @@ spec fn is_too_late_for_flat(exposure: Exposure, log: [Change], now: Moment) -> 
   any change in log {
     change.part is not :other and exposure.span.start < change.time <= now
   }
+}
+
+// The camera is to be changed before a dark that's begun now would be finished.
+spec fn has_no_time_for_dark(exposure: Exposure, log: [Change], now: Moment) -> Bool {
+  any change in log {
+    change.part is :camera
+      and now < change.time
+      and change.time.micros() < now.micros() + exposure.span.length.units
+  }
+}
+
+spec fn is_next_camera_change(time: Moment, log: [Change], now: Moment) -> Bool {
+  time > now
+    and (any change in log { change.part is :camera and change.time == time })
+    and not (any change in log { change.part is :camera and now < change.time < time })
 }
 
 // What has to be true of an exposure to be given each verdict. No two of these can hold at once.
@@ -69,19 +82,21 @@ pub spec fn is_deserved(
   good = is_good(exposure, benchmark, log, policy)
   missed_dark = dark is none and is_too_late_for_dark(exposure, log, now)
   missed_flat = flat is none and is_too_late_for_flat(exposure, log, now)
+  no_time = dark is none and has_no_time_for_dark(exposure, log, now)
   match verdict {
     :keep => good and dark is not none and flat is not none
     :awaiting_calibration =>
-      good and (dark is none or flat is none) and not missed_dark and not missed_flat
+      good and (dark is none or flat is none) and not (missed_dark or missed_flat or no_time)
     :reject(:interrupted) => not whole
     :reject(:poor(flaw)) => whole and is_first_flaw(flaw, exposure, benchmark, policy.quality)
     :reject(:too_late_for_dark) => good and missed_dark
     :reject(:too_late_for_flat) => good and not missed_dark and missed_flat
+    :reject(:no_time_for_dark(deadline)) => good
+      and not (missed_dark or missed_flat)
+      and no_time
+      and is_next_camera_change(deadline, log, now)
   }
 }
-
-// A dark is as long as its exposure, but a flat of any length will do.
-const shortest_flat: Length = 0.000001
 
 pub fn assess(
   exposure: Exposure,
@@ -103,11 +118,14 @@ pub fn assess(
     :reject(:interrupted)
   } else if flaw_of(exposure, benchmark, policy.quality) is some(flaw) {
     :reject(:poor(flaw))
-  } else if dark is none and not can_still_take(span.length, span.start, now, :darks, records.log) {
+  } else if dark is none and has_changed(span.start, now, :darks, records.log) {
     :reject(:too_late_for_dark)
-  } else if flat is none
-      and not can_still_take(shortest_flat, span.start, now, :flats, records.log) {
+  } else if flat is none and has_changed(span.start, now, :flats, records.log) {
     :reject(:too_late_for_flat)
+  } else if dark is none
+      and period_at(now, :darks, records.log).until is some(deadline)
+      and deadline - now < span.length.units * 1us {
+    :reject(:no_time_for_dark(deadline))
   } else if dark is none or flat is none {
     :awaiting_calibration
   } else {

@@ -43,11 +43,21 @@ test "a change that's only planned leaves time to take references" {
 }
 
 test "a dark has to be finished by a planned change to the camera" {
-  expect verdict(light(0), [], [], [change(601, :camera)]) == :reject(:too_late_for_dark)
+  expect verdict(light(0), [], [], [change(601, :camera)])
+    == :reject(:no_time_for_dark(minute(601)))
   expect verdict(light(0, length: 300.000001), [], [], [change(605, :camera)])
-    == :reject(:too_late_for_dark)
+    == :reject(:no_time_for_dark(minute(605)))
   expect verdict(light(0), [], [], [change(601, each(Part.optics, Part.other))])
     == :awaiting_calibration
+}
+
+test "a change that's already made, even just now, is the reason ahead of one that's planned" {
+  planned = Change { time: minute(600) + 1us, part: :camera }
+  at = each(5, 600)
+  expect verdict(light(0), [], [], [planned, change(at, :camera)]) == :reject(:too_late_for_dark)
+  expect verdict(light(0), [], [], [planned, change(at, :optics)]) == :reject(:too_late_for_flat)
+  expect verdict(light(0), [], [], [planned, change(at, :other)])
+    == :reject(:no_time_for_dark(planned.time))
 }
 
 test "a flat can be short, so any time before a planned change will do" {
