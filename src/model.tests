@@ -275,6 +275,7 @@ test "a good exposure's reason says whether dropping the plans would save it" (
     for at, each in triage(night, minute(now_minute), policy).assessments {
       is_saved = unplanned[at].verdict is :keep | :awaiting_calibration
       if each.verdict is :reject(:too_late_for_dark | :too_late_for_flat) { expect not is_saved }
+      if each.verdict is :reject(:no_time_for_dark(_)) { expect is_saved }
     }
   }
 }

@@ -164,3 +164,20 @@ pub proof fn dropping_plans_saves_nothing_that_is_too_late(
     }
   }
 }
+
+pub proof fn dropping_plans_saves_all_that_has_no_time(
+  before: Records,
+  after: Records,
+  now: Moment,
+  policy: Policy,
+) {
+  require only_drops_plans(before, after, now)
+
+  claim if triage(before, now, policy) returns first and triage(after, now, policy) returns second {
+    every at, each in first.assessments {
+      if each.verdict is :reject(:no_time_for_dark(_)) {
+        second.assessments[at].verdict is :keep | :awaiting_calibration
+      }
+    }
+  }
+}
