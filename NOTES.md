@@ -3,6 +3,10 @@
 SPEC.md's "evenly lit reference" is called a *flat* here, and its dark reference a *dark*.
 
 ## Open questions
+- **What if an exposure has no time for its dark, but would be found poor without the plans?** That
+  can happen if a plan would cut short an unfinished, comparable exposure, which would otherwise raise
+  the benchmark. Rule 11 forbids "no time", so it's called too late for its dark, though no change has
+  been made. Should it have a reason of its own?
 - **What is a good exposure whose missing reference can no longer be taken?** If the optics have
   changed since, no new flat can serve it, so it would wait forever. It's rejected, with a reason
   that says so. If an old reference turns up and is added, it's kept.
@@ -28,10 +32,11 @@ SPEC.md's "evenly lit reference" is called a *flat* here, and its dark reference
 5. A kept exposure has both references, and a good exposure that has both is kept.
 6. An exposure is never rejected for its quality while a comparable one that's no better passes.
 7. If I take the references on the list, nothing is left waiting. It lists only what's waited for.
-8. An exposure is rejected as too late only if no reference that I could still take would serve it,
+8. An exposure is rejected for want of a reference only if none that I could still take would serve it,
    as the log stands. The list never asks for a dark that can't be finished by its deadline.
 9. An exposure that misses a fixed limit never gets another one rejected.
 10. An exposure is called too late only if putting off every planned change wouldn't save it.
+11. One that has no time for its dark would wait, or be kept, if the planned changes were dropped.
 
 ## Other rules
 - A change at the instant when an image starts is before it, and one at the instant when it ends is

@@ -73,7 +73,8 @@ master. A change's `part` is one of these:
   any planned change, it's awaiting calibration. Otherwise it's rejected. It's *too late* for its
   dark, or else for its flat, if a change that's already made rules that out. If only a planned
   change to the camera is in the way, it has *no time* for its dark (`no_time_for_dark` in JSON), and
-  the note names the first such change. Put that off in the log, and run the command again.
+  the note names the first such change. Put that off in the log, and run the command again. But if
+  it would then be found poor, beside an exposure that isn't finished yet, it's called too late.
 
 ## The library
 
@@ -114,8 +115,10 @@ are proved of every report, whatever the limits are:
 - **Verdicts.** Each exposure has one verdict, and it and its reason are those that the rules above
   give. So it's kept exactly when it's good and both references exist, and it waits exactly when it's
   good, lacks a reference, and there's time for each one that it lacks.
-- **Too late.** If an exposure is rejected as too late for a dark or a flat, none that's on record
-  can serve it, and nor could any that's begun from now on.
+- **Too late, or no time.** If an exposure is rejected for want of a dark or a flat, then as the log
+  stands, none that's on record can serve it, and nor could any that's begun from now on. If every
+  planned change were dropped, one that's too late would still be rejected, and one that has no time
+  for its dark would wait or be kept. The time in its reason is the first planned camera change.
 - **Seconds.** Kept, rejected and waiting seconds are each the length of the exposures with that
   verdict, and add up exactly to the length of them all.
 - **The list.** It asks for every reference that an exposure waits for, and names only exposures that
@@ -125,11 +128,12 @@ are proved of every report, whatever the limits are:
   next report keeps all that waited or was kept, and nothing waits. A dark may miss its temperature
   by a quarter of the tolerance, rounded down to a tenth of a degree.
 
-The claims are on `triage` in src/triage.stet, and the last is in src/proved.stet. They stop here:
+The claims are on `triage` in src/triage.stet, but those that compare two reports are in
+src/proved.stet. They stop here:
 
 - They believe the records. A change that wasn't logged is unknown to them, and a planned one is
-  taken to happen on time. So before you delete an exposure that's too late, consider whether a
-  planned change could be put off, or an older reference added.
+  taken to happen on time. So before you delete an exposure that's too late, consider whether an
+  older reference could be added.
 - There's time for each listed reference alone, and not always for all of them in a row. A flat has
   no set length, so any time before its deadline counts as enough.
 - They begin with the values that `triage` is given, and end with the report that it returns. They

@@ -182,6 +182,10 @@ fn expected_verdict(exposure: Exposure, night: Records, policy: Policy) -> Verdi
   if lacks_dark and not dark_could_help { return :reject(:too_late_for_dark) }
   if lacks_flat and not flat_helps { return :reject(:too_late_for_flat) }
   if lacks_dark and not dark_helps {
+    if expected_verdict(exposure, without_plans(night), policy) is :reject(_) {
+      return :reject(:too_late_for_dark)
+    }
+
     planned = night.log.filter(change => change.part is :camera and change.time > now)
     return :reject(:no_time_for_dark(planned.map(change => change.time).sorted()[0]))
   }
@@ -190,7 +194,7 @@ fn expected_verdict(exposure: Exposure, night: Records, policy: Policy) -> Verdi
 }
 
 test "verdicts, benchmarks and references match the model" (seed: u64, policy_seed: u64) {
-  night = make_night(seed)
+  night = each(make_night(seed), make_last_minutes(seed))
   policy = make_policy(policy_seed)
   report = triage(night, minute(now_minute), policy)
   expect report.assessments.map(each => each.verdict)

@@ -3,8 +3,8 @@
 import ./calibration { Tolerance, dark_serves, flat_serves }
 import ./frames { Span }
 import ./requests { Request, has_true_deadline, lists_all_that_is_lacked }
-import ./triage { triage }
-import ./verdicts { Assessment, Policy, Records, is_deserved }
+import ./triage { benchmark_without_plans, triage }
+import ./verdicts { Assessment, Policy, Records, Verdict, is_deserved }
 
 spec fn is_in_time(span: Span, request: Request, now: Moment) -> Bool {
   span.start >= now and if request.deadline is some(deadline) { span.end() <= deadline }
@@ -97,7 +97,8 @@ proof fn taken_references_serve(
   now: Moment,
 ) {
   require every each in assessments {
-    is_deserved(each, after.log, policy, now) and each.exposure.span.start <= now
+    without_plans = benchmark_without_plans(each.exposure, after, policy, now)
+    is_deserved(each, without_plans, after.log, policy, now) and each.exposure.span.start <= now
   }
 
   require lists_all_that_is_lacked(listed, assessments, policy.dark_tolerance)
@@ -128,7 +129,7 @@ spec fn only_drops_plans(before: Records, after: Records, now: Moment) -> Bool {
     and after.log == before.log.filter(change => change.time <= now)
 }
 
-pub proof fn dropping_plans_saves_nothing_that_is_too_late(
+pub proof fn dropping_plans_bears_out_each_reason(
   before: Records,
   after: Records,
   now: Moment,
@@ -138,46 +139,57 @@ pub proof fn dropping_plans_saves_nothing_that_is_too_late(
 
   claim if triage(before, now, policy) returns first and triage(after, now, policy) returns second {
     every at, each in first.assessments {
-      if each.verdict is :reject(:too_late_for_dark | :too_late_for_flat) {
-        second.assessments[at].verdict is :reject(_)
-      }
+      is_borne_out(each.verdict, second.assessments[at].verdict)
     }
   }
 
   if triage(before, now, policy) returns first and triage(after, now, policy) returns second {
     prove second.assessments.size == first.assessments.size
-      and every at, each in first.assessments { second.assessments[at].exposure == each.exposure }
-
-    // A change that's already made rules out every reference that a later one would.
-    prove every each in first.assessments {
-      if each.verdict is :reject(:too_late_for_dark) {
-        every dark in after.darks {
-          not dark_serves(dark, each.exposure, after.log, policy.dark_tolerance)
-        }
+      and every at, each in first.assessments {
+        second.assessments[at].exposure == each.exposure
+          and second.assessments[at].benchmark
+            == benchmark_without_plans(each.exposure, before, policy, now)
       }
-    }
 
-    prove every each in first.assessments {
-      if each.verdict is :reject(:too_late_for_flat) {
-        every flat in after.flats { not flat_serves(flat, each.exposure, after.log) }
-      }
+    prove every at, each in first.assessments {
+      is_borne_out(each.verdict, second.assessments[at].verdict)
+    } by {
+      reason_is_borne_out(each, second.assessments[at], before, after, now, policy)
     }
   }
 }
 
-pub proof fn dropping_plans_saves_all_that_has_no_time(
+// Without the plans, what was too late is still rejected, and what had no time waits or is kept.
+spec fn is_borne_out(verdict: Verdict, without_plans: Verdict) -> Bool {
+  match verdict {
+    :reject(:too_late_for_dark | :too_late_for_flat) => without_plans is :reject(_)
+    :reject(:no_time_for_dark(_)) => without_plans is :keep | :awaiting_calibration
+    else => true
+  }
+}
+
+// Its verdict is deserved, and it has each kind of reference just if one on record serves it.
+spec fn is_sound(each: Assessment, records: Records, now: Moment, policy: Policy) -> Bool {
+  without_plans = benchmark_without_plans(each.exposure, records, policy, now)
+  is_deserved(each, without_plans, records.log, policy, now)
+    and (each.flat is not none)
+      == (any flat in records.flats { flat_serves(flat, each.exposure, records.log) })
+    and (each.dark is not none) == (any dark in records.darks {
+      dark_serves(dark, each.exposure, records.log, policy.dark_tolerance)
+    })
+}
+
+proof fn reason_is_borne_out(
+  first: Assessment,
+  second: Assessment,
   before: Records,
   after: Records,
   now: Moment,
   policy: Policy,
 ) {
-  require only_drops_plans(before, after, now)
+  require only_drops_plans(before, after, now), first.exposure == second.exposure
+  require is_sound(first, before, now, policy), is_sound(second, after, now, policy)
+  require second.benchmark == benchmark_without_plans(first.exposure, before, policy, now)
 
-  claim if triage(before, now, policy) returns first and triage(after, now, policy) returns second {
-    every at, each in first.assessments {
-      if each.verdict is :reject(:no_time_for_dark(_)) {
-        second.assessments[at].verdict is :keep | :awaiting_calibration
-      }
-    }
-  }
+  claim is_borne_out(first.verdict, second.verdict)
 }

@@ -19,7 +19,7 @@ pub type Verdict = keep | awaiting_calibration | reject(Reason)
 pub type Reason =
   | interrupted  // The equipment changed while the shutter was open.
   | poor(Flaw)
-  | too_late_for_dark  // It has no dark, and the camera has changed since.
+  | too_late_for_dark  // It has no dark, the camera changes first, and no delay would save it.
   | too_late_for_flat  // It has no flat, and the optics or the camera have changed since.
   | no_time_for_dark(deadline: Moment)  // Only a planned change to the camera is in the way.
 
@@ -73,6 +73,7 @@ spec fn is_next_camera_change(time: Moment, log: [Change], now: Moment) -> Bool 
 // What has to be true of an exposure to be given each verdict. No two of these can hold at once.
 pub spec fn is_deserved(
   assessment: Assessment,
+  without_plans: Benchmark?,
   log: [Change],
   policy: Policy,
   now: Moment,
@@ -82,25 +83,27 @@ pub spec fn is_deserved(
   good = is_good(exposure, benchmark, log, policy)
   missed_dark = dark is none and is_too_late_for_dark(exposure, log, now)
   missed_flat = flat is none and is_too_late_for_flat(exposure, log, now)
-  no_time = dark is none and has_no_time_for_dark(exposure, log, now)
+  no_time =
+    dark is none and has_no_time_for_dark(exposure, log, now) and not (missed_dark or missed_flat)
+  stays_good = is_good(exposure, without_plans, log, policy)
   match verdict {
     :keep => good and dark is not none and flat is not none
     :awaiting_calibration =>
       good and (dark is none or flat is none) and not (missed_dark or missed_flat or no_time)
     :reject(:interrupted) => not whole
     :reject(:poor(flaw)) => whole and is_first_flaw(flaw, exposure, benchmark, policy.quality)
-    :reject(:too_late_for_dark) => good and missed_dark
+    :reject(:too_late_for_dark) => good and (missed_dark or (no_time and not stays_good))
     :reject(:too_late_for_flat) => good and not missed_dark and missed_flat
-    :reject(:no_time_for_dark(deadline)) => good
-      and not (missed_dark or missed_flat)
-      and no_time
-      and is_next_camera_change(deadline, log, now)
+    :reject(:no_time_for_dark(deadline)) =>
+      good and no_time and stays_good and is_next_camera_change(deadline, log, now)
   }
 }
 
+// `without_plans` is the benchmark that the exposure would have if no change were planned.
 pub fn assess(
   exposure: Exposure,
   benchmark: Benchmark?,
+  without_plans: Benchmark?,
   records: Records,
   policy: Policy,
   now: Moment,
@@ -109,7 +112,7 @@ pub fn assess(
     == (is_good(exposure, benchmark, records.log, policy)
       and result.dark is not none
       and result.flat is not none)
-  claim is_deserved(result, records.log, policy, now)
+  claim is_deserved(result, without_plans, records.log, policy, now)
 
   dark = best_dark(exposure, records.darks, records.log, policy.dark_tolerance)
   flat = best_flat(exposure, records.flats, records.log)
@@ -125,7 +128,8 @@ pub fn assess(
   } else if dark is none
       and period_at(now, :darks, records.log).until is some(deadline)
       and deadline - now < span.length.units * 1us {
-    :reject(:no_time_for_dark(deadline))
+    would_pass = flaw_of(exposure, without_plans, policy.quality) is none
+    :reject(if would_pass { :no_time_for_dark(deadline) } else { :too_late_for_dark })
   } else if dark is none or flat is none {
     :awaiting_calibration
   } else {

@@ -4,7 +4,7 @@ import ./samples { change, dark_at, flat_at, light, minute }
 // The verdict at minute 600 on an exposure that's compared with no others.
 fn verdict(exposure: Exposure, darks: [Dark], flats: [Flat], log: [Change] = []) -> Verdict {
   records = Records { exposures: [exposure], darks, flats, log }
-  assess(exposure, none, records, Policy {}, minute(600)).verdict
+  assess(exposure, none, none, records, Policy {}, minute(600)).verdict
 }
 
 test "a good exposure is kept with both references, and waits without either" {
@@ -15,8 +15,14 @@ test "a good exposure is kept with both references, and waits without either" {
 
 test "a poor exposure doesn't wait for references, but is told of those that it has" {
   poor = light(0, stars: 0)
-  found =
-    assess(poor, none, Records { exposures: [poor], darks: [dark_at(9)] }, Policy {}, minute(600))
+  found = assess(
+    poor,
+    none,
+    none,
+    Records { exposures: [poor], darks: [dark_at(9)] },
+    Policy {},
+    minute(600),
+  )
   expect found.verdict == :reject(:poor(:no_stars))
   expect found.dark == dark_at(9) and found.flat is none
 }
