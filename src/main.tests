@@ -212,3 +212,34 @@ test "an exposure that only a plan stands in the way of isn't called too late" w
       """
   })
 }
+
+test "a column called OBJECT keeps a galaxy from being compared with a nebula" with scenarios {
+  night = """
+    id,time,seconds,filter,OBJECT,temperature,stars,fwhm
+    n1,2027-01-06T01:00:00Z,300,Ha,M42,-10,2000,2.2
+    n2,2027-01-06T02:00:00Z,300,Ha,M42,-10,2000,2.2
+    n3,2027-01-06T03:00:00Z,300,Ha,M42,-10,2000,2.2
+    g1,2027-01-06T04:00:00Z,300,Ha,M51,-10,300,2.2
+    g2,2027-01-06T05:00:00Z,300,Ha,M51,-10,300,2.2
+    g3,2027-01-06T06:00:00Z,300,Ha,M51,-10,300,2.2
+    """
+
+  scenarios.run(main, autostart: false, () => {
+    expect report_for(night) == """
+      exposure  verdict  dark  flat  note
+      n1        keep     d     f
+      n2        keep     d     f
+      n3        keep     d     f
+      g1        keep     d     f
+      g2        keep     d     f
+      g3        keep     d     f
+
+      kept      1800 s
+      rejected     0 s
+      waiting      0 s
+      total     1800 s
+
+      No references to take.
+      """
+  })
+}
