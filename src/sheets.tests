@@ -34,6 +34,42 @@ test "columns may be in any order and any case, and others are ignored" {
   ]
 }
 
+type Target = blank | galaxy | nebula
+
+fn Target.cell(self) -> Text {
+  if self is :blank { "" } else { @name }
+}
+
+// Each bit of `capitals` says whether one letter is a capital.
+fn in_any_case(word: Str, capitals: u8) -> Text {
+  List
+    .filled_by(word.size, at => {
+      letter = word[at..at + 1]
+      if ((capitals >> at) & 1) == 1 { letter.upper_ascii() } else { letter.lower_ascii() }
+    })
+    .join("")
+}
+
+test "the target is in the column called target, or else object, or else is blank" (
+  rows: List<(Target, Target)>,
+  capitals: u8,
+) {
+  for first in ["target", "object", "moon"] {
+    for last in ["target", "object", "objctra"].filter(name => name != first) {
+      var text = "{in_any_case(first, capitals)},{header.trim()}, {in_any_case(last, capitals)}\n"
+      for (left, right) in rows {
+        text.add("{left.cell()},a,2027-01-07T00:00:00Z,300,Ha,-10,800,2,{right.cell()}\n")
+      }
+
+      expect read_exposures(text).map(exposure => exposure.target) == match (first, last) {
+        ("target", _) | ("object", "objctra") => rows.map(row => row.0.cell())
+        (_, "target" | "object") => rows.map(row => row.1.cell())
+        else => rows.map(_ => Target.blank.cell())
+      }
+    }
+  }
+}
+
 test "a blank, 0 or NaN is no measurement" {
   expect read_one("a,2027-01-07T00:00:00Z,300,Ha,-10,0,{each("", "0", "NaN")}").fwhm is none
   expect read_one(
