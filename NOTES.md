@@ -10,10 +10,6 @@ SPEC.md's "evenly lit reference" is called a *flat* here, and its dark reference
 - **What is a good exposure whose missing reference can no longer be taken?** If the optics have
   changed since, no new flat can serve it, so it would wait forever. It's rejected, with a reason
   that says so. If an old reference turns up and is added, it's kept.
-- **Is the same filter and setup enough to make exposures comparable?** A galaxy field has far fewer
-  stars than a nebula, and a short exposure fewer than a long one. So the target and the length have
-  to match too. Without a column called `target`, as when it's called `object`, all count as one
-  target and a galaxy's exposures may be rejected. Should the column be required?
 - **When should a report warn that there was too little to compare?** The text does for a group of two
   or fewer, and the JSON never does. Nor is there a warning if a larger group has only two with enough
   stars, though neither of them can then be found blurred by comparison.
@@ -47,7 +43,8 @@ SPEC.md's "evenly lit reference" is called a *flat* here, and its dark reference
 - The whole input is refused if two images share an id, or one starts later than now. The library
   refuses nothing else.
 - Filters and targets match only if they're spelled alike, case included, since R and r are different
-  filters. A blank one is a name like any other.
+  filters. A blank one is a name like any other, so a blank `target` is used even if there's an `object`.
+- Comparable exposures share their target and length too, since each changes how many stars there are.
 - A comparison reaches across nights, so adding exposures can change the verdict on earlier ones.
 - An exposure with no stars, or an FWHM that's blank, 0 or NaN, is rejected and sets no benchmark.
 - An exposure that's exactly at a limit passes. Of two equally near references, the lower id is used.

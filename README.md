@@ -36,13 +36,16 @@ Leave out `--now` to use the clock. `--json` prints for a script, and `--help` l
 you can move. It exits with 1 for a mistake in the data, 2 for a wrong option or an unreadable file,
 and 3 if output was lost.
 
-Each file is CSV with a header line. Columns may be in any order, and others are ignored.
+Each file is CSV with a header line. Columns may be in any order and any case, and others are ignored.
 
 | File | Columns |
 |-|-|
 | exposures | `id`, `time`, `seconds`, `filter`, `temperature` (°C), `stars`, `fwhm`, and optionally `target` |
 | references | `id`, `kind` (`dark` or `flat`), `time`, `seconds`, `filter` (for a flat), `temperature` (for a dark) |
 | changes | `time`, `part` |
+
+If there's no `target` column, one called `object` is read in its place. **With neither, all exposures
+count as one target,** so a galaxy's may be rejected for having fewer stars than a nebula's.
 
 An image's `time` is when it started, with `Z` or an offset, and `seconds` is the length that you
 asked the camera for. `fwhm` is the stars' width, in any one unit. A reference is usually a stacked

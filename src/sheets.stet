@@ -57,6 +57,12 @@ pub Mistake is Shown {
 
 pub fn read_exposures(text: Str) -> List<Exposure> {
   var exposures = List<Exposure>(), sheet = open<ExposureRow>(text)
+
+  // FITS headers call the target the object.
+  if not sheet.names.has("target") {
+    sheet.rename_columns(name => if name == "object" { "target" } else { name })
+  }
+
   while sheet.next() {
     row = sheet.decode<ExposureRow>(row_options)
     exposures.push(Exposure {
