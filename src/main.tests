@@ -243,3 +243,80 @@ test "a column called OBJECT keeps a galaxy from being compared with a nebula" w
       """
   })
 }
+
+test "a group of four is too few to compare if only two have enough stars" with scenarios {
+  night = """
+    id,time,seconds,filter,object,target,temperature,stars,fwhm
+    a,2027-01-06T01:00:00Z,300,Ha,one,,-10,800,2.1
+    b,2027-01-06T02:00:00Z,300,Ha,two,,-10,790,6
+    c,2027-01-06T03:00:00Z,300,Ha,three,,-10,100,2.2
+    e,2027-01-06T04:00:00Z,300,Ha,four,,-10,90,2.2
+    """
+
+  scenarios.run(main, autostart: false, () => {
+    expect report_for(night) == """
+      exposure  verdict  dark  flat  note
+      a         keep     d     f     too few like it to compare
+      b         keep     d     f     too few like it to compare
+      c         reject   d     f     few stars: 100, benchmark 790
+      e         reject   d     f     few stars: 90, benchmark 790
+
+      kept       600 s
+      rejected   600 s
+      waiting      0 s
+      total     1200 s
+
+      No references to take.
+      """
+  })
+}
+
+test "JSON warns of too few to compare, as the limit on stars leaves them" with scenarios {
+  night = """
+    id,time,seconds,filter,target,temperature,stars,fwhm
+    a,2027-01-06T01:00:00Z,300,Ha,M51,-10,19,2
+    b,2027-01-06T02:00:00Z,300,Ha,M51,-10,20,2
+    c,2027-01-06T03:00:00Z,300,Ha,M51,-10,21,2
+    o,2027-01-06T04:00:00Z,300,OIII,M51,-10,20,2
+    """
+
+  scenarios.run(main, autostart: false, () => {
+    expect report_for(night, "--json")
+      == [
+        `{"exposures":[{"id":"a","verdict":"reject","reason":"few_stars","dark":"d","flat":"f"},`,
+        `{"id":"b","verdict":"keep","dark":"d","flat":"f","too_few_to_compare":true},`,
+        `{"id":"c","verdict":"keep","dark":"d","flat":"f","too_few_to_compare":true},`,
+        `{"id":"o","verdict":"awaiting_calibration","dark":"d","too_few_to_compare":true}],`,
+        `"seconds":{"kept":600.000000,"rejected":300.000000,"waiting":300.000000,"total":1200.000000},`,
+        `"references_to_take":[`,
+        `{"kind":"flat","filter":"OIII","exposures":["o"]}]}`,
+      ].join("")
+    expect report_for(night, "--json --min-stars 0")
+      == [
+        `{"exposures":[{"id":"a","verdict":"keep","dark":"d","flat":"f"},`,
+        `{"id":"b","verdict":"keep","dark":"d","flat":"f"},`,
+        `{"id":"c","verdict":"keep","dark":"d","flat":"f"},`,
+        `{"id":"o","verdict":"awaiting_calibration","dark":"d","too_few_to_compare":true}],`,
+        `"seconds":{"kept":900.000000,"rejected":0.000000,"waiting":300.000000,"total":1200.000000},`,
+        `"references_to_take":[`,
+        `{"kind":"flat","filter":"OIII","exposures":["o"]}]}`,
+      ].join("")
+  })
+}
+
+test "JSON tells no time from too late, and warns on no rejected exposure" with scenarios {
+  scenarios.run(main, autostart: false, () => {
+    expect report_before_plans("--json")
+      == [
+        `{"exposures":[{"id":"old-camera","verdict":"reject","reason":"too_late_for_dark"},`,
+        `{"id":"old-optics","verdict":"reject","reason":"too_late_for_flat"},`,
+        `{"id":"long","verdict":"reject","reason":"no_time_for_dark","flat":"f"},`,
+        `{"id":"long-oiii","verdict":"reject","reason":"no_time_for_dark"},`,
+        `{"id":"short","verdict":"awaiting_calibration","flat":"f","too_few_to_compare":true}],`,
+        `"seconds":{"kept":0.000000,"rejected":1200.000000,"waiting":120.000000,"total":1320.000000},`,
+        `"references_to_take":[`,
+        `{"kind":"dark","seconds":120.000000,"temperature":-10.0,`,
+        `"before":"2027-01-06T15:02:00Z","exposures":["short"]}]}`,
+      ].join("")
+  })
+}
