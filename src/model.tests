@@ -1,13 +1,16 @@
 // Checks `triage` on generated nights, against a slow model that's written from README.md's words
 // and calls none of the library's rules.
+import json
 import random
 import sim
 import ./calibration { Tolerance }
 import ./equipment { Change, Part }
 import ./frames { Celsius, Dark, Exposure, Flat, Fwhm, Length, Span }
+import ./json_report
 import ./quality { Benchmark, Flaw, FwhmPercent, Limits, StarPercent }
 import ./requests { Request }
 import ./samples { minute }
+import ./text_report
 import ./triage { triage }
 import ./verdicts { Policy, Records, Verdict }
 
@@ -123,8 +126,9 @@ fn quarter_down<T: Copy>(best_first: [T]) -> T {
   best_first[passed]
 }
 
-fn expected_benchmark(exposure: Exposure, night: Records, limits: Limits) -> Benchmark? {
-  group = night.exposures.filter(other => {
+// The comparable exposures that were measured, and are within the fixed limits.
+fn expected_group(exposure: Exposure, night: Records, limits: Limits) -> List<Exposure> {
+  night.exposures.filter(other => {
     (other.filter, other.target, other.span.length)
         == (exposure.filter, exposure.target, exposure.span.length)
       and same_side(other.span, exposure.span, Part.all, night.log)
@@ -133,7 +137,10 @@ fn expected_benchmark(exposure: Exposure, night: Records, limits: Limits) -> Ben
       and other.fwhm is some(fwhm)
       and fwhm <= (limits.max_fwhm else fwhm)
   })
+}
 
+fn expected_benchmark(exposure: Exposure, night: Records, limits: Limits) -> Benchmark? {
+  group = expected_group(exposure, night, limits)
   if group.is_empty() { return none }
   stars = quarter_down(group.map(other => other.stars).sorted().reversed())
   clear = group.filter(other => other.stars >= fewest_stars(stars, limits))
@@ -213,6 +220,31 @@ test "verdicts, benchmarks and references match the model" (seed: u64, policy_se
         .sorted_by(dark => (dark.span.start.seconds() - start).abs())
         .sorted_by(dark => (dark.temperature - exposure.temperature).abs())
         .first()
+  }
+}
+
+fn expected_warning(exposure: Exposure, night: Records, policy: Policy) -> Bool {
+  if expected_verdict(exposure, night, policy) is :reject(_) { return false }
+  limits = policy.quality
+  good = expected_benchmark(exposure, night, limits) else panic("it's in its own group")
+  fewest = fewest_stars(good.stars, limits)
+  expected_group(exposure, night, limits).count(other => other.stars >= fewest) <= 2
+}
+
+test "each report warns just where two or fewer had a say in the FWHM" (
+  seed: u64,
+  policy_seed: u64,
+) {
+  night = make_night(seed)
+  policy = make_policy(policy_seed)
+  report = triage(night, minute(now_minute), policy)
+  lines = text_report.render(report).lines()
+  document = json.parse(json_report.render(report))
+  for at, exposure in night.exposures {
+    warns = expected_warning(exposure, night, policy)
+    expect lines[at + 1].ends_with("too few like it to compare") == warns
+    expect document.at("exposures").item(at).at("too_few_to_compare").opt_bool()
+      == if warns { some(true) } else { none }
   }
 }
 
