@@ -10,9 +10,6 @@ SPEC.md's "evenly lit reference" is called a *flat* here, and its dark reference
 - **What is a good exposure whose missing reference can no longer be taken?** If the optics have
   changed since, no new flat can serve it, so it would wait forever. It's rejected, with a reason
   that says so. If an old reference turns up and is added, it's kept.
-- **When should a report warn that there was too little to compare?** The text does for a group of two
-  or fewer, and the JSON never does. Nor is there a warning if a larger group has only two with enough
-  stars, though neither of them can then be found blurred by comparison.
 - **Should exposures that overlap in time be refused?** Only ids are checked, so one that's listed
   again under another name counts twice. An image that hasn't finished yet is accepted too.
 - **How bad is too bad?** The spec gives no numbers. The defaults are half of the benchmark's stars,
@@ -33,6 +30,7 @@ SPEC.md's "evenly lit reference" is called a *flat* here, and its dark reference
 9. An exposure that misses a fixed limit never gets another one rejected.
 10. An exposure is called too late only if putting off every planned change wouldn't save it.
 11. One that has no time for its dark would wait, or be kept, if the planned changes were dropped.
+12. The text and the JSON warn of too few to compare on the same exposures.
 
 ## Other rules
 - A change at the instant when an image starts is before it, and one at the instant when it ends is

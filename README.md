@@ -69,7 +69,9 @@ master. A change's `part` is one of these:
 - **`--min-stars` is 20 by default,** since on a cloudy night hot pixels can pass for sharp stars and
   get the clear exposures rejected as blurred. Raise it for a camera with more hot pixels, and lower
   it for a sparse field. Exactly 20 passes, and `--min-stars 0` turns it off.
-- **Its flat** is the nearest in time with the same filter. **Its dark** has the same length, and is
+- **A kept or waiting exposure** gets the note "too few like it to compare" if two or fewer had a say
+  in its benchmark's FWHM. In JSON, just those entries have `"too_few_to_compare":true`.
+- **An exposure's flat** is the nearest in time with the same filter. **Its dark** has the same length, and is
   the nearest in temperature within 2 °C, and then in time. Either may be taken before or after it,
   but not across a change that ends its use.
 - **A good exposure is kept** if it has both. If what it lacks can still be taken, and finished by
@@ -100,7 +102,8 @@ fn main() {
 }
 ```
 
-A third argument, a `Policy`, moves the limits. src/sheets.stet reads the CSV files.
+A third argument, a `Policy`, moves the limits. An assessment's `has_too_few_to_compare()` says
+whether it gets that note. src/sheets.stet reads the CSV files.
 
 ## What's proved, and what's only tested
 

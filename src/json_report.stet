@@ -9,7 +9,14 @@ import ./verdicts { Assessment }
 
 data Document { exposures: List<Entry>, seconds: Sums, references_to_take: List<Task> }
 
-data Entry { id: Text, verdict: Text, reason: Text?, dark: Text?, flat: Text? }
+data Entry {
+  id: Text,
+  verdict: Text,
+  reason: Text?,
+  dark: Text?,
+  flat: Text?,
+  too_few_to_compare: Bool?,  // This is either true or left out.
+}
 
 data Sums { kept: Seconds, rejected: Seconds, waiting: Seconds, total: Seconds }
 
@@ -57,6 +64,7 @@ fn entry(assessment: Assessment) -> Entry {
     reason,
     dark: assessment.dark?.id,
     flat: assessment.flat?.id,
+    too_few_to_compare: if assessment.has_too_few_to_compare() { true } else { none },
   }
 }
 

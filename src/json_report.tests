@@ -12,10 +12,11 @@ test "the document has each verdict, the totals and the requests" {
 
   expect render(triage(records, minute(600)))
     == [
-      `{"exposures":[{"id":"light 0","verdict":"keep","dark":"dark 100","flat":"flat 90"},`,
+      `{"exposures":[{"id":"light 0","verdict":"keep","dark":"dark 100","flat":"flat 90",`,
+      `"too_few_to_compare":true},`,
       `{"id":"light 5","verdict":"reject","reason":"no_stars","dark":"dark 100","flat":"flat 90"},`,
       `{"id":"light 10","verdict":"reject","reason":"no_stars","dark":"dark 100","flat":"flat 90"},`,
-      `{"id":"light 20","verdict":"awaiting_calibration"}],`,
+      `{"id":"light 20","verdict":"awaiting_calibration","too_few_to_compare":true}],`,
       `"seconds":{"kept":300.000000,"rejected":600.000000,"waiting":0.500000,"total":900.500000},`,
       `"references_to_take":[`,
       `{"kind":"flat","filter":"L","before":"2027-01-07T12:00:00Z","exposures":["light 20"]},`,

@@ -145,7 +145,7 @@ fn expected_benchmark(exposure: Exposure, night: Records, limits: Limits) -> Ben
   stars = quarter_down(group.map(other => other.stars).sorted().reversed())
   clear = group.filter(other => other.stars >= fewest_stars(stars, limits))
   fwhm = quarter_down(clear.filter_map(other => other.fwhm).sorted())
-  Benchmark { stars, fwhm, drawn_from: group.size }
+  Benchmark { stars, fwhm, drawn_from: group.size, fwhm_drawn_from: clear.size }
 }
 
 fn fewest_stars(benchmark_stars: u32, limits: Limits) -> Int {
@@ -242,6 +242,7 @@ test "each report warns just where two or fewer had a say in the FWHM" (
   document = json.parse(json_report.render(report))
   for at, exposure in night.exposures {
     warns = expected_warning(exposure, night, policy)
+    expect report.assessments[at].has_too_few_to_compare() == warns
     expect lines[at + 1].ends_with("too few like it to compare") == warns
     expect document.at("exposures").item(at).at("too_few_to_compare").opt_bool()
       == if warns { some(true) } else { none }

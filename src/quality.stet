@@ -16,7 +16,12 @@ pub data Limits {
 }
 
 // What a good exposure in a group looks like, and how many exposures it was drawn from.
-pub data Benchmark { stars: u32, fwhm: Fwhm, drawn_from: Size }
+pub data Benchmark {
+  stars: u32,
+  fwhm: Fwhm,
+  drawn_from: Size,
+  fwhm_drawn_from: Size,  // Only those with enough stars have a say in the FWHM.
+}
 
 pub type Flaw = no_stars | few_stars | blurred
 
@@ -46,6 +51,7 @@ pub spec fn is_benchmark(benchmark: Benchmark?, group: [Exposure], limits: Limit
   good = benchmark else return measured.size == 0
   clear = measured.filter(each => each.stars * 100 >= good.stars * limits.min_stars_percent)
   good.drawn_from == measured.size
+    and good.fwhm_drawn_from == clear.size
     and is_quarter_down(good.stars, measured.map(each => Int(each.stars)))
     and is_quarter_down(-good.fwhm.units, clear.map(each => -width(each)))
 }
@@ -125,9 +131,17 @@ pub fn benchmark_of(group: [Exposure], limits: Limits) -> Benchmark? {
     prove is_quarter_down(-fwhm.units, widths.map(each => -each.units))
     prove is_quarter_down(stars, measured.map(each => Int(each.stars)))
     prove is_quarter_down(-fwhm.units, clear.map(each => -each.fwhm.units))
+
+    // The exposure that gave the benchmark its FWHM passes.
+    prove any each in clear { each.fwhm == fwhm }
+    prove any each in group {
+      measure_within_limits(each, limits) is some(own)
+        and own.fwhm == fwhm
+        and has_enough_stars(own.stars, stars, limits)
+    }
   }
 
-  Benchmark { stars, fwhm, drawn_from: measured.size }
+  Benchmark { stars, fwhm, drawn_from: measured.size, fwhm_drawn_from: clear.size }
 }
 
 // How many of `count` values rank above the benchmark, which is a quarter of the way down from the

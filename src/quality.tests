@@ -11,9 +11,9 @@ fn with_widths(widths: [Fwhm]) -> List<Exposure> { widths.map(fwhm => light(0, f
 
 test "the benchmark is a quarter of the way down from the best" {
   expect benchmark_of(with_stars([500, 900, 600, 700, 100, 800, 400, 300, 200]), Limits {})
-    == Benchmark { stars: 700, fwhm: 2, drawn_from: 9 }
+    == Benchmark { stars: 700, fwhm: 2, drawn_from: 9, fwhm_drawn_from: 6 }
   expect benchmark_of(with_widths([5, 1, 4, 2, 3]), Limits {})
-    == Benchmark { stars: 1000, fwhm: 2, drawn_from: 5 }
+    == Benchmark { stars: 1000, fwhm: 2, drawn_from: 5, fwhm_drawn_from: 5 }
   expect benchmark_of([], Limits {}) is none
 }
 
@@ -43,7 +43,7 @@ test "an exposure with nothing to measure is rejected, and sets no standard" {
   blank = each(light(0, stars: 0), light(0, fwhm: none))
   expect flaws([blank]) == [:no_stars]
   expect benchmark_of([blank, light(0)], Limits {})
-    == Benchmark { stars: 1000, fwhm: 2, drawn_from: 1 }
+    == Benchmark { stars: 1000, fwhm: 2, drawn_from: 1, fwhm_drawn_from: 1 }
 }
 
 test "fixed limits catch a night that was bad throughout" {

@@ -35,10 +35,8 @@ fn exposures_table(assessments: [Assessment], limits: Limits) -> Text {
   unicode.format_table(rows, [])
 }
 
-// Of two exposures, the worse one is the benchmark, so comparing them rejects neither.
 fn comparison_note(assessment: Assessment) -> Text {
-  if assessment.benchmark is some(benchmark) and benchmark.drawn_from > 2 { return "" }
-  "too few like it to compare"
+  if assessment.has_too_few_to_compare() { "too few like it to compare" } else { "" }
 }
 
 fn no_time_note(deadline: Moment) -> Text {

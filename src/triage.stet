@@ -253,6 +253,18 @@ pub fn triage(records: Records, now: Moment, policy: Policy = Policy {}) -> Repo
   assessments = assess_all(records, policy, now)
   totals = add_up(assessments)
   requests = requests_for(assessments, records.log, policy.dark_tolerance, now)
+
+  // A dark is listed for an exposure that's as long, which only waits if there's time for one.
+  prove every request in requests {
+    if request.wanted is :dark(length, _) {
+      any each in assessments {
+        each.verdict is :awaiting_calibration
+          and each.dark is none
+          and each.exposure.span.length == length
+      }
+    }
+  }
+
   Report { assessments, totals, requests, policy }
 }
 
@@ -301,29 +313,42 @@ fn check_image(id: Str, start: Moment, now: Moment, edit seen: Set<Text>) {
 }
 
 fn assess_all(records: Records, policy: Policy, now: Moment) -> List<Assessment> {
-  claim every each in result {
-    unplanned = benchmark_without_plans(each.exposure, records, policy, now)
-    is_deserved(each, unplanned, records.log, policy, now)
+  found = benchmarks(records.exposures, records.log, policy.quality)
+  without_plans = redo_without_plans(found, records, policy, now)
+  List.filled_by(found.size, at => {
+    assess(records.exposures[at], found[at], without_plans[at], records, policy, now)
+  })
+}
+
+// Returns what the benchmarks that were `found` would be, if no change were planned.
+fn redo_without_plans(
+  found: [Benchmark?],
+  records: Records,
+  policy: Policy,
+  now: Moment,
+) -> List<Benchmark?> {
+  proved require found.size == records.exposures.size
+  proved require every at, each in records.exposures {
+    found[at] == benchmark_of(peers(each, records.exposures, records.log), policy.quality)
   }
 
-  found = benchmarks(records.exposures, records.log, policy.quality)
+  claim result.size == records.exposures.size
+  claim every at, each in records.exposures {
+    result[at] == benchmark_without_plans(each, records, policy, now)
+  }
 
   // A plan can only move a benchmark by cutting an unfinished exposure short.
-  without_plans: [Benchmark?] = if records.exposures.all(each => each.span.end() <= now) {
+  if records.exposures.all(each => each.span.end() <= now) {
     prove every at, each in records.exposures {
       found[at] == benchmark_without_plans(each, records, policy, now)
     } by {
       plans_leave_peers_alone(each, records.exposures, records.log, now)
     }
 
-    found
-  } else {
-    benchmarks(records.exposures, records.log.filter(change => change.time <= now), policy.quality)
+    return copy found
   }
 
-  List.filled_by(found.size, at => {
-    assess(records.exposures[at], found[at], without_plans[at], records, policy, now)
-  })
+  benchmarks(records.exposures, records.log.filter(change => change.time <= now), policy.quality)
 }
 
 fn add_up(assessments: [Assessment]) -> Totals {

@@ -32,6 +32,14 @@ pub data Assessment {
   flat: Flat?,
 }
 
+// Whether it passed without a real comparison. Of two exposures, the wider one is the benchmark, so
+// comparing them finds neither blurred.
+pub fn Assessment.has_too_few_to_compare(self) -> Bool {
+  if @verdict is :reject(_) { return false }
+  benchmark = @benchmark else return true
+  benchmark.fwhm_drawn_from <= 2
+}
+
 // The exposure itself is good, whether or not it can be calibrated.
 pub spec fn is_good(
   exposure: Exposure,
