@@ -4,18 +4,9 @@ SPEC.md's "evenly lit reference" is called a *flat* here, and its dark reference
 
 ## Open questions
 - **What if an exposure has no time for its dark, but would be found poor without the plans?** That
-  can happen if a plan would cut short an unfinished, comparable exposure, which would otherwise raise
-  the benchmark. Rule 11 forbids "no time", so it's called too late for its dark, though no change has
-  been made. Should it have a reason of its own?
-- **What is a good exposure whose missing reference can no longer be taken?** If the optics have
-  changed since, no new flat can serve it, so it would wait forever. It's rejected, with a reason
-  that says so. If an old reference turns up and is added, it's kept.
-- **Should exposures that overlap in time be refused?** Only ids are checked, so one that's listed
-  again under another name counts twice. An image that hasn't finished yet is accepted too.
-- **How bad is too bad?** The spec gives no numbers. The defaults are half of the benchmark's stars,
-  one and a half times its star width, and 2 °C for a dark. The caller can change each.
-- **Do references go stale?** The spec ties them only to the equipment, so age alone never rules one
-  out.
+  can happen if a plan would cut short an unfinished, comparable exposure, which would otherwise
+  raise the benchmark. Rule 11 forbids "no time", so it's called too late for its dark, though no
+  change has been made. Should it have a reason of its own?
 
 ## Rules that must always hold
 1. A flat never serves an exposure on the other side of a change to the optics.
@@ -25,8 +16,8 @@ SPEC.md's "evenly lit reference" is called a *flat* here, and its dark reference
 5. A kept exposure has both references, and a good exposure that has both is kept.
 6. An exposure is never rejected for its quality while a comparable one that's no better passes.
 7. If I take the references on the list, nothing is left waiting. It lists only what's waited for.
-8. An exposure is rejected for want of a reference only if none that I could still take would serve it,
-   as the log stands. The list never asks for a dark that can't be finished by its deadline.
+8. An exposure is rejected for want of a reference only if none that I could still take would serve
+   it, as the log stands. The list never asks for a dark that can't be finished by its deadline.
 9. An exposure that misses a fixed limit never gets another one rejected.
 10. An exposure is called too late only if putting off every planned change wouldn't save it.
 11. One that has no time for its dark would wait, or be kept, if the planned changes were dropped.
@@ -39,10 +30,18 @@ SPEC.md's "evenly lit reference" is called a *flat* here, and its dark reference
   affects, which have to be finished by then. A change at exactly now is already made.
 - Each listed reference need only fit its deadline alone, and any time left will do for a flat.
 - The whole input is refused if two images share an id, or one starts later than now. The library
-  refuses nothing else.
-- Filters and targets match only if they're spelled alike, case included, since R and r are different
-  filters. A blank one is a name like any other, so a blank `target` is used even if there's an `object`.
-- Comparable exposures share their target and length too, since each changes how many stars there are.
+  refuses nothing else. Overlapping and unfinished images are accepted, so an exposure that's listed
+  again under another id counts twice.
+- A good exposure that can never be calibrated is rejected, since it would wait forever. If the
+  references that it lacks turn up and are added, it's kept.
+- Age alone rules out no reference.
+- The default limits are 20 stars, half of the benchmark's stars, one and a half times its FWHM, and
+  2 °C for a dark. The caller can change each.
+- Filters and targets match only if they're spelled alike, case included, since R and r are
+  different filters. A blank one is a name like any other, so a blank `target` is used even if
+  there's an `object`.
+- Comparable exposures share their target and length too, since each changes how many stars there
+  are.
 - A comparison reaches across nights, so adding exposures can change the verdict on earlier ones.
 - An exposure with no stars, or an FWHM that's blank, 0 or NaN, is rejected and sets no benchmark.
 - An exposure that's exactly at a limit passes. Of two equally near references, the lower id is used.

@@ -44,8 +44,9 @@ Each file is CSV with a header line. Columns may be in any order and any case, a
 | references | `id`, `kind` (`dark` or `flat`), `time`, `seconds`, `filter` (for a flat), `temperature` (for a dark) |
 | changes | `time`, `part` |
 
-If there's no `target` column, one called `object` is read in its place. **With neither, all exposures
-count as one target,** so a galaxy's may be rejected for having fewer stars than a nebula's.
+If there's no `target` column, one called `object` is read in its place. **With neither, all
+exposures count as one target,** so a galaxy's may be rejected for having fewer stars than a
+nebula's.
 
 An image's `time` is when it started, with `Z` or an offset, and `seconds` is the length that you
 asked the camera for. `fwhm` is the stars' width, in any one unit. A reference is usually a stacked
@@ -66,20 +67,20 @@ master. A change's `part` is one of these:
   the benchmark's stars, or over one and a half times its FWHM. A group that's nearly all bad has a
   bad benchmark, and one of two or fewer has nothing to go by, so `--min-stars` and `--max-fwhm` set
   fixed limits too. An exposure that misses either is rejected, and has no say in the benchmark.
-- **`--min-stars` is 20 by default,** since on a cloudy night hot pixels can pass for sharp stars and
-  get the clear exposures rejected as blurred. Raise it for a camera with more hot pixels, and lower
-  it for a sparse field. Exactly 20 passes, and `--min-stars 0` turns it off.
-- **A kept or waiting exposure** gets the note "too few like it to compare" if two or fewer had a say
-  in its benchmark's FWHM. In JSON, just those entries have `"too_few_to_compare":true`.
-- **An exposure's flat** is the nearest in time with the same filter. **Its dark** has the same length, and is
-  the nearest in temperature within 2 °C, and then in time. Either may be taken before or after it,
-  but not across a change that ends its use.
+- **`--min-stars` is 20 by default,** since on a cloudy night hot pixels can pass for sharp stars
+  and get the clear exposures rejected as blurred. Raise it for a camera with more hot pixels, and
+  lower it for a sparse field. Exactly 20 passes, and `--min-stars 0` turns it off.
+- **A kept or waiting exposure** gets the note "too few like it to compare" if two or fewer had a
+  say in its benchmark's FWHM. In JSON, just those entries have `"too_few_to_compare":true`.
+- **An exposure's flat** is the nearest in time with the same filter. **Its dark** has the same
+  length, and is the nearest in temperature within 2 °C, and then in time. Either may be taken
+  before or after it, but not across a change that ends its use.
 - **A good exposure is kept** if it has both. If what it lacks can still be taken, and finished by
   any planned change, it's awaiting calibration. Otherwise it's rejected. It's *too late* for its
   dark, or else for its flat, if a change that's already made rules that out. If only a planned
-  change to the camera is in the way, it has *no time* for its dark (`no_time_for_dark` in JSON), and
-  the note names the first such change. Put that off in the log, and run the command again. But if
-  it would then be found poor, beside an exposure that isn't finished yet, it's called too late.
+  change to the camera is in the way, it has *no time* for its dark (`no_time_for_dark` in JSON),
+  and the note names the first such change. Put that off in the log, and run the command again. But
+  if it would then be found poor, beside an exposure that isn't finished yet, it's called too late.
 
 ## The library
 
@@ -103,7 +104,7 @@ fn main() {
 ```
 
 A third argument, a `Policy`, moves the limits. An assessment's `has_too_few_to_compare()` says
-whether it gets that note. src/sheets.stet reads the CSV files.
+whether the report warns of that. src/sheets.stet reads the CSV files.
 
 ## What's proved, and what's only tested
 
@@ -115,9 +116,9 @@ are proved of every report, whatever the limits are:
   the camera. A dark has its exposure's length and a temperature within the tolerance, and never
   serves across a change to the camera. If any can serve, the nearest is chosen.
 - **Comparison.** An exposure's benchmark is drawn from exactly the comparable exposures that were
-  measured and are within the fixed limits, and has the values described above. If there are any, at
-  least one is good enough to pass. If an exposure is rejected for its quality, so is each comparable
-  one that has no more stars and is no sharper.
+  measured and are within the fixed limits, has the values described above, and rightly counts those
+  that had a say in its FWHM. If there are any, at least one is good enough to pass. If an exposure
+  is rejected for its quality, so is each comparable one that has no more stars and is no sharper.
 - **Verdicts.** Each exposure has one verdict, and it and its reason are those that the rules above
   give. So it's kept exactly when it's good and both references exist, and it waits exactly when it's
   good, lacks a reference, and there's time for each one that it lacks.
@@ -149,9 +150,12 @@ These are only tested:
 
 - **On generated nights and limits:** that a request's seconds are the length of the exposures that
   it names, that no exposure is named twice for one kind of reference, that no one dark could stand
-  in for two that are listed, how ties between references are broken, and that the order of the input
-  changes no verdict or match. A slow model checks verdicts, benchmarks and references there too, and
-  the figures that are printed for a poor exposure are checked against the limits.
+  in for two that are listed, how ties between references are broken, and that the order of the
+  input changes no verdict or match. A slow model checks verdicts, benchmarks and references there
+  too, and which exposures the library, the text and the JSON call too few to compare. The figures
+  that are printed for a poor exposure are checked against the limits. By default, any number of
+  exposures with under 20 stars change nothing for the others.
+- **On generated sheets:** which column is read as the target.
 - **By examples:** the default limits, which image a refusal names, reading CSV, the options, the
   exit codes, and printing text and JSON.
 - **At size:** a script checks the totals and the list for 300,000 exposures with 6,000 references.
