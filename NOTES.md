@@ -3,25 +3,28 @@
 SPEC.md's "evenly lit reference" is called a *flat* here, and its dark reference a *dark*.
 
 ## Open questions
-- **What if an exposure has no time for its dark, but would be found poor without the plans?** That
-  can happen if a plan would cut short an unfinished, comparable exposure, which would otherwise
-  raise the benchmark. Rule 11 forbids "no time", so it's called too late for its dark, though no
-  change has been made. Should it have a reason of its own?
+- **Is rule 14 about the angles once they're rounded?** It's taken to be, with turns of whole tenths.
+  It can't hold of the figures in a file: 0 and 1.04 match by default, but 0.02 and 1.06 are rounded
+  to 1.1° apart.
 
 ## Rules that must always hold
-1. A flat never serves an exposure on the other side of a change to the optics.
+1. A flat never serves an exposure on the other side of a change to the optics, at any angle.
 2. A dark serves my exposure only if it's as long, about as warm, and from the camera as it stood.
 3. My exposures are compared only with others of the same filter and setup.
 4. Each exposure gets one verdict, and kept, rejected and waiting seconds add up exactly to the total.
 5. A kept exposure has both references, and a good exposure that has both is kept.
 6. An exposure is never rejected for its quality while a comparable one that's no better passes.
-7. If I take the references on the list, nothing is left waiting. It lists only what's waited for.
+7. If I take the references on the list, nothing is left waiting, even if each flat misses its listed
+   angle by the slack. It lists only what's waited for.
 8. An exposure is rejected for want of a reference only if none that I could still take would serve
    it, as the log stands. The list never asks for a dark that can't be finished by its deadline.
 9. An exposure that misses a fixed limit never gets another one rejected.
 10. An exposure is called too late only if putting off every planned change wouldn't save it.
 11. One that has no time for its dark would wait, or be kept, if the planned changes were dropped.
 12. The text and the JSON warn of too few to compare on the same exposures.
+13. A flat never serves an exposure whose angle is beyond the tolerance, the short way round. An
+    image with an angle never matches one without.
+14. Turning every image's angle by the same amount changes no verdict or match.
 
 ## Other rules
 - A change at the instant when an image starts is before it, and one at the instant when it ends is
@@ -34,9 +37,15 @@ SPEC.md's "evenly lit reference" is called a *flat* here, and its dark reference
   again under another id counts twice.
 - A good exposure that can never be calibrated is rejected, since it would wait forever. If the
   references that it lacks turn up and are added, it's kept.
+- An exposure that has no time for its dark, but would be found poor without the plans, is called too
+  late for its dark. It has no reason of its own.
+- A rotator's turn isn't a change, so an exposure can wait for its flat despite later turns. Angles
+  play no part in comparisons, or in choosing among the flats that serve.
+- If an exposure is too late for its flat, and a wider tolerance would let one serve it, the closest
+  in angle is named. Time and then id break ties.
 - Age alone rules out no reference.
-- The default limits are 20 stars, half of the benchmark's stars, one and a half times its FWHM, and
-  2 °C for a dark. The caller can change each.
+- The default limits are 20 stars, half of the benchmark's stars, one and a half times its FWHM,
+  2 °C for a dark and 1° for a flat. The caller can change each.
 - Filters and targets match only if they're spelled alike, case included, since R and r are
   different filters. A blank one is a name like any other, so a blank `target` is used even if
   there's an `object`.
@@ -48,6 +57,14 @@ SPEC.md's "evenly lit reference" is called a *flat* here, and its dark reference
 - An image lasts from a microsecond to a day, and a sensor is from -273.1 to 200 °C. CSV is rounded to
   the microsecond, a tenth of a degree and a billionth of FWHM as it's read. A FWHM over 9.2 billion
   is refused.
-- The list asks for one flat for each filter, and one dark for each length and band of temperatures.
-  A dark that misses the listed temperature by a quarter of the tolerance still serves. The request
-  that the most seconds wait for comes first.
+- An angle in CSV is from -360 to 360 as it's written, so 360.04 is refused, even for a dark. It's
+  rounded to a tenth, and then taken round the circle.
+- The list asks for one dark for each length and band of temperatures. A dark that misses the listed
+  temperature by a quarter of the tolerance still serves.
+- In each filter, it asks for one flat for the exposures with no angle, and one for each band of
+  angles. The *slack* is a quarter of the tolerance, rounded down to a tenth, and a band is at most
+  twice as wide as the rest of the tolerance. Bands go once round, upward, from the angle after the
+  widest gap, or the lowest such angle. Each takes all that it can. Its listed angle is halfway from
+  its first to its last, rounded toward the first.
+- The request that the most seconds wait for comes first. In a tie, flats come before darks, and go
+  by their first exposure in the input. A flat's request names its exposures in input order.
