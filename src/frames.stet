@@ -1,4 +1,5 @@
 // The images that a telescope takes: exposures of the sky, and the references that calibrate them.
+import ./angles { Angle }
 
 // Times are exact to the microsecond, so that sums of them are exact too.
 pub type Seconds = Decimal(6)
@@ -47,10 +48,11 @@ pub data Exposure {
   temperature: Celsius,
   stars: u32,
   fwhm: Fwhm?,  // This is none if there were no stars to measure.
+  angle: Angle? = none,
 }
 
 // A reference taken with no light, which shows the sensor's own signal.
 pub data Dark { id: Text, span: Span, temperature: Celsius }
 
 // An evenly lit reference, which shows dust and vignetting.
-pub data Flat { id: Text, span: Span, filter: Text }
+pub data Flat { id: Text, span: Span, filter: Text, angle: Angle? = none }

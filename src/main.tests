@@ -320,3 +320,25 @@ test "JSON tells no time from too late, and warns on no rejected exposure" with 
       ].join("")
   })
 }
+
+const only_a_dark = """
+  id,kind,time,seconds,filter,temperature,angle
+  d,dark,2027-01-05T18:00:00Z,300,,-10,
+  """
+
+test "an angle that's out of range is reported with its line" with scenarios {
+  night = """
+    id,time,seconds,filter,target,temperature,stars,fwhm,angle
+    a,2027-01-06T01:00:00Z,300,Ha,M42,-10,800,2,-360
+    b,2027-01-06T02:00:00Z,300,Ha,M42,-10,800,2,-999
+    """
+
+  scenarios.run(main, autostart: false, () => {
+    write_file("e.csv", night)
+    write_file("r.csv", only_a_dark)
+    write_file("c.csv", "time,part")
+    ran = run_command("e.csv r.csv c.csv --now 2027-01-06T15:00:00Z")
+    expect ran.exit_code == 1 and ran.stdout == ""
+    expect ran.stderr.contains("line 3") and ran.stderr.contains("must be from -360 to 360")
+  })
+}

@@ -1,6 +1,7 @@
 // Reads exposures, references and the equipment log from CSV.
 import csv { Csv }
 import time
+import ./angles { Angle, on_circle }
 import ./equipment { Change, Part }
 import ./frames {
   Celsius, Dark, Degrees, Exposure, Flat, Fwhm, Length, Seconds, Span, Start, Width,
@@ -11,6 +12,7 @@ type Id = Text where not it.is_empty(), "can't be blank"
 // Capture programs write as many digits as they like, so these are read as floats and then rounded.
 type LengthCell = F64 where 0.000001 <= it <= 86_400.0, "must be from 0.000001 to 86400"
 type TemperatureCell = F64 where -273.1 <= it <= 200.0, "must be from -273.1 to 200"
+type AngleCell = F64 where -360.0 <= it <= 360.0, "must be from -360 to 360"
 
 // A Timestamp has to give its time zone. A guess could put an image on the wrong side of a change.
 data ExposureRow {
@@ -22,6 +24,7 @@ data ExposureRow {
   temperature: TemperatureCell,
   stars: u32,
   fwhm: F64?,
+  angle: AngleCell?,
 }
 
 type Kind = dark | flat
@@ -33,6 +36,7 @@ data ReferenceRow {
   seconds: LengthCell,
   filter: Text,
   temperature: TemperatureCell?,
+  angle: AngleCell?,
 }
 
 data ChangeRow { time: time.Timestamp, part: Part }
@@ -73,6 +77,7 @@ pub fn read_exposures(text: Str) -> List<Exposure> {
       temperature: to_celsius(row.temperature),
       stars: row.stars,
       fwhm: to_fwhm(row.fwhm, sheet.line),
+      angle: row.angle.map(to_angle),
     })
   }
 
@@ -85,7 +90,10 @@ pub fn read_references(text: Str) -> References {
     row = sheet.decode<ReferenceRow>(row_options)
     span = to_span(row.time, row.seconds)
     match row.kind {
-      :flat => references.flats.push(Flat { id: row.id, span, filter: row.filter })
+      :flat => {
+        angle = row.angle.map(to_angle)
+        references.flats.push(Flat { id: row.id, span, filter: row.filter, angle })
+      }
       :dark => {
         temperature = row.temperature else fail Mistake.dark_without_temperature(sheet.line)
         references.darks.push(Dark { id: row.id, span, temperature: to_celsius(temperature) })
@@ -106,7 +114,7 @@ pub fn read_log(text: Str) -> List<Change> {
   log
 }
 
-const optional_columns: [Str; 1] = ["target"]
+const optional_columns: [Str; 2] = ["target", "angle"]
 const row_options = csv.RecordOptions { allow_missing: optional_columns, trim_cells: true }
 
 // The header is checked even if no row follows. Otherwise, a log of one change that lacked its
@@ -130,6 +138,10 @@ fn to_span(start: time.Timestamp, seconds: LengthCell) -> Span {
 
 fn to_celsius(cell: TemperatureCell) -> Celsius {
   Degrees.from_float(cell, :half_even) else panic("a temperature fits in Degrees")
+}
+
+fn to_angle(cell: AngleCell) -> Angle {
+  on_circle(Degrees.from_float(cell, :half_even) else panic("an angle fits in Degrees"))
 }
 
 // When they find no stars, capture programs write a blank, 0 or NaN.

@@ -131,6 +131,53 @@ test "references are sorted into darks and flats" {
   ) fails Mistake.dark_without_temperature(2)
 }
 
+fn exposure_sheet(angle: Str) -> Text {
+  "Angle,{header}{angle},a,2027-01-07T00:00:00Z,300,Ha,-10,800,2\n"
+}
+
+fn reference_sheet(kind: Kind, angle: Str) -> Text {
+  "Angle,{reference_header}{angle},r,{kind.name},2027-01-07T00:00:00Z,300,Ha,-10\n"
+}
+
+test "an angle is rounded to a tenth, and then taken round the circle" {
+  (cell, expected) = each(
+    ("", "none"),
+    (" ", "none"),
+    ("1.04", "1.0"),
+    (" 1.06 ", "1.1"),
+    ("-10", "350.0"),
+    ("360", "0.0"),
+    ("-360", "0.0"),
+    ("359.96", "0.0"),
+    ("-0.04", "0.0"),
+    ("-0.06", "359.9"),
+  )
+
+  angle = read_exposures(exposure_sheet(cell))[0].angle
+  expect (angle?.text() else "none") == expected
+  expect read_references(reference_sheet(:flat, cell)).flats[0].angle == angle
+}
+
+test "an angle that's halfway between two tenths is rounded as a temperature is" {
+  for tenths in -30..30 {
+    cell = "{tenths}5e-2"
+    expect read_exposures(exposure_sheet(cell))[0].angle
+      == on_circle(read_one("a,2027-01-07T00:00:00Z,300,Ha,{cell},800,2").temperature)
+  }
+}
+
+test "anything but a number from -360 to 360 is a mistake in an angle, even a dark's" {
+  cell = each("360.04", "-360.04", "-999", "NaN", "inf", "1e999", "east", "90°")
+  expect read_exposures(exposure_sheet(cell)) fails csv.RecordError { line: 2, column: "angle", .. }
+  sheet = reference_sheet(each(Kind.all), cell)
+  expect read_references(sheet) fails csv.RecordError { line: 2, column: "angle", .. }
+}
+
+test "a dark's angle has no effect" {
+  expect read_references(reference_sheet(:dark, "123"))
+    == read_references(reference_sheet(:dark, ""))
+}
+
 test "no change in the log is ever skipped" {
   expect read_log("time,part,note\n2027-01-07T00:10:00Z,optics,\"cleaned, at last\"\n")
     == [change(10, :optics)]
