@@ -1,12 +1,20 @@
 // Matches an exposure with the dark and the flat that calibrate it.
+import ./angles { AngleTolerance, angles_match, are_within }
 import ./equipment { Change, is_unchanged, period_at }
 import ./frames { Celsius, Dark, Degrees, Exposure, Flat, Span }
 
 // How far a dark's temperature may be from its exposure's.
 pub type Tolerance = Degrees where it >= 0
 
-pub spec fn flat_serves(flat: Flat, exposure: Exposure, log: [Change]) -> Bool {
-  flat.filter == exposure.filter and is_unchanged(flat.span, exposure.span, :flats, log)
+pub spec fn flat_serves(
+  flat: Flat,
+  exposure: Exposure,
+  log: [Change],
+  tolerance: AngleTolerance,
+) -> Bool {
+  flat.filter == exposure.filter
+    and are_within(flat.angle, exposure.angle, tolerance.units)
+    and is_unchanged(flat.span, exposure.span, :flats, log)
 }
 
 pub spec fn dark_serves(
@@ -30,9 +38,10 @@ pub spec fn is_nearest_flat(
   exposure: Exposure,
   flats: [Flat],
   log: [Change],
+  tolerance: AngleTolerance,
 ) -> Bool {
   every flat in flats {
-    if flat_serves(flat, exposure, log) {
+    if flat_serves(flat, exposure, log, tolerance) {
       choice is some(chosen)
         and micros_between(chosen.span, exposure.span) <= micros_between(flat.span, exposure.span)
     }
@@ -64,16 +73,28 @@ pub spec fn is_nearest_dark(
 
 // Of the flats that can serve the exposure, returns the nearest in time, since dust moves even when
 // nobody logs it. The id breaks ties, so that the list's order doesn't matter.
-pub fn best_flat(exposure: Exposure, flats: [Flat], log: [Change]) -> Flat? {
-  claim (result is not none) == any flat in flats { flat_serves(flat, exposure, log) }
-  claim if result is some(flat) { flats.has(flat) and flat_serves(flat, exposure, log) }
-  claim is_nearest_flat(result, exposure, flats, log)
+pub fn best_flat(
+  exposure: Exposure,
+  flats: [Flat],
+  log: [Change],
+  tolerance: AngleTolerance,
+) -> Flat? {
+  claim (result is not none) == any flat in flats { flat_serves(flat, exposure, log, tolerance) }
+  claim if result is some(flat) {
+    flats.has(flat) and flat_serves(flat, exposure, log, tolerance)
+  }
+
+  claim is_nearest_flat(result, exposure, flats, log, tolerance)
 
   period = period_at(exposure.span.start, :flats, log)
   if not period.covers(exposure.span) { return none }
 
   flats
-    .filter(flat => period.covers(flat.span) and flat.filter == exposure.filter)
+    .filter(flat => {
+      period.covers(flat.span)
+        and flat.filter == exposure.filter
+        and angles_match(flat.angle, exposure.angle, tolerance)
+    })
     .min_by(flat => (time_apart(flat.span.start, exposure.span.start), flat.id[..]))
 }
 

@@ -1,36 +1,37 @@
+import ./angles { Angle }
 import ./equipment { Part }
 import ./samples { change, dark_at, flat_at, light }
 
 test "a flat doesn't reach across a change to the optics or the camera, in either direction" {
   log = [change(50, each(Part.optics, Part.camera))]
-  expect best_flat(light(0), [flat_at(51)], log) is none
-  expect best_flat(light(51), [flat_at(0)], log) is none
-  expect best_flat(light(44), [flat_at(51), flat_at(-900)], log) == flat_at(-900)
+  expect best_flat(light(0), [flat_at(51)], log, 1) is none
+  expect best_flat(light(51), [flat_at(0)], log, 1) is none
+  expect best_flat(light(44), [flat_at(51), flat_at(-900)], log, 1) == flat_at(-900)
 }
 
 test "a flat reaches across a change to other equipment" {
-  expect best_flat(light(0), [flat_at(51)], [change(50, :other)]) == flat_at(51)
+  expect best_flat(light(0), [flat_at(51)], [change(50, :other)], 1) == flat_at(51)
 }
 
 test "a change at the instant between two images separates them" {
   log = [change(50, :optics)]
-  expect best_flat(light(50), [flat_at(49)], log) is none
-  expect best_flat(light(45), [flat_at(50)], log) is none
-  expect best_flat(light(45), [flat_at(40)], log) == flat_at(40)
-  expect best_flat(light(60), [flat_at(50)], log) == flat_at(50)
+  expect best_flat(light(50), [flat_at(49)], log, 1) is none
+  expect best_flat(light(45), [flat_at(50)], log, 1) is none
+  expect best_flat(light(45), [flat_at(40)], log, 1) == flat_at(40)
+  expect best_flat(light(60), [flat_at(50)], log, 1) == flat_at(50)
 }
 
 test "an image with a change in the middle matches nothing on either side" {
   log = [change(50, :camera)]
-  expect best_flat(light(48), [flat_at(0), flat_at(60)], log) is none
+  expect best_flat(light(48), [flat_at(0), flat_at(60)], log, 1) is none
   expect best_dark(light(48), [dark_at(0), dark_at(60)], log, 2) is none
-  expect best_flat(light(each(0, 60)), [flat_at(49, length: 120)], log) is none
+  expect best_flat(light(each(0, 60)), [flat_at(49, length: 120)], log, 1) is none
   expect best_dark(light(each(0, 60)), [dark_at(48)], log, 2) is none
 }
 
 test "the flat is the nearest in time of those with the same filter" {
   flats = [flat_at(-100), flat_at(10, "OIII"), flat_at(20, "ha"), flat_at(60), flat_at(300)]
-  expect best_flat(light(0), flats, []) == flat_at(60)
+  expect best_flat(light(0), flats, [], 1) == flat_at(60)
 }
 
 test "a dark outlasts a change to the optics, and not one to the camera" {
@@ -50,8 +51,34 @@ test "the dark is the nearest in temperature, and then in time" {
 }
 
 test "a tie goes the same way in either order" {
-  expect best_flat(light(0), [flat_at(9), flat_at(-9)], []) == flat_at(-9)
-  expect best_flat(light(0), [flat_at(-9), flat_at(9)], []) == flat_at(-9)
+  expect best_flat(light(0), [flat_at(9), flat_at(-9)], [], 1) == flat_at(-9)
+  expect best_flat(light(0), [flat_at(-9), flat_at(9)], [], 1) == flat_at(-9)
   expect best_dark(light(0), [dark_at(9), dark_at(-9)], [], 2) == dark_at(-9)
   expect best_dark(light(0), [dark_at(-9), dark_at(9)], [], 2) == dark_at(-9)
+}
+
+// Whether a flat at one angle serves an exposure at another.
+fn serves(flat: Angle?, exposure: Angle?, tolerance: AngleTolerance, log: [Change] = []) -> Bool {
+  best_flat(light(0, angle: exposure), [flat_at(60, angle: flat)], log, tolerance) is not none
+}
+
+test "a flat's angle is within the tolerance, the short way round" {
+  expect serves(some(359.5), some(0.5), 1) and serves(some(0.5), some(359.5), 1)
+  expect not serves(some(359.4), some(0.5), 1) and not serves(some(0.5), some(359.4), 1)
+  expect serves(some(90), some(90), 0) and not serves(some(90), some(90.1), 0)
+  expect serves(some(90), some(270), 180) and not serves(some(90), some(270), 179.9)
+}
+
+test "an image with an angle never matches one without" {
+  expect not serves(some(0), none, 180) and not serves(none, some(0), 180)
+  expect serves(none, none, 0)
+}
+
+test "no angle lets a flat serve across a change to the optics" {
+  expect not serves(some(90), some(90), 180, [change(30, :optics)])
+}
+
+test "of the flats that serve, the nearest in time is chosen, and not the closest in angle" {
+  flats = [flat_at(90, angle: some(30)), flat_at(60, angle: some(31)), flat_at(9, angle: some(32))]
+  expect best_flat(light(0, angle: some(30)), flats, [], 1) == flats[1]
 }

@@ -1,8 +1,9 @@
 // The log of equipment changes, and the periods for which the equipment stood as it was.
 import ./frames { Span }
 
+// A rotator's turn is no change, since it can be undone. Each image has its angle instead.
 pub type Part =
-  | optics  // Anything in the light's path: a lens, a filter, cleaning, or turning the camera.
+  | optics  // The light's path: a lens, a filter, cleaning, or turning the camera by hand.
   | camera  // Another camera, or another gain, offset or binning.
   | other   // Anything else, such as the mount or the guider.
 

@@ -23,6 +23,7 @@ data Sums { kept: Seconds, rejected: Seconds, waiting: Seconds, total: Seconds }
 data Task {
   kind: Text,
   filter: Text? = none,
+  angle: Degrees? = none,
   seconds: Seconds? = none,
   temperature: Degrees? = none,
   before: time.Timestamp?,
@@ -72,7 +73,7 @@ fn task(request: Request) -> Task {
   before = request.deadline.map(time.Timestamp.of)
   exposures = request.exposure_ids
   match request.wanted {
-    :flat(filter) => Task { kind: "flat", filter, before, exposures }
+    :flat(filter, angle) => Task { kind: "flat", filter, angle, before, exposures }
     :dark(seconds, temperature) => Task { kind: "dark", seconds, temperature, before, exposures }
   }
 }

@@ -3,6 +3,7 @@ import cli
 import io
 import system
 import time
+import ./angles { AngleTolerance }
 import ./calibration { Tolerance }
 import ./frames { Fwhm }
 import ./json_report
@@ -24,6 +25,7 @@ data Options {
   min_stars: u32 = defaults.quality.min_stars,  // whatever the benchmark is, or 0 for no limit
   max_fwhm: Fwhm?,  // whatever the benchmark is
   dark_tolerance: Tolerance = defaults.dark_tolerance,  // in degrees Celsius
+  angle_tolerance: AngleTolerance = defaults.angle_tolerance,  // for a flat, in degrees
   now: time.Timestamp?,  // use this time in place of the clock's
   json: Bool,  // print the report as JSON
 }
@@ -41,6 +43,7 @@ fn Options.policy(self) -> Policy {
       max_fwhm: @max_fwhm,
     },
     dark_tolerance: @dark_tolerance,
+    angle_tolerance: @angle_tolerance,
   }
 }
 

@@ -342,3 +342,96 @@ test "an angle that's out of range is reported with its line" with scenarios {
     expect ran.stderr.contains("line 3") and ran.stderr.contains("must be from -360 to 360")
   })
 }
+
+test "each exposure gets the flat for its angle, or waits for one" with scenarios {
+  night = """
+    id,time,seconds,filter,target,temperature,stars,fwhm,angle
+    a,2027-01-06T01:00:00Z,300,Ha,M42,-10,800,2,30
+    b,2027-01-06T02:00:00Z,300,Ha,M42,-10,800,2,90
+    c,2027-01-06T03:00:00Z,300,Ha,M42,-10,800,2,30.2
+    e,2027-01-06T04:00:00Z,300,Ha,M42,-10,800,2,89.9
+    g,2027-01-06T05:00:00Z,300,Ha,M42,-10,800,2,270
+    h,2027-01-06T06:00:00Z,300,Ha,M42,-10,100,2,200
+    """
+
+  flats = """
+    id,kind,time,seconds,filter,temperature,angle
+    d,dark,2027-01-05T18:00:00Z,300,,-10,
+    f30,flat,2027-01-06T13:00:00Z,4,Ha,,30
+    f90,flat,2027-01-06T13:10:00Z,4,Ha,,90
+    """
+
+  scenarios.run(main, autostart: false, () => {
+    expect report_for(night, "", flats) == """
+      exposure  verdict               dark  flat  note
+      a         keep                  d     f30
+      b         keep                  d     f90
+      c         keep                  d     f30
+      e         keep                  d     f90
+      g         awaiting calibration  d     -
+      h         reject                d     -     few stars: 100, benchmark 800
+
+      kept      1200 s
+      rejected   300 s
+      waiting    300 s
+      total     1800 s
+
+      References to take:
+      flat in Ha at 270.0°  for 1 exposure, 300 s
+      """
+  })
+}
+
+test "angles match round the circle, and JSON gives a request's angle if it has one"
+    with scenarios {
+  night = """
+    id,time,seconds,filter,target,temperature,stars,fwhm,angle
+    a,2027-01-06T01:00:00Z,300,Ha,M42,-10,800,2,359
+    b,2027-01-06T02:00:00Z,300,Ha,M42,-10,800,2,1.04
+    c,2027-01-06T03:00:00Z,300,Ha,M42,-10,800,2,1.06
+    e,2027-01-06T04:00:00Z,300,Ha,M42,-10,800,2,-10
+    g,2027-01-06T05:00:00Z,300,Ha,M42,-10,800,2,
+    h,2027-01-06T06:00:00Z,300,L,M42,-10,800,2,0
+    i,2027-01-06T07:00:00Z,300,L,M42,-10,800,2,
+    """
+
+  flats = """
+    id,kind,time,seconds,filter,temperature,angle
+    d,dark,2027-01-05T18:00:00Z,300,,-10,123
+    f0,flat,2027-01-05T23:00:00Z,4,Ha,,360
+    old,flat,2027-01-01T23:00:00Z,4,Ha,,350
+    new,flat,2027-01-05T23:10:00Z,4,Ha,,350.9
+    fl,flat,2027-01-05T23:20:00Z,4,L,,
+    """
+
+  scenarios.run(main, autostart: false, () => {
+    expect report_for(night, "--json", flats)
+      == [
+        `{"exposures":[{"id":"a","verdict":"keep","dark":"d","flat":"f0"},`,
+        `{"id":"b","verdict":"keep","dark":"d","flat":"f0"},`,
+        `{"id":"c","verdict":"awaiting_calibration","dark":"d"},`,
+        `{"id":"e","verdict":"keep","dark":"d","flat":"new"},`,
+        `{"id":"g","verdict":"awaiting_calibration","dark":"d"},`,
+        `{"id":"h","verdict":"awaiting_calibration","dark":"d","too_few_to_compare":true},`,
+        `{"id":"i","verdict":"keep","dark":"d","flat":"fl","too_few_to_compare":true}],`,
+        `"seconds":{"kept":1200.000000,"rejected":0.000000,"waiting":900.000000,"total":2100.000000},`,
+        `"references_to_take":[`,
+        `{"kind":"flat","filter":"Ha","angle":1.1,"exposures":["c"]},`,
+        `{"kind":"flat","filter":"Ha","exposures":["g"]},`,
+        `{"kind":"flat","filter":"L","angle":0.0,"exposures":["h"]}]}`,
+      ].join("")
+  })
+}
+
+test "the angle's tolerance is from 0 to 180 in tenths, and does nothing without angles"
+    with scenarios {
+  with_example(() => {
+    for tolerance in ["0", "0.1", "180"] {
+      expect run_command("{example} --angle-tolerance={tolerance}") == run_command(example)
+    }
+
+    for tolerance in ["-0.1", "180.1", "1.25", "NaN", "wide"] {
+      expect run_command("{example} --angle-tolerance={tolerance}").exit_code == 2
+    }
+  })
+}

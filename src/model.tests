@@ -321,7 +321,8 @@ test "a good exposure's reason says whether dropping the plans would save it" (
 fn take_reference(edit night: Records, id: Str, request: Request, tolerance: Tolerance) {
   start = minute(now_minute)
   match request.wanted {
-    :flat(filter) => night.flats.push(Flat { id, span: Span { start, length: 3 }, filter })
+    :flat(filter, angle) =>
+      night.flats.push(Flat { id, span: Span { start, length: 3 }, filter, angle })
     :dark(length, asked) => {
       miss = tolerance.div(4, :down)
       temperature: Celsius = if Sim.below(2) == 0 { asked - miss } else { asked + miss }
@@ -376,7 +377,8 @@ test "an exposure is named once for each reference that it waits for" (
   for each in report.assessments {
     naming = report.requests.filter(request => request.exposure_ids.has(each.exposure.id))
     waits = each.verdict is :awaiting_calibration
-    expect naming.count(request => request.wanted is :flat(_)) == Int(waits and each.flat is none)
+    expect naming.count(request => request.wanted is :flat(_, _))
+      == Int(waits and each.flat is none)
     expect naming.count(request => request.wanted is :dark(_, _))
       == Int(waits and each.dark is none)
   }
@@ -396,7 +398,7 @@ test "a request has the right seconds, deadline and place in the list" (
     expect request.seconds == named.sum(exposure => exposure.span.length)
     expect listed.count(other => other.wanted == request.wanted) == 1
 
-    parts: List<Part> = if request.wanted is :flat(_) { [:optics, :camera] } else { [:camera] }
+    parts: List<Part> = if request.wanted is :flat(_, _) { [:optics, :camera] } else { [:camera] }
     planned = night.log.filter(change => change.time > now and parts.has(change.part))
     expect request.deadline == planned.map(change => change.time).min()
     if request.wanted is :dark(length, _) and request.deadline is some(deadline) {

@@ -14,8 +14,8 @@ spec fn is_in_time(span: Span, request: Request, now: Moment) -> Bool {
 // off.
 spec fn was_taken(request: Request, records: Records, tolerance: Tolerance, now: Moment) -> Bool {
   match request.wanted {
-    :flat(filter) => any flat in records.flats {
-      flat.filter == filter and is_in_time(flat.span, request, now)
+    :flat(filter, angle) => any flat in records.flats {
+      flat.filter == filter and flat.angle == angle and is_in_time(flat.span, request, now)
     }
     :dark(length, temperature) => any dark in records.darks {
       dark.span.length == length
@@ -76,8 +76,9 @@ pub proof fn taking_the_list_leaves_nothing_waiting(
 
     // An exposure that wasn't rejected has its old flat or the new one.
     prove every each in first.assessments {
-      each.verdict is :reject(_)
-        or any flat in after.flats { flat_serves(flat, each.exposure, after.log) }
+      each.verdict is :reject(_) or any flat in after.flats {
+        flat_serves(flat, each.exposure, after.log, policy.angle_tolerance)
+      }
     }
 
     // The same goes for its dark.
@@ -109,7 +110,9 @@ proof fn taken_references_serve(
 
   claim every each in assessments {
     if each.verdict is :awaiting_calibration and each.flat is none {
-      any flat in after.flats { flat_serves(flat, each.exposure, after.log) }
+      any flat in after.flats {
+        flat_serves(flat, each.exposure, after.log, policy.angle_tolerance)
+      }
     }
   }
 
@@ -172,8 +175,9 @@ spec fn is_borne_out(verdict: Verdict, without_plans: Verdict) -> Bool {
 spec fn is_sound(each: Assessment, records: Records, now: Moment, policy: Policy) -> Bool {
   without_plans = benchmark_without_plans(each.exposure, records, policy, now)
   is_deserved(each, without_plans, records.log, policy, now)
-    and (each.flat is not none)
-      == (any flat in records.flats { flat_serves(flat, each.exposure, records.log) })
+    and (each.flat is not none) == (any flat in records.flats {
+      flat_serves(flat, each.exposure, records.log, policy.angle_tolerance)
+    })
     and (each.dark is not none) == (any dark in records.darks {
       dark_serves(dark, each.exposure, records.log, policy.dark_tolerance)
     })

@@ -1,10 +1,11 @@
 // Works out the references to take, so that no exposure is left waiting.
+import ./angles { Angle }
 import ./calibration { Tolerance }
 import ./equipment { Change, Concern, period_at }
 import ./frames { Celsius, Exposure, Length, Total, add_length }
 import ./verdicts { Assessment }
 
-pub type Wanted = flat(filter: Text) | dark(length: Length, temperature: Celsius)
+pub type Wanted = flat(filter: Text, angle: Angle?) | dark(length: Length, temperature: Celsius)
 
 pub data Request {
   wanted: Wanted,
@@ -14,7 +15,7 @@ pub data Request {
 }
 
 spec fn is_flat_for(wanted: Wanted, exposure: Exposure) -> Bool {
-  wanted is :flat(filter) and filter == exposure.filter
+  wanted is :flat(filter, angle) and filter == exposure.filter and angle == exposure.angle
 }
 
 // Its temperature is near enough even if the cooler misses it by a quarter of the tolerance.
@@ -46,7 +47,7 @@ pub spec fn lists_all_that_is_lacked(
   every each in assessments {
     if each.verdict is :awaiting_calibration {
       (each.flat is not none or any request in requests {
-        request.wanted is :flat(_) and is_for(request, each, tolerance)
+        request.wanted is :flat(_, _) and is_for(request, each, tolerance)
       })
         and (each.dark is not none or any request in requests {
           request.wanted is :dark(_, _) and is_for(request, each, tolerance)
@@ -69,7 +70,7 @@ pub spec fn is_waited_for(
 }
 
 spec fn would_spoil(change: Change, wanted: Wanted) -> Bool {
-  change.part is :camera or (change.part is :optics and wanted is :flat(_))
+  change.part is :camera or (change.part is :optics and wanted is :flat(_, _))
 }
 
 // The deadline is the first planned change that would spoil the reference, if there is one.
@@ -142,8 +143,8 @@ fn flat_requests(exposures: [Exposure], log: [Change], now: Moment) -> List<Requ
   }
 
   var requests = List<Request>()
-  for filter, group in exposures.group_by(exposure => exposure.filter) {
-    requests.push(request(:flat(filter), group, log, now))
+  for (filter, angle), group in exposures.group_by(each => (each.filter, each.angle)) {
+    requests.push(request(:flat(filter, angle), group, log, now))
   }
 
   requests
@@ -205,7 +206,7 @@ fn request(take wanted: Wanted, exposures: [Exposure], log: [Change], now: Momen
   claim result.seconds == exposures.sum(exposure => exposure.span.length)
 
   concern: Concern = match wanted {
-    :flat(_) => :flats
+    :flat(_, _) => :flats
     :dark(_, _) => :darks
   }
 

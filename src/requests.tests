@@ -8,12 +8,12 @@ test "one flat is asked for in each filter, and the one that most seconds wait f
   exposures = [light(0, "SII"), light(5, "OIII"), light(10, "OIII"), light(15, "Ha")]
   expect requests(Records { exposures, darks: [dark_at(100)], flats: [flat_at(90)] }) == [
     Request {
-      wanted: :flat("OIII"),
+      wanted: :flat("OIII", none),
       exposure_ids: ["light 5", "light 10"],
       seconds: 600,
       deadline: none,
     },
-    Request { wanted: :flat("SII"), exposure_ids: ["light 0"], seconds: 300, deadline: none },
+    Request { wanted: :flat("SII", none), exposure_ids: ["light 0"], seconds: 300, deadline: none },
   ]
 }
 
@@ -39,7 +39,7 @@ test "nothing is asked for on behalf of a rejected exposure" {
 test "a planned change is the deadline for the references that it affects" {
   log = [change(900, :camera), change(700, :other), change(800, :optics)]
   expect requests(Records { exposures: [light(0)], log }).map(each => (each.wanted, each.deadline))
-    == [(:flat("Ha"), some(minute(800))), (:dark(300, -10), some(minute(900)))]
+    == [(:flat("Ha", none), some(minute(800))), (:dark(300, -10), some(minute(900)))]
 }
 
 test "a dark of 600 s isn't asked for when the camera is to be changed in 60 s" {

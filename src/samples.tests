@@ -1,4 +1,5 @@
 // Short ways for tests to write frames and changes. Times are minutes from the start of a night.
+import ./angles { Angle }
 import ./equipment { Change, Part }
 import ./frames { Celsius, Dark, Exposure, Flat, Fwhm, Length, Span }
 import ./verdicts { Records }
@@ -17,16 +18,25 @@ pub fn light(
   temperature: Celsius = -10,
   stars: u32 = 1000,
   fwhm: Fwhm? = some(2),
+  angle: Angle? = none,
 ) -> Exposure {
-  Exposure { id: "light {start}", span: span(start, length), filter, temperature, stars, fwhm }
+  Exposure {
+    id: "light {start}",
+    span: span(start, length),
+    filter,
+    temperature,
+    stars,
+    fwhm,
+    angle,
+  }
 }
 
 pub fn dark_at(start: Int, length: Length = 300, temperature: Celsius = -10) -> Dark {
   Dark { id: "dark {start}", span: span(start, length), temperature }
 }
 
-pub fn flat_at(start: Int, filter: Str = "Ha", length: Length = 60) -> Flat {
-  Flat { id: "flat {start}", span: span(start, length), filter }
+pub fn flat_at(start: Int, filter: Str = "Ha", length: Length = 60, angle: Angle? = none) -> Flat {
+  Flat { id: "flat {start}", span: span(start, length), filter, angle }
 }
 
 // At minute 600, these get every verdict and reason, and a request of each kind has a deadline.

@@ -1,6 +1,7 @@
 // Writes a report for a person to read.
 import time
 import unicode
+import ./angles { Angle }
 import ./frames { Fwhm, Seconds }
 import ./quality { Benchmark, Flaw, Limits }
 import ./requests { Request }
@@ -92,8 +93,8 @@ fn requests_table(requests: [Request]) -> Text {
 
 fn request_row(request: Request) -> List<Text> {
   wanted: Text = match request.wanted {
-    :flat("") => "flat with no filter"
-    :flat(filter) => "flat in {filter}"
+    :flat("", angle) => "flat with no filter{at_angle(angle)}"
+    :flat(filter, angle) => "flat in {filter}{at_angle(angle)}"
     :dark(length, temperature) => "dark of {in_seconds(length)} at {temperature} °C"
   }
 
@@ -105,6 +106,10 @@ fn request_row(request: Request) -> List<Text> {
   }
 
   [wanted, "for {count}, {in_seconds(request.seconds)}", deadline]
+}
+
+fn at_angle(angle: Angle?) -> Text {
+  if angle is some(degrees) { " at {degrees}°" } else { "" }
 }
 
 fn in_seconds(seconds: Seconds) -> Text { "{seconds.text().without_trailing_zeros()} s" }

@@ -119,7 +119,8 @@ pub fn triage(records: Records, now: Moment, policy: Policy = Policy {}) -> Repo
   claim if succeeds {
     every each in result.assessments {
       (if each.flat is some(flat) {
-        records.flats.has(flat) and flat_serves(flat, each.exposure, records.log)
+        records.flats.has(flat)
+          and flat_serves(flat, each.exposure, records.log, policy.angle_tolerance)
       })
         and (if each.dark is some(dark) {
           records.darks.has(dark)
@@ -132,7 +133,7 @@ pub fn triage(records: Records, now: Moment, policy: Policy = Policy {}) -> Repo
   // No reference that could serve is overlooked, or passed over for one that's further off.
   claim if succeeds {
     every each in result.assessments {
-      is_nearest_flat(each.flat, each.exposure, records.flats, records.log)
+      is_nearest_flat(each.flat, each.exposure, records.flats, records.log, policy.angle_tolerance)
         and is_nearest_dark(
           each.dark, each.exposure, records.darks, records.log, policy.dark_tolerance,
         )
@@ -163,7 +164,9 @@ pub fn triage(records: Records, now: Moment, policy: Policy = Policy {}) -> Repo
     every each in result.assessments {
       (each.verdict is :keep)
         == (is_good(each.exposure, each.benchmark, records.log, policy)
-          and (any flat in records.flats { flat_serves(flat, each.exposure, records.log) })
+          and (any flat in records.flats {
+            flat_serves(flat, each.exposure, records.log, policy.angle_tolerance)
+          })
           and (any dark in records.darks {
             dark_serves(dark, each.exposure, records.log, policy.dark_tolerance)
           }))
@@ -217,7 +220,7 @@ pub fn triage(records: Records, now: Moment, policy: Policy = Policy {}) -> Repo
         and (if each.verdict is :reject(:too_late_for_flat) {
           every flat: Flat {
             if records.flats.has(flat) or flat.span.start >= now {
-              not flat_serves(flat, each.exposure, records.log)
+              not flat_serves(flat, each.exposure, records.log, policy.angle_tolerance)
             }
           }
         })

@@ -1,4 +1,5 @@
 // Decides what becomes of one exposure.
+import ./angles { AngleTolerance }
 import ./calibration { Tolerance, best_dark, best_flat }
 import ./equipment { Change, has_changed, is_unchanged, period_at }
 import ./frames { Dark, Exposure, Flat }
@@ -12,7 +13,11 @@ pub data Records {
   log: List<Change> = [],
 }
 
-pub data Policy { quality: Limits = Limits {}, dark_tolerance: Tolerance = 2 }
+pub data Policy {
+  quality: Limits = Limits {},
+  dark_tolerance: Tolerance = 2,
+  angle_tolerance: AngleTolerance = 1,
+}
 
 pub type Verdict = keep | awaiting_calibration | reject(Reason)
 
@@ -123,7 +128,7 @@ pub fn assess(
   claim is_deserved(result, without_plans, records.log, policy, now)
 
   dark = best_dark(exposure, records.darks, records.log, policy.dark_tolerance)
-  flat = best_flat(exposure, records.flats, records.log)
+  flat = best_flat(exposure, records.flats, records.log, policy.angle_tolerance)
   span = exposure.span
   verdict: Verdict = if records.log.any(change => span.start < change.time < span.end()) {
     :reject(:interrupted)
