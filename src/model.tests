@@ -3,9 +3,10 @@
 import json
 import random
 import sim
+import ./angles { Angle, AngleTolerance }
 import ./calibration { Tolerance }
 import ./equipment { Change, Part }
-import ./frames { Celsius, Dark, Exposure, Flat, Fwhm, Length, Span }
+import ./frames { Celsius, Dark, Degrees, Exposure, Flat, Fwhm, Length, Span }
 import ./json_report
 import ./quality { Benchmark, Flaw, FwhmPercent, Limits, StarPercent }
 import ./requests { Request }
@@ -52,6 +53,12 @@ pub fn make_night(seed: u64) -> Records {
     })
   }
 
+  // Half of the telescopes have a rotator.
+  if rng.below(2) == 0 {
+    for edit exposure in records.exposures { exposure.angle = make_angle(edit rng) }
+    for edit flat in records.flats { flat.angle = make_angle(edit rng) }
+  }
+
   records
 }
 
@@ -77,12 +84,15 @@ pub fn make_policy(seed: u64) -> Policy {
       max_fwhm: if rng.below(2) == 0 { none } else { pick(edit rng, widths) },
     },
     dark_tolerance: pick(edit rng, tolerances),
+    angle_tolerance: pick(edit rng, angle_tolerances),
   }
 }
 
 const star_percents: List<StarPercent> = [0, 10, 50, 90, 100]
 const fwhm_percents: List<FwhmPercent> = [100, 110, 150, 300, 4_294_967_295]
 const tolerances: List<Tolerance> = [0, 0.1, 0.7, 1, 1.1, 2, 3.1, 500]
+const angle_tolerances: List<AngleTolerance> = [0, 0.1, 0.7, 1, 1.1, 80, 120, 179.9, 180]
+const positions: List<Angle> = [359, 359.9, 0, 0, 0.6, 1, 1.6, 1.7, 120, 180, 240]
 const filters: List<Text> = ["Ha", "L"]
 const lengths: List<Length> = [60, 120, 120]
 const temperatures: List<Celsius> = [-13.1, -12, -10, -10, -9, -7.9]
@@ -95,6 +105,19 @@ fn make_span(edit rng: random.Rng) -> Span {
   Span { start: minute(rng.below(now_minute)), length: pick(edit rng, lengths) }
 }
 
+fn make_angle(edit rng: random.Rng) -> Angle? {
+  if rng.below(8) == 0 { none } else { pick(edit rng, positions) }
+}
+
+fn turned(angle: Angle, tenths: Int) -> Angle {
+  Degrees.units((angle.units + tenths).floor_mod(3600))
+}
+
+// The smallest turn, in tenths, that takes one angle to the other.
+fn smallest_turn(from: Angle, to: Angle) -> Int {
+  [-3600, 0, 3600].map(lap => (to.units + lap - from.units).abs()).sorted()[0]
+}
+
 // For each change to one of the parts, both images are wholly before it or wholly after it.
 fn same_side(a: Span, b: Span, parts: [Part], log: [Change]) -> Bool {
   log.filter(change => parts.has(change.part)).all(change => {
@@ -104,10 +127,15 @@ fn same_side(a: Span, b: Span, parts: [Part], log: [Change]) -> Bool {
   })
 }
 
-fn valid_flats(exposure: Exposure, night: Records) -> List<Flat> {
+fn valid_flats(exposure: Exposure, night: Records, tolerance: AngleTolerance) -> List<Flat> {
   night.flats.filter(flat => {
     flat.filter == exposure.filter
       and same_side(flat.span, exposure.span, [:optics, :camera], night.log)
+      and if flat.angle is some(own) and exposure.angle is some(wanted) {
+        smallest_turn(own, wanted) <= tolerance.units
+      } else {
+        flat.angle == exposure.angle
+      }
   })
 }
 
@@ -185,7 +213,7 @@ fn expected_verdict(exposure: Exposure, night: Records, policy: Policy) -> Verdi
     same_side(Span { start: now, length: 0.000001 }, exposure.span, [:optics, :camera], night.log)
 
   lacks_dark = valid_darks(exposure, night, policy.dark_tolerance).is_empty()
-  lacks_flat = valid_flats(exposure, night).is_empty()
+  lacks_flat = valid_flats(exposure, night, policy.angle_tolerance).is_empty()
   if lacks_dark and not dark_could_help { return :reject(:too_late_for_dark) }
   if lacks_flat and not flat_helps { return :reject(:too_late_for_flat) }
   if lacks_dark and not dark_helps {
@@ -212,7 +240,7 @@ test "verdicts, benchmarks and references match the model" (seed: u64, policy_se
     start = exposure.span.start.seconds()
     expect each.benchmark == expected_benchmark(exposure, night, policy.quality)
     expect each.flat
-      == valid_flats(exposure, night)
+      == valid_flats(exposure, night, policy.angle_tolerance)
         .sorted_by(flat => (flat.span.start.seconds() - start).abs())
         .first()
     expect each.dark
@@ -261,6 +289,25 @@ test "the order of the lists doesn't matter" (seed: u64, policy_seed: u64) {
 
   expect triage(reversed, minute(now_minute), policy).assessments.reversed()
     == triage(night, minute(now_minute), policy).assessments
+}
+
+test "turning every image by the same amount changes no verdict or match" (
+  seed: u64,
+  policy_seed: u64,
+  tenths: i16,
+) {
+  var night = make_night(seed)
+  policy = make_policy(policy_seed)
+  before = triage(night, minute(now_minute), policy).assessments
+  for edit exposure in night.exposures {
+    exposure.angle = exposure.angle.map(angle => turned(angle, tenths))
+  }
+
+  for edit flat in night.flats { flat.angle = flat.angle.map(angle => turned(angle, tenths)) }
+  for at, each in triage(night, minute(now_minute), policy).assessments {
+    expect each.verdict == before[at].verdict and each.dark == before[at].dark
+    expect each.flat?.id == before[at].flat?.id
+  }
 }
 
 test "leaving out what misses a fixed limit changes nothing for the others" (
@@ -362,7 +409,7 @@ test "each listed reference serves the exposures that it names" (seed: u64, poli
     var alone = Records { exposures: [], log: night.log }
     take_reference(edit alone, "new", request, policy.dark_tolerance)
     for exposure in named_by(request, night) {
-      expect valid_flats(exposure, alone).size
+      expect valid_flats(exposure, alone, policy.angle_tolerance).size
           + valid_darks(exposure, alone, policy.dark_tolerance).size
         == 1
     }
