@@ -26,7 +26,8 @@ pub fn on_circle(degrees: Degrees) -> Angle {
   Degrees.units(degrees.units.floor_mod(3600))
 }
 
-fn upward(from: Angle, to: Angle) -> Degrees {
+// How far it is from one angle to the other, going upward round the circle.
+pub fn upward(from: Angle, to: Angle) -> Degrees {
   if to >= from { to - from } else { to - from + 360 }
 }
 

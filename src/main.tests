@@ -435,3 +435,98 @@ test "the angle's tolerance is from 0 to 180 in tenths, and does nothing without
     }
   })
 }
+
+const night_across_zero = """
+  id,time,seconds,filter,target,temperature,stars,fwhm,angle
+  n,2027-01-06T01:00:00Z,300,,M42,-10,800,2,45
+  a,2027-01-06T02:00:00Z,300,Ha,M42,-10,800,2,1.1
+  b,2027-01-06T03:00:00Z,300,Ha,M42,-10,800,2,0.7
+  c,2027-01-06T04:00:00Z,300,Ha,M42,-10,800,2,359.1
+  e,2027-01-06T05:00:00Z,300,Ha,M42,-10,800,2,0.8
+  g,2027-01-06T06:00:00Z,300,Ha,M42,-10,800,2,0
+  h,2027-01-06T07:00:00Z,300,Ha,M42,-10,800,2,
+  """
+
+const planned_cleaning = "time,part\n2027-01-07T18:00:00Z,optics"
+
+test "the list asks for a flat for each band of angles" with scenarios {
+  no_references = "id,kind,time,seconds,filter,temperature,angle"
+  scenarios.run(main, autostart: false, () => {
+    expect report_for(night_across_zero, "", no_references, planned_cleaning) == """
+      exposure  verdict               dark  flat  note
+      n         awaiting calibration  -     -     too few like it to compare
+      a         awaiting calibration  -     -
+      b         awaiting calibration  -     -
+      c         awaiting calibration  -     -
+      e         awaiting calibration  -     -
+      g         awaiting calibration  -     -
+      h         awaiting calibration  -     -
+
+      kept         0 s
+      rejected     0 s
+      waiting   2100 s
+      total     2100 s
+
+      References to take:
+      dark of 300 s at -10.0 °C     for 7 exposures, 2100 s
+      flat in Ha at 359.9°          for 3 exposures, 900 s   before 2027-01-07T18:00:00Z
+      flat in Ha at 0.9°            for 2 exposures, 600 s   before 2027-01-07T18:00:00Z
+      flat with no filter at 45.0°  for 1 exposure, 300 s    before 2027-01-07T18:00:00Z
+      flat in Ha                    for 1 exposure, 300 s    before 2027-01-07T18:00:00Z
+      """
+  })
+}
+
+test "flats that miss the listed angles by the slack leave nothing waiting" with scenarios {
+  taken = """
+    id,kind,time,seconds,filter,temperature,angle
+    d,dark,2027-01-06T14:00:00Z,300,,-10,
+    f1,flat,2027-01-06T14:10:00Z,4,Ha,,359.7
+    f2,flat,2027-01-06T14:20:00Z,4,Ha,,1.1
+    f3,flat,2027-01-06T14:30:00Z,4,,,45.2
+    f4,flat,2027-01-06T14:40:00Z,4,Ha,,
+    """
+
+  scenarios.run(main, autostart: false, () => {
+    expect report_for(night_across_zero, "", taken, planned_cleaning) == """
+      exposure  verdict  dark  flat  note
+      n         keep     d     f3    too few like it to compare
+      a         keep     d     f2
+      b         keep     d     f1
+      c         keep     d     f1
+      e         keep     d     f2
+      g         keep     d     f1
+      h         keep     d     f4
+
+      kept      2100 s
+      rejected     0 s
+      waiting      0 s
+      total     2100 s
+
+      No references to take.
+      """
+  })
+}
+
+test "with equal gaps between the angles, the bands begin at the lowest" with scenarios {
+  night = """
+    id,time,seconds,filter,target,temperature,stars,fwhm,angle
+    a,2027-01-06T01:00:00Z,300,Ha,M42,-10,800,2,250
+    b,2027-01-06T02:00:00Z,300,Ha,M42,-10,800,2,130
+    c,2027-01-06T03:00:00Z,300,Ha,M42,-10,800,2,10
+    """
+
+  log = "time,part\n2027-01-07T18:00:00Z,camera"
+  scenarios.run(main, autostart: false, () => {
+    expect report_for(night, "--json --angle-tolerance 100", only_a_dark, log)
+      == [
+        `{"exposures":[{"id":"a","verdict":"awaiting_calibration","dark":"d"},`,
+        `{"id":"b","verdict":"awaiting_calibration","dark":"d"},`,
+        `{"id":"c","verdict":"awaiting_calibration","dark":"d"}],`,
+        `"seconds":{"kept":0.000000,"rejected":0.000000,"waiting":900.000000,"total":900.000000},`,
+        `"references_to_take":[`,
+        `{"kind":"flat","filter":"Ha","angle":70.0,"before":"2027-01-07T18:00:00Z","exposures":["b","c"]},`,
+        `{"kind":"flat","filter":"Ha","angle":250.0,"before":"2027-01-07T18:00:00Z","exposures":["a"]}]}`,
+      ].join("")
+  })
+}

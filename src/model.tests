@@ -9,7 +9,7 @@ import ./equipment { Change, Part }
 import ./frames { Celsius, Dark, Degrees, Exposure, Flat, Fwhm, Length, Span }
 import ./json_report
 import ./quality { Benchmark, Flaw, FwhmPercent, Limits, StarPercent }
-import ./requests { Request }
+import ./requests { Request, Wanted }
 import ./samples { minute }
 import ./text_report
 import ./triage { triage }
@@ -364,14 +364,19 @@ test "a good exposure's reason says whether dropping the plans would save it" (
   }
 }
 
-// Adds the reference, begun now. A dark misses its temperature by as much as it may, either way.
-fn take_reference(edit night: Records, id: Str, request: Request, tolerance: Tolerance) {
+// Adds the reference, begun now. It misses its angle or temperature by as much as it may, either
+// way.
+fn take_reference(edit night: Records, id: Str, request: Request, policy: Policy) {
   start = minute(now_minute)
   match request.wanted {
-    :flat(filter, angle) =>
+    :flat(filter, asked) => {
+      slack = policy.angle_tolerance.units / 4
+      miss = if Sim.below(2) == 0 { -slack } else { slack }
+      angle = asked.map(listed => turned(listed, miss))
       night.flats.push(Flat { id, span: Span { start, length: 3 }, filter, angle })
+    }
     :dark(length, asked) => {
-      miss = tolerance.div(4, :down)
+      miss = policy.dark_tolerance.div(4, :down)
       temperature: Celsius = if Sim.below(2) == 0 { asked - miss } else { asked + miss }
       night.darks.push(Dark { id, span: Span { start, length }, temperature })
     }
@@ -382,16 +387,14 @@ fn named_by(request: Request, night: Records) -> List<Exposure> {
   night.exposures.filter(exposure => request.exposure_ids.has(exposure.id))
 }
 
-test "taking the listed references keeps all that waited, even if the cooler is a little off" (
+test "taking the listed references keeps all that waited, even if each is a little off" (
   seed: u64,
   policy_seed: u64,
 ) {
   var night = make_night(seed)
   policy = make_policy(policy_seed)
   before = triage(night, minute(now_minute), policy)
-  for n, request in before.requests {
-    take_reference(edit night, "new {n}", request, policy.dark_tolerance)
-  }
+  for n, request in before.requests { take_reference(edit night, "new {n}", request, policy) }
 
   // The references take two minutes at most, and every planned change is made within the hour.
   for later in [2, 60] {
@@ -407,7 +410,7 @@ test "each listed reference serves the exposures that it names" (seed: u64, poli
   policy = make_policy(policy_seed)
   for request in triage(night, minute(now_minute), policy).requests {
     var alone = Records { exposures: [], log: night.log }
-    take_reference(edit alone, "new", request, policy.dark_tolerance)
+    take_reference(edit alone, "new", request, policy)
     for exposure in named_by(request, night) {
       expect valid_flats(exposure, alone, policy.angle_tolerance).size
           + valid_darks(exposure, alone, policy.dark_tolerance).size
@@ -452,6 +455,55 @@ test "a request has the right seconds, deadline and place in the list" (
       expect now.micros() + length.units <= deadline.micros()
     }
   }
+}
+
+// How many tenths it is down from the angle to the next one that's among `angles`.
+fn gap_below(angle: Angle, angles: [Angle]) -> Int {
+  angles.map(other => (angle.units - other.units - 1).floor_mod(3600) + 1).sorted()[0]
+}
+
+// Takes one band after another off the circle, until it comes to the one that has `own`.
+fn expected_listed_angle(own: Angle, angles: [Angle], tolerance: AngleTolerance) -> Angle {
+  width = 2 * (tolerance.units - tolerance.units / 4)
+  start = angles.sorted_by(angle => (-gap_below(angle, angles), angle))[0]
+  var remaining = angles.map(angle => (angle.units - start.units).floor_mod(3600)).sorted()
+  loop {
+    band = remaining.filter(offset => offset <= remaining[0] + width)
+    if band.any(offset => turned(start, offset) == own) {
+      return turned(start, (band[0] + band[band.size - 1]) / 2)
+    }
+
+    remaining.remove_range(0, band.size)
+  }
+}
+
+test "the listed flats, their exposures and their order match the model" (
+  seed: u64,
+  policy_seed: u64,
+) {
+  // With no flats and no changes, many more of the exposures wait.
+  night = each(make_night(seed), Records { ..make_night(seed), flats: [], log: [] })
+  policy = make_policy(policy_seed)
+  report = triage(night, minute(now_minute), policy)
+  waiting = report.assessments
+    .filter(each => each.verdict is :awaiting_calibration and each.flat is none)
+    .map(each => each.exposure)
+
+  var expected = Map<Wanted, List<Exposure>>()
+  for exposure in waiting {
+    angles =
+      waiting.filter(other => other.filter == exposure.filter).filter_map(other => other.angle)
+    angle = exposure.angle.map(own => expected_listed_angle(own, angles, policy.angle_tolerance))
+    expected.get_or_insert(:flat(exposure.filter, angle), []).push(exposure)
+  }
+
+  expect report.requests
+      .filter(request => request.wanted is :flat(_, _))
+      .map(request => (request.wanted, request.exposure_ids))
+    == expected.entry_list()
+      .sorted_by(entry => -entry.value.sum(exposure => exposure.span.length.units))
+      .map(entry => (entry.key, entry.value.map(exposure => exposure.id)))
+  expect report.requests.map(each => (-each.seconds, each.wanted is :dark(_, _))).is_sorted()
 }
 
 test "no one dark could stand in for two that are listed" (seed: u64, policy_seed: u64) {

@@ -1,6 +1,7 @@
 // These rules compare two reports, from before and after the listed references are taken or the
 // planned changes are dropped, so they can't be claims on `triage` itself.
-import ./calibration { Tolerance, dark_serves, flat_serves }
+import ./angles { are_within }
+import ./calibration { dark_serves, flat_serves }
 import ./frames { Span }
 import ./requests { Request, has_true_deadline, lists_all_that_is_lacked }
 import ./triage { benchmark_without_plans, triage }
@@ -10,16 +11,18 @@ spec fn is_in_time(span: Span, request: Request, now: Moment) -> Bool {
   span.start >= now and if request.deadline is some(deadline) { span.end() <= deadline }
 }
 
-// The reference was taken as it was asked for at `now`, though the cooler may have been a little
-// off.
-spec fn was_taken(request: Request, records: Records, tolerance: Tolerance, now: Moment) -> Bool {
+// The reference was taken as it was asked for at `now`, though the cooler or the rotator may have
+// been a little off.
+spec fn was_taken(request: Request, records: Records, policy: Policy, now: Moment) -> Bool {
   match request.wanted {
     :flat(filter, angle) => any flat in records.flats {
-      flat.filter == filter and flat.angle == angle and is_in_time(flat.span, request, now)
+      flat.filter == filter
+        and are_within(flat.angle, angle, policy.angle_tolerance.units / 4)
+        and is_in_time(flat.span, request, now)
     }
     :dark(length, temperature) => any dark in records.darks {
       dark.span.length == length
-        and 4 * (dark.temperature.units - temperature.units).abs() <= tolerance.units
+        and 4 * (dark.temperature.units - temperature.units).abs() <= policy.dark_tolerance.units
         and is_in_time(dark.span, request, now)
     }
   }
@@ -46,9 +49,7 @@ pub proof fn taking_the_list_leaves_nothing_waiting(
 
   claim if triage(before, now, policy) returns first
       and triage(after, later, policy) returns second
-      and (every request in first.requests {
-        was_taken(request, after, policy.dark_tolerance, now)
-      }) {
+      and (every request in first.requests { was_taken(request, after, policy, now) }) {
     every at, each in first.assessments {
       if each.verdict is :reject(_) {
         second.assessments[at].verdict is :reject(_)
@@ -60,9 +61,7 @@ pub proof fn taking_the_list_leaves_nothing_waiting(
 
   if triage(before, now, policy) returns first
       and triage(after, later, policy) returns second
-      and (every request in first.requests {
-        was_taken(request, after, policy.dark_tolerance, now)
-      }) {
+      and (every request in first.requests { was_taken(request, after, policy, now) }) {
     // References have no say in an exposure's quality.
     prove second.assessments.size == first.assessments.size
       and every at, each in first.assessments {
@@ -102,10 +101,9 @@ proof fn taken_references_serve(
     is_deserved(each, without_plans, after.log, policy, now) and each.exposure.span.start <= now
   }
 
-  require lists_all_that_is_lacked(listed, assessments, policy.dark_tolerance)
+  require lists_all_that_is_lacked(listed, assessments, policy)
   require every request in listed {
-    has_true_deadline(request, after.log, now)
-      and was_taken(request, after, policy.dark_tolerance, now)
+    has_true_deadline(request, after.log, now) and was_taken(request, after, policy, now)
   }
 
   claim every each in assessments {

@@ -1,9 +1,10 @@
 // Works out the references to take, so that no exposure is left waiting.
-import ./angles { Angle }
+import ./angle_bands { listed_angles, reach_in_tenths }
+import ./angles { Angle, AngleTolerance, are_within }
 import ./calibration { Tolerance }
 import ./equipment { Change, Concern, period_at }
 import ./frames { Celsius, Exposure, Length, Total, add_length }
-import ./verdicts { Assessment }
+import ./verdicts { Assessment, Policy }
 
 pub type Wanted = flat(filter: Text, angle: Angle?) | dark(length: Length, temperature: Celsius)
 
@@ -14,8 +15,11 @@ pub data Request {
   deadline: Moment?,         // After this planned change, it would be of no use to them.
 }
 
-spec fn is_flat_for(wanted: Wanted, exposure: Exposure) -> Bool {
-  wanted is :flat(filter, angle) and filter == exposure.filter and angle == exposure.angle
+// Its angle is near enough even if the rotator misses it by the slack.
+spec fn is_flat_for(wanted: Wanted, exposure: Exposure, tolerance: AngleTolerance) -> Bool {
+  wanted is :flat(filter, angle)
+    and filter == exposure.filter
+    and are_within(angle, exposure.angle, reach_in_tenths(tolerance))
 }
 
 // Its temperature is near enough even if the cooler misses it by a quarter of the tolerance.
@@ -27,44 +31,41 @@ spec fn is_dark_for(wanted: Wanted, exposure: Exposure, tolerance: Tolerance) ->
 }
 
 // The exposure is waiting, it lacks this kind of reference, and this one would suit it.
-spec fn waits_for(assessment: Assessment, wanted: Wanted, tolerance: Tolerance) -> Bool {
+spec fn waits_for(assessment: Assessment, wanted: Wanted, policy: Policy) -> Bool {
   assessment.verdict is :awaiting_calibration
-    and ((assessment.flat is none and is_flat_for(wanted, assessment.exposure))
-      or (assessment.dark is none and is_dark_for(wanted, assessment.exposure, tolerance)))
+    and ((assessment.flat is none
+        and is_flat_for(wanted, assessment.exposure, policy.angle_tolerance))
+      or (assessment.dark is none
+        and is_dark_for(wanted, assessment.exposure, policy.dark_tolerance)))
 }
 
-spec fn is_for(request: Request, assessment: Assessment, tolerance: Tolerance) -> Bool {
-  request.exposure_ids.has(assessment.exposure.id)
-    and waits_for(assessment, request.wanted, tolerance)
+spec fn is_for(request: Request, assessment: Assessment, policy: Policy) -> Bool {
+  request.exposure_ids.has(assessment.exposure.id) and waits_for(assessment, request.wanted, policy)
 }
 
 // Each reference that a waiting exposure lacks is asked for, in its name.
 pub spec fn lists_all_that_is_lacked(
   requests: [Request],
   assessments: [Assessment],
-  tolerance: Tolerance,
+  policy: Policy,
 ) -> Bool {
   every each in assessments {
     if each.verdict is :awaiting_calibration {
       (each.flat is not none or any request in requests {
-        request.wanted is :flat(_, _) and is_for(request, each, tolerance)
+        request.wanted is :flat(_, _) and is_for(request, each, policy)
       })
         and (each.dark is not none or any request in requests {
-          request.wanted is :dark(_, _) and is_for(request, each, tolerance)
+          request.wanted is :dark(_, _) and is_for(request, each, policy)
         })
     }
   }
 }
 
 // The request names at least one exposure, and each that it names is waiting for it.
-pub spec fn is_waited_for(
-  request: Request,
-  assessments: [Assessment],
-  tolerance: Tolerance,
-) -> Bool {
+pub spec fn is_waited_for(request: Request, assessments: [Assessment], policy: Policy) -> Bool {
   request.exposure_ids.size > 0 and every id in request.exposure_ids {
     any each in assessments {
-      each.exposure.id == id and waits_for(each, request.wanted, tolerance)
+      each.exposure.id == id and waits_for(each, request.wanted, policy)
     }
   }
 }
@@ -89,12 +90,12 @@ pub spec fn has_true_deadline(request: Request, log: [Change], now: Moment) -> B
 pub fn requests_for(
   assessments: [Assessment],
   log: [Change],
-  tolerance: Tolerance,
+  policy: Policy,
   now: Moment,
 ) -> List<Request> {
-  claim lists_all_that_is_lacked(result, assessments, tolerance)
+  claim lists_all_that_is_lacked(result, assessments, policy)
   claim every each in result {
-    is_waited_for(each, assessments, tolerance) and has_true_deadline(each, log, now)
+    is_waited_for(each, assessments, policy) and has_true_deadline(each, log, now)
   }
 
   claim every at in 1..result.size { result[at - 1].seconds >= result[at].seconds }
@@ -105,8 +106,8 @@ pub fn requests_for(
   without_flat = waiting.filter(each => each.flat is none).map(each => each.exposure)
   without_dark = waiting.filter(each => each.dark is none).map(each => each.exposure)
 
-  for_flats = flat_requests(without_flat, log, now)
-  for_darks = dark_requests(without_dark, log, tolerance, now)
+  for_flats = flat_requests(without_flat, log, policy.angle_tolerance, now)
+  for_darks = dark_requests(without_dark, log, policy.dark_tolerance, now)
 
   proof {
     prove every exposure in without_flat {
@@ -121,16 +122,22 @@ pub fn requests_for(
       }
     }
 
-    prove lists_all_that_is_lacked(for_flats + for_darks, assessments, tolerance)
+    prove lists_all_that_is_lacked(for_flats + for_darks, assessments, policy)
   }
 
   (for_flats + for_darks).sorted_by(each => -each.seconds)
 }
 
-fn flat_requests(exposures: [Exposure], log: [Change], now: Moment) -> List<Request> {
+// They're in the order of their first exposures, whatever their filters are.
+fn flat_requests(
+  exposures: [Exposure],
+  log: [Change],
+  tolerance: AngleTolerance,
+  now: Moment,
+) -> List<Request> {
   claim every exposure in exposures {
     any each in result {
-      each.exposure_ids.has(exposure.id) and is_flat_for(each.wanted, exposure)
+      each.exposure_ids.has(exposure.id) and is_flat_for(each.wanted, exposure, tolerance)
     }
   }
 
@@ -138,16 +145,33 @@ fn flat_requests(exposures: [Exposure], log: [Change], now: Moment) -> List<Requ
     has_true_deadline(each, log, now)
       and each.exposure_ids.size > 0
       and every id in each.exposure_ids {
-        any exposure in exposures { exposure.id == id and is_flat_for(each.wanted, exposure) }
+        any exposure in exposures {
+          exposure.id == id and is_flat_for(each.wanted, exposure, tolerance)
+        }
       }
   }
 
+  listed = listed_angles_by_filter(exposures, tolerance)
+  groups =
+    exposures.group_by(each => (each.filter, each.angle.map(own => listed[each.filter][own])))
   var requests = List<Request>()
-  for (filter, angle), group in exposures.group_by(each => (each.filter, each.angle)) {
+  for (filter, angle), group in groups {
     requests.push(request(:flat(filter, angle), group, log, now))
   }
 
   requests
+}
+
+fn listed_angles_by_filter(
+  exposures: [Exposure],
+  tolerance: AngleTolerance,
+) -> Map<Text, Map<Angle, Angle>> {
+  var listed = Map<Text, Map<Angle, Angle>>()
+  for filter, group in exposures.group_by(exposure => exposure.filter) {
+    listed[filter] = listed_angles(group.filter_map(exposure => exposure.angle), tolerance)
+  }
+
+  listed
 }
 
 fn dark_requests(

@@ -54,3 +54,20 @@ test "a dark of 600 s isn't asked for when the camera is to be changed in 60 s" 
     },
   ]
 }
+
+test "tied flats go by their first exposures, even across filters, and before darks" {
+  exposures = [
+    light(0, "Ha", angle: some(90)),
+    light(5, "L", temperature: 0, angle: some(90.4)),
+    light(10, "Ha", temperature: 10),
+    light(15, "Ha", temperature: 20, angle: some(30)),
+  ]
+
+  expect requests(Records { exposures }).map(each => each.wanted)[..5] == [
+    :flat("Ha", some(90)),
+    :flat("L", some(90.4)),
+    :flat("Ha", none),
+    :flat("Ha", some(30)),
+    :dark(300, -10),
+  ]
+}

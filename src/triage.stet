@@ -229,10 +229,8 @@ pub fn triage(records: Records, now: Moment, policy: Policy = Policy {}) -> Repo
 
   // The list has every reference that's waited for, and no other.
   claim if succeeds {
-    lists_all_that_is_lacked(result.requests, result.assessments, policy.dark_tolerance)
-      and every request in result.requests {
-        is_waited_for(request, result.assessments, policy.dark_tolerance)
-      }
+    lists_all_that_is_lacked(result.requests, result.assessments, policy)
+      and every request in result.requests { is_waited_for(request, result.assessments, policy) }
   }
 
   // Each deadline is right, and a dark that's begun now would be finished by it.
@@ -255,7 +253,7 @@ pub fn triage(records: Records, now: Moment, policy: Policy = Policy {}) -> Repo
   check_images(records, now)
   assessments = assess_all(records, policy, now)
   totals = add_up(assessments)
-  requests = requests_for(assessments, records.log, policy.dark_tolerance, now)
+  requests = requests_for(assessments, records.log, policy, now)
 
   // A dark is listed for an exposure that's as long, which only waits if there's time for one.
   prove every request in requests {

@@ -1,0 +1,58 @@
+// Splits angles into bands that can share a flat, and chooses the angle to take each flat at.
+import ./angles { Angle, AngleTolerance, on_circle, tenths_apart, upward }
+
+// How far a listed angle may be from an exposure's, so that a flat can miss it by the slack.
+pub spec fn reach_in_tenths(tolerance: AngleTolerance) -> Int {
+  tolerance.units - tolerance.units / 4
+}
+
+// Maps each of the angles to the one that's listed for its band.
+pub fn listed_angles(angles: [Angle], tolerance: AngleTolerance) -> Map<Angle, Angle> {
+  claim every angle in angles { result.has(angle) }
+  claim every angle, middle in result { tenths_apart(middle, angle) <= reach_in_tenths(tolerance) }
+
+  var listed = Map<Angle, Angle>()
+  for band in split_into_bands(angles, tolerance) {
+    middle = halfway(band[0], band[band.size - 1])
+    for angle in band { listed[angle] = middle }
+  }
+
+  listed
+}
+
+// Each band is in order, going upward round the circle.
+fn split_into_bands(angles: [Angle], tolerance: AngleTolerance) -> List<List<Angle>> {
+  start = after_widest_gap(angles) else return []
+  slack = tolerance.div(4, :down)
+  greatest_width = (tolerance - slack) * 2
+  var bands = List<List<Angle>>()
+  for angle in angles.sorted_by(each => upward(start, each)) {
+    if edit bands.last() is some(band) and upward(band[0], angle) <= greatest_width {
+      band.push(angle)
+    } else {
+      bands.push([angle])
+    }
+  }
+
+  bands
+}
+
+// If gaps tie, this is the lowest angle that follows one of them.
+fn after_widest_gap(angles: [Angle]) -> Angle? {
+  rising = angles.sorted()
+  var start = try rising.first(), widest = start + 360 - rising[rising.size - 1]
+  for at in 1..rising.size {
+    gap = rising[at] - rising[at - 1]
+    if gap > widest {
+      start = rising[at]
+      widest = gap
+    }
+  }
+
+  start
+}
+
+// It's rounded toward the first. A band can be over 180° wide, so this isn't always the short way.
+fn halfway(first: Angle, last: Angle) -> Angle {
+  on_circle(first + upward(first, last).div(2, :down))
+}
