@@ -1,5 +1,5 @@
 // Matches an exposure with the dark and the flat that calibrate it.
-import ./angles { AngleTolerance, angles_match, are_within }
+import ./angles { AngleTolerance, angles_match, are_within, short_way, tenths_apart }
 import ./equipment { Change, is_unchanged, period_at }
 import ./frames { Celsius, Dark, Degrees, Exposure, Flat, Span }
 
@@ -71,6 +71,25 @@ pub spec fn is_nearest_dark(
   }
 }
 
+// Of the flats that the widest tolerance would let serve, the choice is the closest in angle, and
+// then in time. It's none just if there are none, or the exposure has no angle.
+pub spec fn is_closest_in_angle(
+  choice: Flat?,
+  exposure: Exposure,
+  flats: [Flat],
+  log: [Change],
+) -> Bool {
+  own = exposure.angle else return choice is none
+  chosen = choice else return not (any flat in flats { flat_serves(flat, exposure, log, 180) })
+  closest = chosen.angle else return false
+  flats.has(chosen) and flat_serves(chosen, exposure, log, 180) and every flat in flats {
+    if flat_serves(flat, exposure, log, 180) and flat.angle is some(other) {
+      (tenths_apart(closest, own), micros_between(chosen.span, exposure.span))
+        <= (tenths_apart(other, own), micros_between(flat.span, exposure.span))
+    }
+  }
+}
+
 // Of the flats that can serve the exposure, returns the nearest in time, since dust moves even when
 // nobody logs it. The id breaks ties, so that the list's order doesn't matter.
 pub fn best_flat(
@@ -86,16 +105,40 @@ pub fn best_flat(
 
   claim is_nearest_flat(result, exposure, flats, log, tolerance)
 
-  period = period_at(exposure.span.start, :flats, log)
-  if not period.covers(exposure.span) { return none }
-
-  flats
-    .filter(flat => {
-      period.covers(flat.span)
-        and flat.filter == exposure.filter
-        and angles_match(flat.angle, exposure.angle, tolerance)
-    })
+  serving_flats(exposure, flats, log, tolerance)
     .min_by(flat => (time_apart(flat.span.start, exposure.span.start), flat.id[..]))
+}
+
+// Of the flats that would serve the exposure if the tolerance were wide enough, returns the closest
+// in angle, and then in time. No tolerance makes a difference to an exposure that has no angle.
+pub fn closest_in_angle(exposure: Exposure, flats: [Flat], log: [Change]) -> Flat? {
+  claim is_closest_in_angle(result, exposure, flats, log)
+
+  if exposure.angle is none { return none }
+  serving_flats(exposure, flats, log, 180).min_by(flat => {
+    (degrees_off(flat, exposure), time_apart(flat.span.start, exposure.span.start), flat.id[..])
+  })
+}
+
+pub fn degrees_off(flat: Flat, exposure: Exposure) -> Degrees {
+  (some(own), some(wanted)) = (flat.angle, exposure.angle) else panic("both images have an angle")
+  short_way(own, wanted)
+}
+
+fn serving_flats(
+  exposure: Exposure,
+  flats: [Flat],
+  log: [Change],
+  tolerance: AngleTolerance,
+) -> List<Flat> {
+  period = period_at(exposure.span.start, :flats, log)
+  if not period.covers(exposure.span) { return [] }
+
+  flats.filter(flat => {
+    period.covers(flat.span)
+      and flat.filter == exposure.filter
+      and angles_match(flat.angle, exposure.angle, tolerance)
+  })
 }
 
 // Of the darks that can serve the exposure, returns the nearest in temperature, and then in time.

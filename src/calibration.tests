@@ -82,3 +82,20 @@ test "of the flats that serve, the nearest in time is chosen, and not the closes
   flats = [flat_at(90, angle: some(30)), flat_at(60, angle: some(31)), flat_at(9, angle: some(32))]
   expect best_flat(light(0, angle: some(30)), flats, [], 1) == flats[1]
 }
+
+test "a near miss is the closest in angle, then in time, and then has the lowest id" {
+  flats = [
+    flat_at(6, angle: some(3)),
+    flat_at(-60, angle: some(2)),
+    flat_at(9, angle: some(2)),
+    flat_at(-9, angle: some(358)),
+  ]
+
+  expect closest_in_angle(light(0, angle: some(0)), each(flats, flats.reversed()), []) == flats[3]
+}
+
+test "a flat that no tolerance would let serve is no near miss" {
+  flats = [flat_at(9), flat_at(10, "L", angle: some(2)), flat_at(60, angle: some(2))]
+  expect closest_in_angle(light(0, angle: some(0)), flats, [change(30, :optics)]) is none
+  expect closest_in_angle(light(0), flats[1..], []) is none
+}

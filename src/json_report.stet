@@ -16,6 +16,7 @@ data Entry {
   dark: Text?,
   flat: Text?,
   too_few_to_compare: Bool?,  // This is either true or left out.
+  closest_flat: Text?,
 }
 
 data Sums { kept: Seconds, rejected: Seconds, waiting: Seconds, total: Seconds }
@@ -66,6 +67,7 @@ fn entry(assessment: Assessment) -> Entry {
     dark: assessment.dark?.id,
     flat: assessment.flat?.id,
     too_few_to_compare: if assessment.has_too_few_to_compare() { true } else { none },
+    closest_flat: assessment.closest_flat?.id,
   }
 }
 

@@ -530,3 +530,58 @@ test "with equal gaps between the angles, the bands begin at the lowest" with sc
       ].join("")
   })
 }
+
+// The optics were changed at noon, so it's too late for any more flats.
+fn report_of_near_misses(options: Str) -> Text {
+  night = """
+    id,time,seconds,filter,target,temperature,stars,fwhm,angle
+    a,2027-01-06T01:00:00Z,300,Ha,M42,-10,800,2,90
+    b,2027-01-06T02:00:00Z,300,Ha,M42,-10,800,2,92.5
+    c,2027-01-06T03:00:00Z,300,Ha,M42,-10,800,2,350
+    e,2027-01-06T04:00:00Z,300,Ha,M42,-10,800,2,
+    """
+
+  flats = """
+    id,kind,time,seconds,filter,temperature,angle
+    d,dark,2027-01-05T18:00:00Z,300,,-10,
+    f1,flat,2027-01-05T22:00:00Z,4,Ha,,92.5
+    f2,flat,2027-01-05T23:00:00Z,4,Ha,,95
+    f0,flat,2027-01-04T22:00:00Z,4,Ha,,87.5
+    after,flat,2027-01-06T13:00:00Z,4,Ha,,90
+    """
+
+  report_for(night, options, flats, "time,part\n2027-01-06T12:00:00Z,optics")
+}
+
+test "an exposure that's too late for its flat is told the closest in angle" with scenarios {
+  scenarios.run(main, autostart: false, () => {
+    expect report_of_near_misses("") == """
+      exposure  verdict  dark  flat  note
+      a         reject   d     -     good, but it's too late to take its flat (f1 is 2.5° off)
+      b         keep     d     f1
+      c         reject   d     -     good, but it's too late to take its flat (f0 is 97.5° off)
+      e         reject   d     -     good, but it's too late to take its flat
+
+      kept       300 s
+      rejected   900 s
+      waiting      0 s
+      total     1200 s
+
+      No references to take.
+      """
+  })
+}
+
+test "a wider tolerance lets a near miss serve, and JSON names those that remain" with scenarios {
+  scenarios.run(main, autostart: false, () => {
+    expect report_of_near_misses("--json --angle-tolerance 2.5")
+      == [
+        `{"exposures":[{"id":"a","verdict":"keep","dark":"d","flat":"f1"},`,
+        `{"id":"b","verdict":"keep","dark":"d","flat":"f2"},`,
+        `{"id":"c","verdict":"reject","reason":"too_late_for_flat","dark":"d","closest_flat":"f0"},`,
+        `{"id":"e","verdict":"reject","reason":"too_late_for_flat","dark":"d"}],`,
+        `"seconds":{"kept":600.000000,"rejected":600.000000,"waiting":0.000000,"total":1200.000000},`,
+        `"references_to_take":[]}`,
+      ].join("")
+  })
+}

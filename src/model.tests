@@ -277,6 +277,39 @@ test "each report warns just where two or fewer had a say in the FWHM" (
   }
 }
 
+// The flat that's named as a near miss, and how far off it is.
+fn expected_near_miss(exposure: Exposure, verdict: Verdict, night: Records) -> (Flat, Degrees)? {
+  if verdict is not :reject(:too_late_for_flat) { return none }
+  own = try exposure.angle
+  valid_flats(exposure, night, 180)
+    .sorted_by(flat => flat.id[..])
+    .sorted_by(flat => (flat.span.start.seconds() - exposure.span.start.seconds()).abs())
+    .filter_map(flat => flat.angle.map(angle => (flat, Degrees.units(smallest_turn(angle, own)))))
+    .sorted_by(miss => miss.1)
+    .first()
+}
+
+test "each report names a near miss just where the model does" (seed: u64, policy_seed: u64) {
+  var night = make_night(seed)
+  if each(false, true) {
+    night.log.push(Change { time: minute(now_minute), part: :optics })
+  }
+
+  report = triage(night, minute(now_minute), make_policy(policy_seed))
+  lines = text_report.render(report).lines()
+  document = json.parse(json_report.render(report))
+  for at, found in report.assessments {
+    miss = expected_near_miss(found.exposure, found.verdict, night)
+    named = document.at("exposures").item(at).at("closest_flat").opt_text()
+    if miss is some((flat, off)) {
+      expect found.closest_flat == flat and named == flat.id
+      expect lines[at + 1].ends_with("too late to take its flat ({flat.id} is {off}° off)")
+    } else {
+      expect found.closest_flat is none and named is none and not lines[at + 1].contains("°")
+    }
+  }
+}
+
 test "the order of the lists doesn't matter" (seed: u64, policy_seed: u64) {
   night = make_night(seed)
   policy = make_policy(policy_seed)
@@ -307,6 +340,7 @@ test "turning every image by the same amount changes no verdict or match" (
   for at, each in triage(night, minute(now_minute), policy).assessments {
     expect each.verdict == before[at].verdict and each.dark == before[at].dark
     expect each.flat?.id == before[at].flat?.id
+    expect each.closest_flat?.id == before[at].closest_flat?.id
   }
 }
 
@@ -542,4 +576,22 @@ test "the generated nights reach a dark that only just meets its deadline" {
   }
 
   expect count > 0
+}
+
+test "the generated nights reach a match by angle, a near miss and a band of several angles" {
+  var matches = 0, misses = 0, bands = 0
+  for seed in 0..100 {
+    night = make_night(u64(seed))
+    report = triage(night, minute(now_minute))
+    matches += report.assessments.count(
+      each => each.flat is some(flat) and flat.angle != each.exposure.angle
+    )
+    misses += report.assessments.count(each => each.closest_flat is not none)
+    bands += report.requests.count(request => {
+      request.wanted is :flat(_, angle)
+        and named_by(request, night).any(each => each.angle != angle)
+    })
+  }
+
+  expect matches > 0 and misses > 0 and bands > 0
 }

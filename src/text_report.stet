@@ -2,6 +2,7 @@
 import time
 import unicode
 import ./angles { Angle }
+import ./calibration { degrees_off }
 import ./frames { Fwhm, Seconds }
 import ./quality { Benchmark, Flaw, Limits }
 import ./requests { Request }
@@ -26,7 +27,7 @@ fn exposures_table(assessments: [Assessment], limits: Limits) -> Text {
       :reject(:interrupted) => ("reject", "the equipment changed during it")
       :reject(:poor(flaw)) => ("reject", flaw_note(flaw, each, limits))
       :reject(:too_late_for_dark) => ("reject", "good, but it's too late to take its dark")
-      :reject(:too_late_for_flat) => ("reject", "good, but it's too late to take its flat")
+      :reject(:too_late_for_flat) => ("reject", late_flat_note(each))
       :reject(:no_time_for_dark(deadline)) => ("reject", no_time_note(deadline))
     }
 
@@ -38,6 +39,12 @@ fn exposures_table(assessments: [Assessment], limits: Limits) -> Text {
 
 fn comparison_note(assessment: Assessment) -> Text {
   if assessment.has_too_few_to_compare() { "too few like it to compare" } else { "" }
+}
+
+fn late_flat_note(assessment: Assessment) -> Text {
+  note = "good, but it's too late to take its flat"
+  flat = assessment.closest_flat else return note
+  "{note} ({flat.id} is {degrees_off(flat, assessment.exposure)}° off)"
 }
 
 fn no_time_note(deadline: Moment) -> Text {

@@ -1,6 +1,6 @@
 // Decides what becomes of one exposure.
 import ./angles { AngleTolerance }
-import ./calibration { Tolerance, best_dark, best_flat }
+import ./calibration { Tolerance, best_dark, best_flat, closest_in_angle }
 import ./equipment { Change, has_changed, is_unchanged, period_at }
 import ./frames { Dark, Exposure, Flat }
 import ./quality { Benchmark, Flaw, Limits, flaw_of, is_first_flaw }
@@ -35,6 +35,8 @@ pub data Assessment {
   benchmark: Benchmark?,
   dark: Dark?,
   flat: Flat?,
+  // If it's too late for its flat, this is the closest of those that only the angle rules out.
+  closest_flat: Flat?,
 }
 
 // Whether it passed without a real comparison. Of two exposures, the wider one is the benchmark, so
@@ -91,7 +93,7 @@ pub spec fn is_deserved(
   policy: Policy,
   now: Moment,
 ) -> Bool {
-  Assessment { exposure, verdict, benchmark, dark, flat } = assessment
+  Assessment { exposure, verdict, benchmark, dark, flat, .. } = assessment
   whole = is_unchanged(exposure.span, exposure.span, :comparisons, log)
   good = is_good(exposure, benchmark, log, policy)
   missed_dark = dark is none and is_too_late_for_dark(exposure, log, now)
@@ -149,5 +151,11 @@ pub fn assess(
     :keep
   }
 
-  Assessment { exposure, verdict, benchmark, dark, flat }
+  closest_flat = if verdict is :reject(:too_late_for_flat) {
+    closest_in_angle(exposure, records.flats, records.log)
+  } else {
+    none
+  }
+
+  Assessment { exposure, verdict, benchmark, dark, flat, closest_flat }
 }
