@@ -105,8 +105,7 @@ pub fn best_flat(
 
   claim is_nearest_flat(result, exposure, flats, log, tolerance)
 
-  serving_flats(exposure, flats, log, tolerance)
-    .min_by(flat => (time_apart(flat.span.start, exposure.span.start), flat.id[..]))
+  choose_flat(exposure, flats, log, tolerance, _ => 0)
 }
 
 // Of the flats that would serve the exposure if the tolerance were wide enough, returns the closest
@@ -115,9 +114,7 @@ pub fn closest_in_angle(exposure: Exposure, flats: [Flat], log: [Change]) -> Fla
   claim is_closest_in_angle(result, exposure, flats, log)
 
   if exposure.angle is none { return none }
-  serving_flats(exposure, flats, log, 180).min_by(flat => {
-    (degrees_off(flat, exposure), time_apart(flat.span.start, exposure.span.start), flat.id[..])
-  })
+  choose_flat(exposure, flats, log, 180, flat => degrees_off(flat, exposure))
 }
 
 pub fn degrees_off(flat: Flat, exposure: Exposure) -> Degrees {
@@ -125,20 +122,31 @@ pub fn degrees_off(flat: Flat, exposure: Exposure) -> Degrees {
   short_way(own, wanted)
 }
 
-fn serving_flats(
+// Of the flats that can serve, returns the one that ranks lowest, and then by time and id. It's a
+// loop because thousands may serve, and `filter` would copy them all for each exposure.
+fn choose_flat(
   exposure: Exposure,
   flats: [Flat],
   log: [Change],
   tolerance: AngleTolerance,
-) -> List<Flat> {
+  rank: fn(Flat) -> Degrees,
+) -> Flat? {
   period = period_at(exposure.span.start, :flats, log)
-  if not period.covers(exposure.span) { return [] }
+  if not period.covers(exposure.span) { return none }
 
-  flats.filter(flat => {
-    period.covers(flat.span)
-      and flat.filter == exposure.filter
-      and angles_match(flat.angle, exposure.angle, tolerance)
-  })
+  var best: ((Degrees, Duration, Str), Size)? = none
+  for at, flat in flats {
+    if period.covers(flat.span)
+        and flat.filter == exposure.filter
+        and angles_match(flat.angle, exposure.angle, tolerance) {
+      key = (rank(flat), time_apart(flat.span.start, exposure.span.start), flat.id[..])
+      if best is some((lowest, _)) and lowest <= key { continue }
+      best = (key, at)
+    }
+  }
+
+  (_, chosen) = try best
+  flats[chosen]
 }
 
 // Of the darks that can serve the exposure, returns the nearest in temperature, and then in time.

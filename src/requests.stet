@@ -166,8 +166,9 @@ fn listed_angles_by_filter(
   exposures: [Exposure],
   tolerance: AngleTolerance,
 ) -> Map<Text, Map<Angle, Angle>> {
+  with_angles = exposures.filter(exposure => exposure.angle is not none)
   var listed = Map<Text, Map<Angle, Angle>>()
-  for filter, group in exposures.group_by(exposure => exposure.filter) {
+  for filter, group in with_angles.group_by(exposure => exposure.filter) {
     listed[filter] = listed_angles(group.filter_map(exposure => exposure.angle), tolerance)
   }
 
