@@ -12,7 +12,12 @@ pub fn listed_angles(angles: [Angle], tolerance: AngleTolerance) -> Map<Angle, A
   claim every angle, middle in result { tenths_apart(middle, angle) <= reach_in_tenths(tolerance) }
 
   var listed = Map<Angle, Angle>()
-  for band in split_into_bands(angles, tolerance) {
+  bands = split_into_bands(angles, tolerance)
+  for done, band in bands {
+    invariant every earlier in bands[..done] {
+      every angle in earlier { listed.has(angle) }
+    }
+
     middle = halfway(band[0], band[band.size - 1])
     for angle in band { listed[angle] = middle }
   }
@@ -20,13 +25,37 @@ pub fn listed_angles(angles: [Angle], tolerance: AngleTolerance) -> Map<Angle, A
   listed
 }
 
-// Each band is in order, going upward round the circle.
+// Going upward from its first angle, none is beyond its last, and its middle can reach both.
+spec fn is_band(band: [Angle], tolerance: AngleTolerance) -> Bool {
+  if band.size == 0 { return false }
+  width = upward(band[0], band[band.size - 1])
+  width.units <= 2 * reach_in_tenths(tolerance)
+    and every angle in band { upward(band[0], angle) <= width }
+}
+
 fn split_into_bands(angles: [Angle], tolerance: AngleTolerance) -> List<List<Angle>> {
+  claim every band in result { is_band(band, tolerance) }
+  claim every angle in angles {
+    any band in result { band.has(angle) }
+  }
+
   start = after_widest_gap(angles) else return []
   slack = tolerance.div(4, :down)
   greatest_width = (tolerance - slack) * 2
   var bands = List<List<Angle>>()
-  for angle in angles.sorted_by(each => upward(start, each)) {
+  once_round = angles.sorted_by(each => upward(start, each))
+  for done, angle in once_round {
+    invariant every band in bands { is_band(band, tolerance) }
+    invariant every at in 0..done {
+      any band in bands { band.has(once_round[at]) }
+    }
+
+    invariant if bands.last() is some(band) {
+      done > 0
+        and band.last() == once_round[done - 1]
+        and upward(start, band[0]) <= upward(start, once_round[done - 1])
+    }
+
     if edit bands.last() is some(band) and upward(band[0], angle) <= greatest_width {
       band.push(angle)
     } else {

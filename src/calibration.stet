@@ -43,7 +43,8 @@ pub spec fn is_nearest_flat(
   every flat in flats {
     if flat_serves(flat, exposure, log, tolerance) {
       choice is some(chosen)
-        and micros_between(chosen.span, exposure.span) <= micros_between(flat.span, exposure.span)
+        and (micros_between(chosen.span, exposure.span), chosen.id)
+          <= (micros_between(flat.span, exposure.span), flat.id)
     }
   }
 }
@@ -62,10 +63,12 @@ pub spec fn is_nearest_dark(
         and (
           tenths_between(chosen.temperature, exposure.temperature),
           micros_between(chosen.span, exposure.span),
+          chosen.id,
         )
           <= (
             tenths_between(dark.temperature, exposure.temperature),
             micros_between(dark.span, exposure.span),
+            dark.id,
           )
     }
   }
@@ -84,8 +87,8 @@ pub spec fn is_closest_in_angle(
   closest = chosen.angle else return false
   flats.has(chosen) and flat_serves(chosen, exposure, log, 180) and every flat in flats {
     if flat_serves(flat, exposure, log, 180) and flat.angle is some(other) {
-      (tenths_apart(closest, own), micros_between(chosen.span, exposure.span))
-        <= (tenths_apart(other, own), micros_between(flat.span, exposure.span))
+      (tenths_apart(closest, own), micros_between(chosen.span, exposure.span), chosen.id)
+        <= (tenths_apart(other, own), micros_between(flat.span, exposure.span), flat.id)
     }
   }
 }
@@ -136,6 +139,24 @@ fn choose_flat(
 
   var best: ((Degrees, Duration, Str), Size)? = none
   for at, flat in flats {
+    invariant if best is some((lowest, place)) {
+      place < at
+        and flat_serves(flats[place], exposure, log, tolerance)
+        and lowest
+          == (
+            rank(flats[place]),
+            time_apart(flats[place].span.start, exposure.span.start),
+            flats[place].id[..],
+          )
+    }
+
+    invariant every seen in flats[..at] {
+      if flat_serves(seen, exposure, log, tolerance) {
+        best is some((lowest, _))
+          and lowest <= (rank(seen), time_apart(seen.span.start, exposure.span.start), seen.id[..])
+      }
+    }
+
     if period.covers(flat.span)
         and flat.filter == exposure.filter
         and angles_match(flat.angle, exposure.angle, tolerance) {

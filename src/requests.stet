@@ -1,6 +1,6 @@
 // Works out the references to take, so that no exposure is left waiting.
 import ./angle_bands { listed_angles, reach_in_tenths }
-import ./angles { Angle, AngleTolerance, are_within }
+import ./angles { Angle, AngleTolerance, are_within, tenths_apart }
 import ./calibration { Tolerance }
 import ./equipment { Change, Concern, period_at }
 import ./frames { Celsius, Exposure, Length, Total, add_length }
@@ -162,13 +162,31 @@ fn flat_requests(
   requests
 }
 
+spec fn has_listed_angle(
+  exposure: Exposure,
+  listed: Map<Text, Map<Angle, Angle>>,
+  tolerance: AngleTolerance,
+) -> Bool {
+  own = exposure.angle else return true
+  listed.get(exposure.filter) is some(angles)
+    and angles.get(own) is some(middle)
+    and tenths_apart(middle, own) <= reach_in_tenths(tolerance)
+}
+
 fn listed_angles_by_filter(
   exposures: [Exposure],
   tolerance: AngleTolerance,
 ) -> Map<Text, Map<Angle, Angle>> {
+  claim every exposure in exposures { has_listed_angle(exposure, result, tolerance) }
+
   with_angles = exposures.filter(exposure => exposure.angle is not none)
+  by_filter = with_angles.group_by(exposure => exposure.filter)
   var listed = Map<Text, Map<Angle, Angle>>()
-  for filter, group in with_angles.group_by(exposure => exposure.filter) {
+  for filter, group in by_filter {
+    invariant every exposure in with_angles {
+      _rest.has(exposure.filter) or has_listed_angle(exposure, listed, tolerance)
+    }
+
     listed[filter] = listed_angles(group.filter_map(exposure => exposure.angle), tolerance)
   }
 

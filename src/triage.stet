@@ -1,5 +1,7 @@
 // The library's entry point: `triage` turns a telescope's records into a report.
-import ./calibration { dark_serves, flat_serves, is_nearest_dark, is_nearest_flat }
+import ./calibration {
+  dark_serves, flat_serves, is_closest_in_angle, is_nearest_dark, is_nearest_flat,
+}
 import ./cohorts { are_comparable, benchmarks, peers, plans_leave_peers_alone }
 import ./frames { Dark, Exposure, Flat, Total, add_length, too_many_seconds }
 import ./quality { Benchmark, benchmark_of, is_benchmark, is_first_flaw, is_no_better }
@@ -111,6 +113,31 @@ pub fn triage(records: Records, now: Moment, policy: Policy = Policy {}) -> Repo
             or (change.time <= dark.span.start and change.time <= each.exposure.span.start)
             or (change.time >= dark.span.end() and change.time >= each.exposure.span.end())
         }
+      }
+    }
+  }
+
+  // A flat has an angle just if its exposure does, and a turn within the tolerance lines them up.
+  claim if succeeds {
+    every each in result.assessments {
+      if each.flat is some(flat) {
+        if flat.angle is some(own) and each.exposure.angle is some(wanted) {
+          off = (own.units - wanted.units).abs()
+          off <= policy.angle_tolerance.units or off >= 3600 - policy.angle_tolerance.units
+        } else {
+          flat.angle is none and each.exposure.angle is none
+        }
+      }
+    }
+  }
+
+  // A near miss is named only for an exposure that's too late for its flat, and is the closest.
+  claim if succeeds {
+    every each in result.assessments {
+      if each.verdict is :reject(:too_late_for_flat) {
+        is_closest_in_angle(each.closest_flat, each.exposure, records.flats, records.log)
+      } else {
+        each.closest_flat is none
       }
     }
   }
