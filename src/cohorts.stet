@@ -1,6 +1,6 @@
 // Sorts exposures into cohorts that may be compared, and finds each one's benchmark.
 import ./equipment { Change, Period, is_unchanged, period_at }
-import ./frames { Exposure, Length }
+import ./frames { Exposure, Length, without_angle }
 import ./quality { Benchmark, Limits, benchmark_of }
 
 // The target and the length count too, because each changes how many stars there are to see.
@@ -104,4 +104,11 @@ pub proof fn plans_leave_peers_alone(
     are_comparable(exposure, other, log)
       == are_comparable(exposure, other, log.filter(change => change.time <= now))
   }
+}
+
+pub proof fn peers_ignore_angles(exposure: Exposure, exposures: [Exposure], log: [Change]) {
+  claim identical(
+    peers(exposure, exposures, log).map(without_angle),
+    peers(without_angle(exposure), exposures.map(without_angle), log),
+  )
 }

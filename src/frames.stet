@@ -51,6 +51,8 @@ pub data Exposure {
   angle: Angle? = none,
 }
 
+pub spec fn without_angle(exposure: Exposure) -> Exposure { Exposure { ..exposure, angle: none } }
+
 // A reference taken with no light, which shows the sensor's own signal.
 pub data Dark { id: Text, span: Span, temperature: Celsius }
 

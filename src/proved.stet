@@ -1,8 +1,11 @@
-// These rules compare two reports, from before and after the listed references are taken or the
-// planned changes are dropped, so they can't be claims on `triage` itself.
-import ./angles { are_within }
-import ./calibration { dark_serves, flat_serves }
-import ./frames { Span }
+// These rules compare two reports, from before and after the listed references are taken, the
+// planned changes are dropped or every image is turned, so they can't be claims on `triage` itself.
+import ./angles { Angle, are_within }
+import ./calibration { dark_serves, flat_serves, is_nearest_dark, is_nearest_flat }
+import ./cohorts { peers, peers_ignore_angles }
+import ./equipment { Change }
+import ./frames { Exposure, Flat, Span, without_angle }
+import ./quality { Benchmark, Limits, benchmark_ignores_angles, benchmark_of }
 import ./requests { Request, has_true_deadline, lists_all_that_is_lacked }
 import ./triage { benchmark_without_plans, triage }
 import ./verdicts { Assessment, Policy, Records, Verdict, is_deserved }
@@ -194,4 +197,145 @@ proof fn reason_is_borne_out(
   require second.benchmark == benchmark_without_plans(first.exposure, before, policy, now)
 
   claim is_borne_out(first.verdict, second.verdict)
+}
+
+spec fn is_turned(before: Angle?, after: Angle?, turn: Angle) -> Bool {
+  from = before else return after is none
+  after is some(to)
+    and (to.units == from.units + turn.units or to.units == from.units + turn.units - 3600)
+}
+
+spec fn is_turned_exposure(before: Exposure, after: Exposure, turn: Angle) -> Bool {
+  without_angle(after) == without_angle(before) and is_turned(before.angle, after.angle, turn)
+}
+
+spec fn is_turned_flat(before: Flat, after: Flat, turn: Angle) -> Bool {
+  after == Flat { ..before, angle: after.angle } and is_turned(before.angle, after.angle, turn)
+}
+
+spec fn only_turns_images(before: Records, after: Records, turn: Angle) -> Bool {
+  after.darks == before.darks
+    and after.log == before.log
+    and after.exposures.size == before.exposures.size
+    and after.flats.size == before.flats.size
+    and (every at, each in before.exposures { is_turned_exposure(each, after.exposures[at], turn) })
+    and (every at, each in before.flats { is_turned_flat(each, after.flats[at], turn) })
+}
+
+spec fn have_same_outcome(first: Assessment, second: Assessment) -> Bool {
+  first.verdict == second.verdict
+    and first.dark?.id == second.dark?.id
+    and first.flat?.id == second.flat?.id
+}
+
+pub proof fn turning_every_image_changes_no_verdict_or_match(
+  before: Records,
+  after: Records,
+  turn: Angle,
+  now: Moment,
+  policy: Policy,
+) {
+  require only_turns_images(before, after, turn)
+
+  claim if triage(before, now, policy) returns first and triage(after, now, policy) returns second {
+    every at, each in first.assessments { have_same_outcome(each, second.assessments[at]) }
+  }
+
+  if triage(before, now, policy) returns first and triage(after, now, policy) returns second {
+    prove identical(before.exposures.map(without_angle), after.exposures.map(without_angle))
+    prove second.assessments.size == first.assessments.size
+      and every at, each in first.assessments {
+        is_turned_exposure(each.exposure, second.assessments[at].exposure, turn)
+      }
+
+    made = before.log.filter(change => change.time <= now)
+    prove every at, each in first.assessments {
+      have_same_outcome(each, second.assessments[at])
+    } by {
+      turned = second.assessments[at]
+      turning_keeps_benchmark(
+        each.exposure, turned.exposure, before, after, before.log, policy.quality,
+      )
+      turning_keeps_benchmark(each.exposure, turned.exposure, before, after, made, policy.quality)
+      turning_keeps_matches(each, turned, before, after, turn, policy)
+      turning_keeps_verdict(
+        each,
+        turned,
+        benchmark_without_plans(each.exposure, before, policy, now),
+        before.log,
+        now,
+        policy,
+      )
+    }
+  }
+}
+
+proof fn turning_keeps_benchmark(
+  first: Exposure,
+  second: Exposure,
+  before: Records,
+  after: Records,
+  log: [Change],
+  limits: Limits,
+) {
+  require without_angle(first) == without_angle(second)
+  require identical(before.exposures.map(without_angle), after.exposures.map(without_angle))
+
+  claim benchmark_of(peers(first, before.exposures, log), limits)
+    == benchmark_of(peers(second, after.exposures, log), limits)
+
+  peers_ignore_angles(first, before.exposures, log)
+  peers_ignore_angles(second, after.exposures, log)
+  benchmark_ignores_angles(peers(first, before.exposures, log), limits)
+  benchmark_ignores_angles(peers(second, after.exposures, log), limits)
+}
+
+// Each of its references is on record, serves it, and is the nearest that does.
+spec fn is_matched(each: Assessment, records: Records, policy: Policy) -> Bool {
+  Records { darks, flats, log, .. } = records
+  is_nearest_flat(each.flat, each.exposure, flats, log, policy.angle_tolerance)
+    and is_nearest_dark(each.dark, each.exposure, darks, log, policy.dark_tolerance)
+    and (if each.flat is some(flat) {
+      flats.has(flat) and flat_serves(flat, each.exposure, log, policy.angle_tolerance)
+    })
+    and (if each.dark is some(dark) {
+      darks.has(dark) and dark_serves(dark, each.exposure, log, policy.dark_tolerance)
+    })
+}
+
+proof fn turning_keeps_matches(
+  first: Assessment,
+  second: Assessment,
+  before: Records,
+  after: Records,
+  turn: Angle,
+  policy: Policy,
+) {
+  require only_turns_images(before, after, turn),
+    is_turned_exposure(first.exposure, second.exposure, turn)
+  require is_matched(first, before, policy), is_matched(second, after, policy)
+
+  claim first.dark?.id == second.dark?.id and first.flat?.id == second.flat?.id
+
+  prove every at, flat in before.flats {
+    flat_serves(flat, first.exposure, before.log, policy.angle_tolerance)
+      == flat_serves(after.flats[at], second.exposure, after.log, policy.angle_tolerance)
+  }
+}
+
+proof fn turning_keeps_verdict(
+  first: Assessment,
+  second: Assessment,
+  without_plans: Benchmark?,
+  log: [Change],
+  now: Moment,
+  policy: Policy,
+) {
+  require without_angle(first.exposure) == without_angle(second.exposure)
+  require first.benchmark == second.benchmark
+  require first.dark?.id == second.dark?.id, first.flat?.id == second.flat?.id
+  require is_deserved(first, without_plans, log, policy, now),
+    is_deserved(second, without_plans, log, policy, now)
+
+  claim first.verdict == second.verdict
 }

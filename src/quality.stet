@@ -1,5 +1,5 @@
 // Judges an exposure's stars against a benchmark that's drawn from comparable exposures.
-import ./frames { Exposure, Fwhm }
+import ./frames { Exposure, Fwhm, without_angle }
 
 pub type StarPercent = Int where 0 <= it <= 100
 pub type FwhmPercent = u32 where it >= 100
@@ -183,6 +183,15 @@ pub proof fn better_passes_too(
   require better.fwhm is some(narrow) and worse.fwhm is some(wide) and narrow <= wide
 
   claim if flaw_of(worse, benchmark, limits) is none { flaw_of(better, benchmark, limits) is none }
+}
+
+pub proof fn benchmark_ignores_angles(group: [Exposure], limits: Limits) {
+  claim benchmark_of(group, limits) == benchmark_of(group.map(without_angle), limits)
+
+  prove identical(
+    group.filter_map(each => measure_within_limits(each, limits)),
+    group.map(without_angle).filter_map(each => measure_within_limits(each, limits)),
+  )
 }
 
 // An item's place in a sorted list says how many items are below it, and how many above.
