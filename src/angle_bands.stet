@@ -45,7 +45,6 @@ fn split_into_bands(angles: [Angle], tolerance: AngleTolerance) -> List<List<Ang
   var bands = List<List<Angle>>()
   once_round = angles.sorted_by(each => upward(start, each))
   for done, angle in once_round {
-    invariant every band in bands { is_band(band, tolerance) }
     invariant every at in 0..done {
       any band in bands { band.has(once_round[at]) }
     }

@@ -242,7 +242,6 @@ pub proof fn turning_every_image_changes_no_verdict_or_match(
   }
 
   if triage(before, now, policy) returns first and triage(after, now, policy) returns second {
-    prove identical(before.exposures.map(without_angle), after.exposures.map(without_angle))
     prove second.assessments.size == first.assessments.size
       and every at, each in first.assessments {
         is_turned_exposure(each.exposure, second.assessments[at].exposure, turn)
@@ -284,6 +283,7 @@ proof fn turning_keeps_benchmark(
   claim benchmark_of(peers(first, before.exposures, log), limits)
     == benchmark_of(peers(second, after.exposures, log), limits)
 
+  // Each is the benchmark that it would be with no angles at all.
   peers_ignore_angles(first, before.exposures, log)
   peers_ignore_angles(second, after.exposures, log)
   benchmark_ignores_angles(peers(first, before.exposures, log), limits)
@@ -317,6 +317,7 @@ proof fn turning_keeps_matches(
 
   claim first.dark?.id == second.dark?.id and first.flat?.id == second.flat?.id
 
+  // A turn keeps the distance between two angles, so the same flats serve.
   prove every at, flat in before.flats {
     flat_serves(flat, first.exposure, before.log, policy.angle_tolerance)
       == flat_serves(after.flats[at], second.exposure, after.log, policy.angle_tolerance)

@@ -154,6 +154,14 @@ fn flat_requests(
   listed = listed_angles_by_filter(exposures, tolerance)
   groups =
     exposures.group_by(each => (each.filter, each.angle.map(own => listed[each.filter][own])))
+
+  // A group's key is the flat that suits all of its exposures.
+  prove every key, group in groups {
+    group.size > 0 and every each in group {
+      exposures.has(each) and is_flat_for(:flat(key.0, key.1), each, tolerance)
+    }
+  }
+
   var requests = List<Request>()
   for (filter, angle), group in groups {
     requests.push(request(:flat(filter, angle), group, log, now))
