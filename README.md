@@ -40,13 +40,19 @@ Each file is CSV with a header line. Columns may be in any order and any case, a
 
 | File | Columns |
 |-|-|
-| exposures | `id`, `time`, `seconds`, `filter`, `temperature` (°C), `stars`, `fwhm`, and optionally `target` |
-| references | `id`, `kind` (`dark` or `flat`), `time`, `seconds`, `filter` (for a flat), `temperature` (for a dark) |
+| exposures | `id`, `time`, `seconds`, `filter`, `temperature` (°C), `stars`, `fwhm`, and optionally `target` and `angle` |
+| references | `id`, `kind` (`dark` or `flat`), `time`, `seconds`, `filter` (for a flat), `temperature` (for a dark), and optionally `angle` |
 | changes | `time`, `part` |
 
 If there's no `target` column, one called `object` is read in its place. **With neither, all
 exposures count as one target,** so a galaxy's may be rejected for having fewer stars than a
 nebula's.
+
+`angle` is the rotator's mechanical position, from -360 to 360 degrees, or blank for none. It's
+rounded to a tenth and taken round the circle, so -10 is 350. A dark's is checked, but has no
+effect. **An image with an angle never matches one without.** So if you give your exposures angles,
+give your flats theirs too, or good exposures may be rejected as too late for a flat. Don't log a
+rotator's turns as changes.
 
 An image's `time` is when it started, with `Z` or an offset, and `seconds` is the length that you
 asked the camera for. `fwhm` is the stars' width, in any one unit. A reference is usually a stacked
@@ -54,7 +60,7 @@ master. A change's `part` is one of these:
 
 | `part` | For | Ends the use of |
 |-|-|-|
-| `optics` | a lens, a reducer or a new filter, cleaning, collimating, or turning the camera | flats |
+| `optics` | a lens, a reducer or a new filter, cleaning, collimating, or turning the camera by hand | flats |
 | `camera` | another camera, gain, offset or binning | flats and darks |
 | `other` | the mount, the guider or anything else | neither |
 
@@ -72,15 +78,24 @@ master. A change's `part` is one of these:
   lower it for a sparse field. Exactly 20 passes, and `--min-stars 0` turns it off.
 - **A kept or waiting exposure** gets the note "too few like it to compare" if two or fewer had a
   say in its benchmark's FWHM. In JSON, just those entries have `"too_few_to_compare":true`.
-- **An exposure's flat** is the nearest in time with the same filter. **Its dark** has the same
-  length, and is the nearest in temperature within 2 °C, and then in time. Either may be taken
-  before or after it, but not across a change that ends its use.
+- **An exposure's flat** is the nearest in time of those with the same filter, and with an angle
+  within 1° of its own, the short way round, or with none if it has none. `--angle-tolerance` sets
+  that, from 0 to 180 in tenths. **Its dark** has the same length, and is the nearest in temperature
+  within 2 °C, and then in time. Either may be taken before or after it, but not across a change
+  that ends its use.
 - **A good exposure is kept** if it has both. If what it lacks can still be taken, and finished by
   any planned change, it's awaiting calibration. Otherwise it's rejected. It's *too late* for its
   dark, or else for its flat, if a change that's already made rules that out. If only a planned
   change to the camera is in the way, it has *no time* for its dark (`no_time_for_dark` in JSON),
   and the note names the first such change. Put that off in the log, and run the command again. But
   if it would then be found poor, beside an exposure that isn't finished yet, it's called too late.
+- **A near miss** is named if an exposure is too late for its flat, and a wider tolerance would let
+  one serve it. The note gives the closest in angle, as in "(f1 is 2.5° off)", and just those JSON
+  entries end with `"closest_flat":"f1"`.
+- **The list** asks, in each filter, for a flat for the exposures with no angle, and one for each
+  band of angles, as in "flat in Ha at 90.0°" (`"angle":90.0` in JSON). The rotator may miss that by
+  the *slack*, which is a quarter of the tolerance, rounded down to a tenth. So by default the slack
+  is 0.2°, and a band is at most 1.6° wide. NOTES.md says how the bands are drawn.
 
 ## The library
 
@@ -104,7 +119,9 @@ fn main() {
 ```
 
 A third argument, a `Policy`, moves the limits. An assessment's `has_too_few_to_compare()` says
-whether the report warns of that. src/sheets.stet reads the CSV files.
+whether the report warns of that. Its `closest_flat` is the near miss. An `Exposure` or a `Flat` may
+have an `angle` from 0 to 359.9, and `on_circle` in src/angles.stet makes one from any number of
+degrees. src/sheets.stet reads the CSV files.
 
 ## What's proved, and what's only tested
 
@@ -113,8 +130,13 @@ the future, and that its only panic is the check that a sum of seconds fits in 2
 are proved of every report, whatever the limits are:
 
 - **References.** A flat has its exposure's filter, and never serves across a change to the optics or
-  the camera. A dark has its exposure's length and a temperature within the tolerance, and never
-  serves across a change to the camera. If any can serve, the nearest is chosen.
+  the camera. Their angles are within the tolerance, or neither has one. A dark has its exposure's
+  length and a temperature within the tolerance, and never serves across a change to the camera. If
+  any can serve, the nearest is chosen, and in a tie the one with the lower id.
+- **Turning.** Turning every image's angle by the same number of tenths changes no verdict, and no
+  exposure's dark or flat. That's of angles once they're rounded.
+- **Near misses.** One is named exactly when an exposure with an angle is too late for its flat, and
+  a tolerance of 180° would let one serve. It's the closest of those in angle, then time, then id.
 - **Comparison.** An exposure's benchmark is drawn from exactly the comparable exposures that were
   measured and are within the fixed limits, has the values described above, and rightly counts those
   that had a say in its FWHM. If there are any, at least one is good enough to pass. If an exposure
@@ -133,7 +155,8 @@ are proved of every report, whatever the limits are:
   that's begun now would be finished by it. Requests are in order of their seconds, most first.
 - **Taking the list.** If you take each listed reference by its deadline and change nothing else, the
   next report keeps all that waited or was kept, and nothing waits. A dark may miss its temperature
-  by a quarter of the tolerance, rounded down to a tenth of a degree.
+  by a quarter of the tolerance, rounded down to a tenth of a degree, and a flat its angle by the
+  slack.
 
 The claims are on `triage` in src/triage.stet, but those that compare two reports are in
 src/proved.stet. They stop here:
@@ -150,17 +173,19 @@ These are only tested:
 
 - **On generated nights and limits:** that a request's seconds are the length of the exposures that
   it names, that no exposure is named twice for one kind of reference, that no one dark could stand
-  in for two that are listed, how ties between references are broken, and that the order of the
-  input changes no verdict or match. A slow model checks verdicts, benchmarks and references there
-  too, and which exposures the library, the text and the JSON call too few to compare. The figures
-  that are printed for a poor exposure are checked against the limits. By default, any number of
-  exposures with under 20 stars change nothing for the others.
+  in for two that are listed, and that the order of the input changes no verdict or match. A slow
+  model checks where the bands of angles begin and end, their listed angles, the order of tied
+  requests and of the exposures that a flat's names, and the near misses that the text and the JSON
+  print. It checks verdicts, benchmarks and references too, and which exposures the library, the text
+  and the JSON call too few to compare. The figures that are printed for a poor exposure are checked
+  against the limits. By default, any number of exposures with under 20 stars change nothing for the
+  others.
 - **On generated sheets:** which column is read as the target.
-- **By examples:** the default limits, which image a refusal names, reading CSV, the options, the
-  exit codes, and printing text and JSON.
-- **At size:** a script checks the totals and the list for 300,000 exposures with 6,000 references.
-  Measured by hand, that takes 3 to 6 seconds and about 220 MB. Time grows with exposures times
-  references, and more of them can serve if changes are rare: with none, that size takes about 30
-  seconds. One night takes a hundredth of a second.
+- **By examples:** the default limits, which image a refusal names, reading CSV and rounding its
+  numbers, the options, the exit codes, and printing text and JSON.
+- **At size:** two scripts check the totals and the list for 300,000 exposures with 6,000 references,
+  one with no angles and one with every angle. Measured by hand, each takes 3 to 6 seconds, with
+  about 250 and 340 MB. Time grows with exposures times references, and more of them can serve if
+  changes are rare: that size then takes about 10 seconds. One night takes a hundredth of a second.
 
-The ranges of lengths, temperatures and limits are checked at run time, as they're read.
+The ranges of lengths, temperatures, angles and limits are checked at run time, as they're read.
