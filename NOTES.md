@@ -3,9 +3,13 @@
 SPEC.md's "evenly lit reference" is called a *flat* here, and its dark reference a *dark*.
 
 ## Open questions
-- **Is rule 14 about the angles once they're rounded?** It's taken to be, with turns of whole tenths.
-  It can't hold of the figures in a file: 0 and 1.04 match by default, but 0.02 and 1.06 are rounded
-  to 1.1° apart.
+- **Is an exposure that's older than `--max-flat-days`, and has no flat, too late for one?** It's taken
+  to be, since no flat that's begun now could serve it, and listing one would break rule 7. So a short
+  limit rejects good old exposures. For the same rule, the limit is a deadline on the list.
+- **May there be one new reason, `no_time_for_flat`?** The ticket for the limit says that there's none,
+  but rule 10 outranks it in one case. The exposure is too old for a new flat, but one that would serve
+  it is being taken right now, and a planned change would cut that short. It can't wait (rule 7), and
+  it isn't too late, since putting the change off would save it.
 
 ## Rules that must always hold
 1. A flat never serves an exposure on the other side of a change to the optics, at any angle.
@@ -24,7 +28,10 @@ SPEC.md's "evenly lit reference" is called a *flat* here, and its dark reference
 12. The text and the JSON warn of too few to compare on the same exposures.
 13. A flat never serves an exposure whose angle is beyond the tolerance, the short way round. An
     image with an angle never matches one without.
-14. Turning every image's angle by the same amount changes no verdict or match.
+14. Turning every image's angle, once it's rounded, by the same number of tenths changes no verdict
+    or match.
+15. With a limit of N days, no flat serves an exposure that started more than N days before or after
+    it. Without one, age alone rules out no flat.
 
 ## Other rules
 - A change at the instant when an image starts is before it, and one at the instant when it ends is
@@ -43,7 +50,11 @@ SPEC.md's "evenly lit reference" is called a *flat* here, and its dark reference
   play no part in comparisons, or in choosing among the flats that serve.
 - If an exposure is too late for its flat, and a wider tolerance would let one serve it, the closest
   in angle is named. Time and then id break ties.
-- Age alone rules out no reference.
+- Age alone rules out no dark. A flat that's beyond the limit on days is never named, even for a
+  rejected exposure or as a near miss.
+- An exposure that started exactly N days ago still waits for its flat, and the deadline is now.
+- A listed flat's deadline is N days after its oldest exposure started, or the first planned change
+  that would spoil it if that's sooner. It need only be begun by the former. Age splits no request.
 - The default limits are 20 stars, half of the benchmark's stars, one and a half times its FWHM,
   2 °C for a dark and 1° for a flat. The caller can change each.
 - Filters and targets match only if they're spelled alike, case included, since R and r are
