@@ -6,14 +6,23 @@ import ./frames { Celsius, Dark, Degrees, Exposure, Flat, Span }
 // How far a dark's temperature may be from its exposure's.
 pub type Tolerance = Degrees where it >= 0
 
+// How far a flat's start may be from its exposure's, in days of 24 hours.
+pub type FlatDays = Int where 1 <= it <= 36_500
+
+pub spec fn are_within_days(a: Moment, b: Moment, max_days: FlatDays?) -> Bool {
+  if max_days is some(days) { (a.micros() - b.micros()).abs() <= days * 86_400_000_000 }
+}
+
 pub spec fn flat_serves(
   flat: Flat,
   exposure: Exposure,
   log: [Change],
   tolerance: AngleTolerance,
+  max_days: FlatDays?,
 ) -> Bool {
   flat.filter == exposure.filter
     and are_within(flat.angle, exposure.angle, tolerance.units)
+    and are_within_days(flat.span.start, exposure.span.start, max_days)
     and is_unchanged(flat.span, exposure.span, :flats, log)
 }
 
@@ -39,9 +48,10 @@ pub spec fn is_nearest_flat(
   flats: [Flat],
   log: [Change],
   tolerance: AngleTolerance,
+  max_days: FlatDays?,
 ) -> Bool {
   every flat in flats {
-    if flat_serves(flat, exposure, log, tolerance) {
+    if flat_serves(flat, exposure, log, tolerance, max_days) {
       choice is some(chosen)
         and (micros_between(chosen.span, exposure.span), chosen.id)
           <= (micros_between(flat.span, exposure.span), flat.id)
@@ -81,12 +91,14 @@ pub spec fn is_closest_in_angle(
   exposure: Exposure,
   flats: [Flat],
   log: [Change],
+  max_days: FlatDays?,
 ) -> Bool {
   own = exposure.angle else return choice is none
-  chosen = choice else return not (any flat in flats { flat_serves(flat, exposure, log, 180) })
+  chosen =
+    choice else return not (any flat in flats { flat_serves(flat, exposure, log, 180, max_days) })
   closest = chosen.angle else return false
-  flats.has(chosen) and flat_serves(chosen, exposure, log, 180) and every flat in flats {
-    if flat_serves(flat, exposure, log, 180) and flat.angle is some(other) {
+  flats.has(chosen) and flat_serves(chosen, exposure, log, 180, max_days) and every flat in flats {
+    if flat_serves(flat, exposure, log, 180, max_days) and flat.angle is some(other) {
       (tenths_apart(closest, own), micros_between(chosen.span, exposure.span), chosen.id)
         <= (tenths_apart(other, own), micros_between(flat.span, exposure.span), flat.id)
     }
@@ -100,24 +112,31 @@ pub fn best_flat(
   flats: [Flat],
   log: [Change],
   tolerance: AngleTolerance,
+  max_days: FlatDays? = none,
 ) -> Flat? {
-  claim (result is not none) == any flat in flats { flat_serves(flat, exposure, log, tolerance) }
+  claim (result is not none)
+    == any flat in flats { flat_serves(flat, exposure, log, tolerance, max_days) }
   claim if result is some(flat) {
-    flats.has(flat) and flat_serves(flat, exposure, log, tolerance)
+    flats.has(flat) and flat_serves(flat, exposure, log, tolerance, max_days)
   }
 
-  claim is_nearest_flat(result, exposure, flats, log, tolerance)
+  claim is_nearest_flat(result, exposure, flats, log, tolerance, max_days)
 
-  choose_flat(exposure, flats, log, tolerance, _ => 0)
+  choose_flat(exposure, flats, log, tolerance, max_days, _ => 0)
 }
 
 // Of the flats that would serve the exposure if the tolerance were wide enough, returns the closest
 // in angle, and then in time. No tolerance makes a difference to an exposure that has no angle.
-pub fn closest_in_angle(exposure: Exposure, flats: [Flat], log: [Change]) -> Flat? {
-  claim is_closest_in_angle(result, exposure, flats, log)
+pub fn closest_in_angle(
+  exposure: Exposure,
+  flats: [Flat],
+  log: [Change],
+  max_days: FlatDays? = none,
+) -> Flat? {
+  claim is_closest_in_angle(result, exposure, flats, log, max_days)
 
   if exposure.angle is none { return none }
-  choose_flat(exposure, flats, log, 180, flat => degrees_off(flat, exposure))
+  choose_flat(exposure, flats, log, 180, max_days, flat => degrees_off(flat, exposure))
 }
 
 pub fn degrees_off(flat: Flat, exposure: Exposure) -> Degrees {
@@ -132,6 +151,7 @@ fn choose_flat(
   flats: [Flat],
   log: [Change],
   tolerance: AngleTolerance,
+  max_days: FlatDays?,
   rank: fn(Flat) -> Degrees,
 ) -> Flat? {
   period = period_at(exposure.span.start, :flats, log)
@@ -141,7 +161,7 @@ fn choose_flat(
   for at, flat in flats {
     invariant if best is some((lowest, place)) {
       place < at
-        and flat_serves(flats[place], exposure, log, tolerance)
+        and flat_serves(flats[place], exposure, log, tolerance, max_days)
         and lowest
           == (
             rank(flats[place]),
@@ -151,7 +171,7 @@ fn choose_flat(
     }
 
     invariant every seen in flats[..at] {
-      if flat_serves(seen, exposure, log, tolerance) {
+      if flat_serves(seen, exposure, log, tolerance, max_days) {
         best is some((lowest, _))
           and lowest <= (rank(seen), time_apart(seen.span.start, exposure.span.start), seen.id[..])
       }
@@ -159,7 +179,8 @@ fn choose_flat(
 
     if period.covers(flat.span)
         and flat.filter == exposure.filter
-        and angles_match(flat.angle, exposure.angle, tolerance) {
+        and angles_match(flat.angle, exposure.angle, tolerance)
+        and is_fresh(flat.span.start, exposure, max_days) {
       key = (rank(flat), time_apart(flat.span.start, exposure.span.start), flat.id[..])
       if best is some((lowest, _)) and lowest <= key { continue }
       best = (key, at)
@@ -195,6 +216,14 @@ pub fn best_dark(exposure: Exposure, darks: [Dark], log: [Change], tolerance: To
         dark.id[..],
       )
     )
+}
+
+// Whether a flat that starts at `start` is near enough in time to serve the exposure.
+pub fn is_fresh(start: Moment, exposure: Exposure, max_days: FlatDays?) -> Bool {
+  claim result == are_within_days(start, exposure.span.start, max_days)
+
+  days = max_days else return true
+  time_apart(start, exposure.span.start) <= days * 24h
 }
 
 fn time_apart(a: Moment, b: Moment) -> Duration { max(a, b) - min(a, b) }

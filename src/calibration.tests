@@ -1,6 +1,6 @@
 import ./angles { Angle }
 import ./equipment { Part }
-import ./samples { change, dark_at, flat_at, light }
+import ./samples { change, dark_at, day, flat_at, light, minute }
 
 test "a flat doesn't reach across a change to the optics or the camera, in either direction" {
   log = [change(50, each(Part.optics, Part.camera))]
@@ -98,4 +98,22 @@ test "a flat that no tolerance would let serve is no near miss" {
   flats = [flat_at(9), flat_at(10, "L", angle: some(2)), flat_at(60, angle: some(2))]
   expect closest_in_angle(light(0, angle: some(0)), flats, [change(30, :optics)]) is none
   expect closest_in_angle(light(0), flats[1..], []) is none
+}
+
+test "a flat serves up to exactly the limit on days, before or after its exposure" {
+  days: FlatDays = each(1, 7, 36_500)
+  side = each(-1, 1)
+  var flat = flat_at(side * days * day)
+  expect best_flat(light(0), [flat], [], 1, days) == flat
+
+  flat.span.start = minute(side * days * day) + side * 1us
+  expect best_flat(light(0), [flat], [], 1, days) is none
+  expect best_flat(light(0), [flat], [], 1) == flat
+}
+
+test "a flat that's beyond the limit on days is no near miss" {
+  flats = [flat_at(-day - 1, angle: some(2)), flat_at(day, angle: some(9))]
+  expect closest_in_angle(light(0, angle: some(0)), flats, [], some(2)) == flats[0]
+  expect closest_in_angle(light(0, angle: some(0)), flats, [], some(1)) == flats[1]
+  expect closest_in_angle(light(0, angle: some(0)), flats[..1], [], some(1)) is none
 }

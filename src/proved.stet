@@ -79,7 +79,7 @@ pub proof fn taking_the_list_leaves_nothing_waiting(
     // An exposure that wasn't rejected has its old flat or the new one.
     prove every each in first.assessments {
       each.verdict is :reject(_) or any flat in after.flats {
-        flat_serves(flat, each.exposure, after.log, policy.angle_tolerance)
+        flat_serves(flat, each.exposure, after.log, policy.angle_tolerance, policy.max_flat_days)
       }
     }
 
@@ -112,7 +112,7 @@ proof fn taken_references_serve(
   claim every each in assessments {
     if each.verdict is :awaiting_calibration and each.flat is none {
       any flat in after.flats {
-        flat_serves(flat, each.exposure, after.log, policy.angle_tolerance)
+        flat_serves(flat, each.exposure, after.log, policy.angle_tolerance, policy.max_flat_days)
       }
     }
   }
@@ -177,7 +177,7 @@ spec fn is_sound(each: Assessment, records: Records, now: Moment, policy: Policy
   without_plans = benchmark_without_plans(each.exposure, records, policy, now)
   is_deserved(each, without_plans, records.log, policy, now)
     and (each.flat is not none) == (any flat in records.flats {
-      flat_serves(flat, each.exposure, records.log, policy.angle_tolerance)
+      flat_serves(flat, each.exposure, records.log, policy.angle_tolerance, policy.max_flat_days)
     })
     and (each.dark is not none) == (any dark in records.darks {
       dark_serves(dark, each.exposure, records.log, policy.dark_tolerance)
@@ -293,10 +293,13 @@ proof fn turning_keeps_benchmark(
 // Each of its references is on record, serves it, and is the nearest that does.
 spec fn is_matched(each: Assessment, records: Records, policy: Policy) -> Bool {
   Records { darks, flats, log, .. } = records
-  is_nearest_flat(each.flat, each.exposure, flats, log, policy.angle_tolerance)
+  is_nearest_flat(
+    each.flat, each.exposure, flats, log, policy.angle_tolerance, policy.max_flat_days,
+  )
     and is_nearest_dark(each.dark, each.exposure, darks, log, policy.dark_tolerance)
     and (if each.flat is some(flat) {
-      flats.has(flat) and flat_serves(flat, each.exposure, log, policy.angle_tolerance)
+      flats.has(flat)
+        and flat_serves(flat, each.exposure, log, policy.angle_tolerance, policy.max_flat_days)
     })
     and (if each.dark is some(dark) {
       darks.has(dark) and dark_serves(dark, each.exposure, log, policy.dark_tolerance)
@@ -319,8 +322,14 @@ proof fn turning_keeps_matches(
 
   // A turn keeps the distance between two angles, so the same flats serve.
   prove every at, flat in before.flats {
-    flat_serves(flat, first.exposure, before.log, policy.angle_tolerance)
-      == flat_serves(after.flats[at], second.exposure, after.log, policy.angle_tolerance)
+    flat_serves(flat, first.exposure, before.log, policy.angle_tolerance, policy.max_flat_days)
+      == flat_serves(
+        after.flats[at],
+        second.exposure,
+        after.log,
+        policy.angle_tolerance,
+        policy.max_flat_days,
+      )
   }
 }
 

@@ -4,6 +4,8 @@ import ./equipment { Change, Part }
 import ./frames { Celsius, Dark, Exposure, Flat, Fwhm, Length, Span }
 import ./verdicts { Records }
 
+pub const day = 24 * 60
+
 pub fn minute(n: Int) -> Moment { Moment.from_seconds(1_799_280_000 + n * 60) }
 
 pub fn span(start: Int, length: Length = 300) -> Span { Span { start: minute(start), length } }

@@ -131,11 +131,24 @@ pub fn triage(records: Records, now: Moment, policy: Policy = Policy {}) -> Repo
     }
   }
 
+  // With a limit on days, no flat from further off is named, whatever the verdict is.
+  claim if succeeds and policy.max_flat_days is some(days) {
+    every each in result.assessments {
+      every flat in records.flats {
+        if each.flat == flat or each.closest_flat == flat {
+          flat.span.start - days * 24h <= each.exposure.span.start <= flat.span.start + days * 24h
+        }
+      }
+    }
+  }
+
   // A near miss is named only for an exposure that's too late for its flat, and is the closest.
   claim if succeeds {
     every each in result.assessments {
       if each.verdict is :reject(:too_late_for_flat) {
-        is_closest_in_angle(each.closest_flat, each.exposure, records.flats, records.log)
+        is_closest_in_angle(
+          each.closest_flat, each.exposure, records.flats, records.log, policy.max_flat_days,
+        )
       } else {
         each.closest_flat is none
       }
@@ -147,7 +160,9 @@ pub fn triage(records: Records, now: Moment, policy: Policy = Policy {}) -> Repo
     every each in result.assessments {
       (if each.flat is some(flat) {
         records.flats.has(flat)
-          and flat_serves(flat, each.exposure, records.log, policy.angle_tolerance)
+          and flat_serves(
+            flat, each.exposure, records.log, policy.angle_tolerance, policy.max_flat_days,
+          )
       })
         and (if each.dark is some(dark) {
           records.darks.has(dark)
@@ -160,7 +175,10 @@ pub fn triage(records: Records, now: Moment, policy: Policy = Policy {}) -> Repo
   // No reference that could serve is overlooked, or passed over for one that's further off.
   claim if succeeds {
     every each in result.assessments {
-      is_nearest_flat(each.flat, each.exposure, records.flats, records.log, policy.angle_tolerance)
+      is_nearest_flat(
+        each.flat, each.exposure, records.flats, records.log, policy.angle_tolerance,
+        policy.max_flat_days,
+      )
         and is_nearest_dark(
           each.dark, each.exposure, records.darks, records.log, policy.dark_tolerance,
         )
@@ -192,7 +210,9 @@ pub fn triage(records: Records, now: Moment, policy: Policy = Policy {}) -> Repo
       (each.verdict is :keep)
         == (is_good(each.exposure, each.benchmark, records.log, policy)
           and (any flat in records.flats {
-            flat_serves(flat, each.exposure, records.log, policy.angle_tolerance)
+            flat_serves(
+              flat, each.exposure, records.log, policy.angle_tolerance, policy.max_flat_days,
+            )
           })
           and (any dark in records.darks {
             dark_serves(dark, each.exposure, records.log, policy.dark_tolerance)
@@ -247,7 +267,9 @@ pub fn triage(records: Records, now: Moment, policy: Policy = Policy {}) -> Repo
         and (if each.verdict is :reject(:too_late_for_flat) {
           every flat: Flat {
             if records.flats.has(flat) or flat.span.start >= now {
-              not flat_serves(flat, each.exposure, records.log, policy.angle_tolerance)
+              not flat_serves(
+                flat, each.exposure, records.log, policy.angle_tolerance, policy.max_flat_days,
+              )
             }
           }
         })

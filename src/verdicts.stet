@@ -1,6 +1,6 @@
 // Decides what becomes of one exposure.
 import ./angles { AngleTolerance }
-import ./calibration { Tolerance, best_dark, best_flat, closest_in_angle }
+import ./calibration { FlatDays, Tolerance, best_dark, best_flat, closest_in_angle }
 import ./equipment { Change, has_changed, is_unchanged, period_at }
 import ./frames { Dark, Exposure, Flat }
 import ./quality { Benchmark, Flaw, Limits, flaw_of, is_first_flaw }
@@ -17,6 +17,7 @@ pub data Policy {
   quality: Limits = Limits {},
   dark_tolerance: Tolerance = 2,
   angle_tolerance: AngleTolerance = 1,
+  max_flat_days: FlatDays? = none,
 }
 
 pub type Verdict = keep | awaiting_calibration | reject(Reason)
@@ -130,7 +131,8 @@ pub fn assess(
   claim is_deserved(result, without_plans, records.log, policy, now)
 
   dark = best_dark(exposure, records.darks, records.log, policy.dark_tolerance)
-  flat = best_flat(exposure, records.flats, records.log, policy.angle_tolerance)
+  flat =
+    best_flat(exposure, records.flats, records.log, policy.angle_tolerance, policy.max_flat_days)
   span = exposure.span
   verdict: Verdict = if records.log.any(change => span.start < change.time < span.end()) {
     :reject(:interrupted)
@@ -152,7 +154,7 @@ pub fn assess(
   }
 
   closest_flat = if verdict is :reject(:too_late_for_flat) {
-    closest_in_angle(exposure, records.flats, records.log)
+    closest_in_angle(exposure, records.flats, records.log, policy.max_flat_days)
   } else {
     none
   }

@@ -76,5 +76,6 @@ test "the default limits are those that README.md gives" {
     quality: Limits { min_stars_percent: 50, max_fwhm_percent: 150, min_stars: 20, max_fwhm: none },
     dark_tolerance: 2,
     angle_tolerance: 1,
+    max_flat_days: none,
   }
 }
