@@ -1,6 +1,8 @@
 // Decides what becomes of one exposure.
 import ./angles { AngleTolerance }
-import ./calibration { FlatDays, Tolerance, best_dark, best_flat, closest_in_angle }
+import ./calibration {
+  FlatDays, Tolerance, are_within_days, best_dark, best_flat, closest_in_angle, is_fresh,
+}
 import ./equipment { Change, has_changed, is_unchanged, period_at }
 import ./frames { Dark, Exposure, Flat }
 import ./quality { Benchmark, Flaw, Limits, flaw_of, is_first_flaw }
@@ -26,7 +28,7 @@ pub type Reason =
   | interrupted  // The equipment changed while the shutter was open.
   | poor(Flaw)
   | too_late_for_dark  // It has no dark, the camera changes first, and no delay would save it.
-  | too_late_for_flat  // It has no flat, and the optics or the camera have changed since.
+  | too_late_for_flat  // It has no flat, and a change or its age rules out a new one.
   | no_time_for_dark(deadline: Moment)  // Only a planned change to the camera is in the way.
 
 // An exposure is matched with references whatever its verdict, in case its owner overrules that.
@@ -98,7 +100,8 @@ pub spec fn is_deserved(
   whole = is_unchanged(exposure.span, exposure.span, :comparisons, log)
   good = is_good(exposure, benchmark, log, policy)
   missed_dark = dark is none and is_too_late_for_dark(exposure, log, now)
-  missed_flat = flat is none and is_too_late_for_flat(exposure, log, now)
+  too_old = not are_within_days(now, exposure.span.start, policy.max_flat_days)
+  missed_flat = flat is none and (is_too_late_for_flat(exposure, log, now) or too_old)
   no_time =
     dark is none and has_no_time_for_dark(exposure, log, now) and not (missed_dark or missed_flat)
   stays_good = is_good(exposure, without_plans, log, policy)
@@ -134,13 +137,14 @@ pub fn assess(
   flat =
     best_flat(exposure, records.flats, records.log, policy.angle_tolerance, policy.max_flat_days)
   span = exposure.span
+  too_old = not is_fresh(now, exposure, policy.max_flat_days)  // A flat begun now wouldn't serve.
   verdict: Verdict = if records.log.any(change => span.start < change.time < span.end()) {
     :reject(:interrupted)
   } else if flaw_of(exposure, benchmark, policy.quality) is some(flaw) {
     :reject(:poor(flaw))
   } else if dark is none and has_changed(span.start, now, :darks, records.log) {
     :reject(:too_late_for_dark)
-  } else if flat is none and has_changed(span.start, now, :flats, records.log) {
+  } else if flat is none and (has_changed(span.start, now, :flats, records.log) or too_old) {
     :reject(:too_late_for_flat)
   } else if dark is none
       and period_at(now, :darks, records.log).until is some(deadline)

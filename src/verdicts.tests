@@ -1,10 +1,16 @@
 import ./equipment { Part }
-import ./samples { change, dark_at, flat_at, light, minute }
+import ./samples { change, dark_at, day, flat_at, light, minute }
 
 // The verdict at minute 600 on an exposure that's compared with no others.
-fn verdict(exposure: Exposure, darks: [Dark], flats: [Flat], log: [Change] = []) -> Verdict {
+fn verdict(
+  exposure: Exposure,
+  darks: [Dark],
+  flats: [Flat],
+  log: [Change] = [],
+  max_flat_days: FlatDays? = none,
+) -> Verdict {
   records = Records { exposures: [exposure], darks, flats, log }
-  assess(exposure, none, none, records, Policy {}, minute(600)).verdict
+  assess(exposure, none, none, records, Policy { max_flat_days }, minute(600)).verdict
 }
 
 test "a good exposure is kept with both references, and waits without either" {
@@ -69,6 +75,26 @@ test "a change that's already made, even just now, is the reason ahead of one th
 test "a flat can be short, so any time before a planned change will do" {
   planned = Change { time: minute(600) + 1us, part: each(Part.all) }
   expect verdict(light(0), [dark_at(9)], [], [planned]) == :awaiting_calibration
+}
+
+test "an exposure waits for a flat only while one that's begun now would be within the limit" {
+  var exposure = light(600 - day)
+  expect verdict(exposure, [dark_at(9)], [], [], some(1)) == :awaiting_calibration
+
+  exposure.span.start -= 1us
+  expect verdict(exposure, [dark_at(9)], [], [], some(1)) == :reject(:too_late_for_flat)
+  expect verdict(exposure, [dark_at(9)], []) == :awaiting_calibration
+}
+
+test "an old exposure keeps the flat of its own day, and any dark will do" {
+  flats = [flat_at(-900 * day)]
+  expect verdict(light(-901 * day), [dark_at(9)], flats, [], some(1)) == :keep
+  expect verdict(light(-901 * day), [], flats, [], some(1)) == :awaiting_calibration
+}
+
+test "an exposure that's too old for a flat isn't told to put off a plan for its dark" {
+  expect verdict(light(-day), [], [], [change(601, :camera)], some(1))
+    == :reject(:too_late_for_flat)
 }
 
 test "the default limits are those that README.md gives" {
