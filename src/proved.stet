@@ -6,12 +6,19 @@ import ./cohorts { peers, peers_ignore_angles }
 import ./equipment { Change }
 import ./frames { Exposure, Flat, Span, without_angle }
 import ./quality { Benchmark, Limits, benchmark_ignores_angles, benchmark_of }
-import ./requests { Request, has_true_deadline, lists_all_that_is_lacked }
+import ./requests { Request, is_due_before_plans, lists_all_that_is_lacked }
 import ./triage { benchmark_without_plans, triage }
 import ./verdicts { Assessment, Policy, Records, Verdict, is_deserved }
 
 spec fn is_in_time(span: Span, request: Request, now: Moment) -> Bool {
   span.start >= now and if request.deadline is some(deadline) { span.end() <= deadline }
+}
+
+// A flat need only be begun by its deadline, so long as no planned change cuts it short.
+spec fn is_begun_in_time(span: Span, request: Request, log: [Change], now: Moment) -> Bool {
+  request.deadline is some(deadline) and now <= span.start <= deadline and every change in log {
+    change.part is :other or change.time <= now or change.time >= span.end()
+  }
 }
 
 // The reference was taken as it was asked for at `now`, though the cooler or the rotator may have
@@ -21,7 +28,8 @@ spec fn was_taken(request: Request, records: Records, policy: Policy, now: Momen
     :flat(filter, angle) => any flat in records.flats {
       flat.filter == filter
         and are_within(flat.angle, angle, policy.angle_tolerance.units / 4)
-        and is_in_time(flat.span, request, now)
+        and (is_in_time(flat.span, request, now)
+          or is_begun_in_time(flat.span, request, records.log, now))
     }
     :dark(length, temperature) => any dark in records.darks {
       dark.span.length == length
@@ -106,7 +114,7 @@ proof fn taken_references_serve(
 
   require lists_all_that_is_lacked(listed, assessments, policy)
   require every request in listed {
-    has_true_deadline(request, after.log, now) and was_taken(request, after, policy, now)
+    is_due_before_plans(request, after.log, now) and was_taken(request, after, policy, now)
   }
 
   claim every each in assessments {

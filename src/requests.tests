@@ -1,6 +1,6 @@
-import ./samples { change, dark_at, flat_at, light, minute }
+import ./samples { change, dark_at, day, flat_at, light, minute }
 import ./triage { triage }
-import ./verdicts { Records }
+import ./verdicts { Policy, Records }
 
 fn requests(records: Records) -> List<Request> { triage(records, minute(600)).requests }
 
@@ -70,4 +70,30 @@ test "tied flats go by their first exposures, even across filters, and before da
     :flat("Ha", some(30)),
     :dark(300, -10),
   ]
+}
+
+// The deadlines for a flat in Ha, a flat in L and a dark, with flats that are good for two days.
+fn deadlines(log: [Change]) -> List<Moment?> {
+  exposures = [light(20), light(10), light(30), light(0, stars: 0), light(40, "L")]
+  triage(Records { exposures, log }, minute(600), Policy { max_flat_days: some(2) }).requests
+    .sorted_by(each => each.wanted is :dark(_, _))
+    .map(each => each.deadline)
+}
+
+test "a flat is due when the oldest exposure that waits for it would be too old, or at a plan" {
+  expect deadlines([]) == [minute(2 * day + 10), minute(2 * day + 40), none]
+  expect deadlines([change(2 * day + 25, :camera)])
+    == [minute(2 * day + 10), minute(2 * day + 25), minute(2 * day + 25)]
+}
+
+test "a flat that's begun at its deadline serves, even if that's now, and a later one doesn't" {
+  policy = Policy { max_flat_days: some(1) }
+  var records = Records { exposures: [light(0)], darks: [dark_at(9)] }
+  expect triage(records, minute(day), policy).requests.map(each => each.deadline) == [minute(day)]
+
+  records.flats.push(flat_at(day + 1))
+  expect triage(records, minute(2 * day), policy).totals.rejected == 300
+
+  records.flats.push(flat_at(day))
+  expect triage(records, minute(2 * day), policy).totals.kept == 300
 }

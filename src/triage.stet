@@ -285,10 +285,17 @@ pub fn triage(records: Records, now: Moment, policy: Policy = Policy {}) -> Repo
   // Each deadline is right, and a dark that's begun now would be finished by it.
   claim if succeeds {
     every request in result.requests {
-      has_true_deadline(request, records.log, now)
+      has_true_deadline(request, result.assessments, records.log, policy, now)
         and (if request.wanted is :dark(length, _) and request.deadline is some(deadline) {
           now.micros() + length.units <= deadline.micros()
         })
+    }
+  }
+
+  // No deadline has passed already.
+  claim if succeeds {
+    every request in result.requests {
+      if request.deadline is some(deadline) { deadline >= now }
     }
   }
 
