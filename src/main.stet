@@ -4,7 +4,7 @@ import io
 import system
 import time
 import ./angles { AngleTolerance }
-import ./calibration { Tolerance }
+import ./calibration { FlatDays, Tolerance }
 import ./frames { Fwhm }
 import ./json_report
 import ./quality { FwhmPercent, Limits, StarPercent }
@@ -26,6 +26,7 @@ data Options {
   max_fwhm: Fwhm?,  // whatever the benchmark is
   dark_tolerance: Tolerance = defaults.dark_tolerance,  // in degrees Celsius
   angle_tolerance: AngleTolerance = defaults.angle_tolerance,  // for a flat, in degrees
+  max_flat_days: FlatDays?,  // from an exposure to its flat, either way; no limit by default
   now: time.Timestamp?,  // use this time in place of the clock's
   json: Bool,  // print the report as JSON
 }
@@ -44,6 +45,7 @@ fn Options.policy(self) -> Policy {
     },
     dark_tolerance: @dark_tolerance,
     angle_tolerance: @angle_tolerance,
+    max_flat_days: @max_flat_days,
   }
 }
 
