@@ -24,7 +24,7 @@ SPEC.md's "evenly lit reference" is called a *flat* here, and its dark reference
    it, as the log stands. The list never asks for a dark that can't be finished by its deadline.
 9. An exposure that misses a fixed limit never gets another one rejected.
 10. An exposure is called too late only if putting off every planned change wouldn't save it.
-11. One that has no time for its dark would wait, or be kept, if the planned changes were dropped.
+11. One that has no time for its dark or flat would wait, or be kept, if the planned changes were dropped.
 12. The text and the JSON warn of too few to compare on the same exposures.
 13. A flat never serves an exposure whose angle is beyond the tolerance, the short way round. An
     image with an angle never matches one without.

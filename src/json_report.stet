@@ -58,6 +58,7 @@ fn entry(assessment: Assessment) -> Entry {
     :reject(:too_late_for_dark) => ("reject", "too_late_for_dark")
     :reject(:too_late_for_flat) => ("reject", "too_late_for_flat")
     :reject(:no_time_for_dark(_)) => ("reject", "no_time_for_dark")
+    :reject(:no_time_for_flat(_)) => ("reject", "no_time_for_flat")
   }
 
   Entry {

@@ -769,6 +769,26 @@ test "the list says when a flat is due, and asks for none that would come too la
   })
 }
 
+test "a plan that would cut short an old exposure's last flat is named" with scenarios {
+  night = """
+    id,time,seconds,filter,target,temperature,stars,fwhm
+    a,2027-01-05T14:59:30Z,300,Ha,M42,-10,800,2
+    """
+
+  flats = "{only_a_dark}\nf,flat,2027-01-06T14:59:00Z,120,Ha,,"
+  log = "time,part\n2027-01-06T15:00:30Z,optics"
+  scenarios.run(main, autostart: false, () => {
+    expect report_for(night, "--max-flat-days 1", flats, log)
+      .lines()[1]
+      .ends_with(
+        "good, but no time for its flat unless the change planned for 2027-01-06T15:00:30Z is put off"
+      )
+    expect report_for(night, "--max-flat-days 1 --json", flats, log).starts_with(
+      `{"exposures":[{"id":"a","verdict":"reject","reason":"no_time_for_flat","dark":"d"}]`
+    )
+  })
+}
+
 test "the limit on days is a whole number from 1 to 36500, and is in --help" with scenarios {
   with_example(() => {
     for days in ["1", "36500"] {

@@ -82,7 +82,7 @@ pub proof fn taking_the_list_leaves_nothing_waiting(
 
     // What was taken in time is on the same side of every change as what waited for it.
     prove every each in first.assessments { each.exposure.span.start <= now }
-    taken_references_serve(first.assessments, first.requests, after, policy, now)
+    taken_references_serve(first.assessments, first.requests, before, after, policy, now)
 
     // An exposure that wasn't rejected has its old flat or the new one.
     prove every each in first.assessments {
@@ -103,13 +103,15 @@ pub proof fn taking_the_list_leaves_nothing_waiting(
 proof fn taken_references_serve(
   assessments: [Assessment],
   listed: [Request],
+  before: Records,
   after: Records,
   policy: Policy,
   now: Moment,
 ) {
+  require after.log == before.log
   require every each in assessments {
-    without_plans = benchmark_without_plans(each.exposure, after, policy, now)
-    is_deserved(each, without_plans, after.log, policy, now) and each.exposure.span.start <= now
+    without_plans = benchmark_without_plans(each.exposure, before, policy, now)
+    is_deserved(each, without_plans, before, policy, now) and each.exposure.span.start <= now
   }
 
   require lists_all_that_is_lacked(listed, assessments, policy)
@@ -175,7 +177,8 @@ pub proof fn dropping_plans_bears_out_each_reason(
 spec fn is_borne_out(verdict: Verdict, without_plans: Verdict) -> Bool {
   match verdict {
     :reject(:too_late_for_dark | :too_late_for_flat) => without_plans is :reject(_)
-    :reject(:no_time_for_dark(_)) => without_plans is :keep | :awaiting_calibration
+    :reject(:no_time_for_dark(_) | :no_time_for_flat(_)) =>
+      without_plans is :keep | :awaiting_calibration
     else => true
   }
 }
@@ -183,7 +186,7 @@ spec fn is_borne_out(verdict: Verdict, without_plans: Verdict) -> Bool {
 // Its verdict is deserved, and it has each kind of reference just if one on record serves it.
 spec fn is_sound(each: Assessment, records: Records, now: Moment, policy: Policy) -> Bool {
   without_plans = benchmark_without_plans(each.exposure, records, policy, now)
-  is_deserved(each, without_plans, records.log, policy, now)
+  is_deserved(each, without_plans, records, policy, now)
     and (each.flat is not none) == (any flat in records.flats {
       flat_serves(flat, each.exposure, records.log, policy.angle_tolerance, policy.max_flat_days)
     })
@@ -269,7 +272,9 @@ pub proof fn turning_every_image_changes_no_verdict_or_match(
         each,
         turned,
         benchmark_without_plans(each.exposure, before, policy, now),
-        before.log,
+        before,
+        after,
+        turn,
         now,
         policy,
       )
@@ -345,15 +350,18 @@ proof fn turning_keeps_verdict(
   first: Assessment,
   second: Assessment,
   without_plans: Benchmark?,
-  log: [Change],
+  before: Records,
+  after: Records,
+  turn: Angle,
   now: Moment,
   policy: Policy,
 ) {
-  require without_angle(first.exposure) == without_angle(second.exposure)
+  require only_turns_images(before, after, turn),
+    is_turned_exposure(first.exposure, second.exposure, turn)
   require first.benchmark == second.benchmark
   require first.dark?.id == second.dark?.id, first.flat?.id == second.flat?.id
-  require is_deserved(first, without_plans, log, policy, now),
-    is_deserved(second, without_plans, log, policy, now)
+  require is_deserved(first, without_plans, before, policy, now),
+    is_deserved(second, without_plans, after, policy, now)
 
   claim first.verdict == second.verdict
 }

@@ -28,7 +28,8 @@ fn exposures_table(assessments: [Assessment], limits: Limits) -> Text {
       :reject(:poor(flaw)) => ("reject", flaw_note(flaw, each, limits))
       :reject(:too_late_for_dark) => ("reject", "good, but it's too late to take its dark")
       :reject(:too_late_for_flat) => ("reject", late_flat_note(each))
-      :reject(:no_time_for_dark(deadline)) => ("reject", no_time_note(deadline))
+      :reject(:no_time_for_dark(deadline)) => ("reject", no_time_note("dark", deadline))
+      :reject(:no_time_for_flat(deadline)) => ("reject", no_time_note("flat", deadline))
     }
 
     rows.push([each.exposure.id, verdict, each.dark?.id else "-", each.flat?.id else "-", note])
@@ -47,9 +48,9 @@ fn late_flat_note(assessment: Assessment) -> Text {
   "{note} ({flat.id} is {degrees_off(flat, assessment.exposure)}° off)"
 }
 
-fn no_time_note(deadline: Moment) -> Text {
+fn no_time_note(kind: Str, deadline: Moment) -> Text {
   planned = time.Timestamp.of(deadline)
-  "good, but no time for its dark unless the change planned for {planned} is put off"
+  "good, but no time for its {kind} unless the change planned for {planned} is put off"
 }
 
 // Gives the exposure's own figure, and the fixed limit or the benchmark that it fell short of.

@@ -249,7 +249,7 @@ pub fn triage(records: Records, now: Moment, policy: Policy = Policy {}) -> Repo
   claim if succeeds {
     every each in result.assessments {
       unplanned = benchmark_without_plans(each.exposure, records, policy, now)
-      is_deserved(each, unplanned, records.log, policy, now)
+      is_deserved(each, unplanned, records, policy, now)
     }
   }
 
@@ -264,7 +264,7 @@ pub fn triage(records: Records, now: Moment, policy: Policy = Policy {}) -> Repo
           }
         }
       })
-        and (if each.verdict is :reject(:too_late_for_flat) {
+        and (if each.verdict is :reject(:too_late_for_flat | :no_time_for_flat(_)) {
           every flat: Flat {
             if records.flats.has(flat) or flat.span.start >= now {
               not flat_serves(

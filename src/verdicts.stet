@@ -1,9 +1,10 @@
 // Decides what becomes of one exposure.
 import ./angles { AngleTolerance }
 import ./calibration {
-  FlatDays, Tolerance, are_within_days, best_dark, best_flat, closest_in_angle, is_fresh,
+  FlatDays, Tolerance, are_within_days, best_dark, best_flat, closest_in_angle, flat_serves,
+  is_fresh,
 }
-import ./equipment { Change, has_changed, is_unchanged, period_at }
+import ./equipment { Change, Concern, affects, has_changed, is_unchanged, period_at }
 import ./frames { Dark, Exposure, Flat }
 import ./quality { Benchmark, Flaw, Limits, flaw_of, is_first_flaw }
 
@@ -30,6 +31,7 @@ pub type Reason =
   | too_late_for_dark  // It has no dark, the camera changes first, and no delay would save it.
   | too_late_for_flat  // It has no flat, and a change or its age rules out a new one.
   | no_time_for_dark(deadline: Moment)  // Only a planned change to the camera is in the way.
+  | no_time_for_flat(deadline: Moment)  // It's too old for a new flat, and a plan cuts one short.
 
 // An exposure is matched with references whatever its verdict, in case its owner overrules that.
 pub data Assessment {
@@ -82,39 +84,59 @@ spec fn has_no_time_for_dark(exposure: Exposure, log: [Change], now: Moment) -> 
   }
 }
 
-spec fn is_next_camera_change(time: Moment, log: [Change], now: Moment) -> Bool {
+spec fn is_next_change(time: Moment, concern: Concern, log: [Change], now: Moment) -> Bool {
   time > now
-    and (any change in log { change.part is :camera and change.time == time })
-    and not (any change in log { change.part is :camera and now < change.time < time })
+    and (any change in log { affects(change.part, concern) and change.time == time })
+    and not (any change in log { affects(change.part, concern) and now < change.time < time })
+}
+
+pub spec fn has_flat_without_plans(
+  exposure: Exposure,
+  records: Records,
+  policy: Policy,
+  now: Moment,
+) -> Bool {
+  made = records.log.filter(change => change.time <= now)
+  any flat in records.flats {
+    flat_serves(flat, exposure, made, policy.angle_tolerance, policy.max_flat_days)
+  }
 }
 
 // What has to be true of an exposure to be given each verdict. No two of these can hold at once.
 pub spec fn is_deserved(
   assessment: Assessment,
   without_plans: Benchmark?,
-  log: [Change],
+  records: Records,
   policy: Policy,
   now: Moment,
 ) -> Bool {
   Assessment { exposure, verdict, benchmark, dark, flat, .. } = assessment
+  log = records.log
   whole = is_unchanged(exposure.span, exposure.span, :comparisons, log)
   good = is_good(exposure, benchmark, log, policy)
+  stays_good = is_good(exposure, without_plans, log, policy)
   missed_dark = dark is none and is_too_late_for_dark(exposure, log, now)
-  too_old = not are_within_days(now, exposure.span.start, policy.max_flat_days)
-  missed_flat = flat is none and (is_too_late_for_flat(exposure, log, now) or too_old)
+  too_old = flat is none and not are_within_days(now, exposure.span.start, policy.max_flat_days)
+  cut_short = too_old and stays_good and has_flat_without_plans(exposure, records, policy, now)
+  missed_flat =
+    (flat is none and is_too_late_for_flat(exposure, log, now)) or (too_old and not cut_short)
   no_time =
     dark is none and has_no_time_for_dark(exposure, log, now) and not (missed_dark or missed_flat)
-  stays_good = is_good(exposure, without_plans, log, policy)
   match verdict {
     :keep => good and dark is not none and flat is not none
-    :awaiting_calibration =>
-      good and (dark is none or flat is none) and not (missed_dark or missed_flat or no_time)
+    :awaiting_calibration => good
+      and (dark is none or flat is none)
+      and not (missed_dark or missed_flat or no_time or cut_short)
     :reject(:interrupted) => not whole
     :reject(:poor(flaw)) => whole and is_first_flaw(flaw, exposure, benchmark, policy.quality)
     :reject(:too_late_for_dark) => good and (missed_dark or (no_time and not stays_good))
     :reject(:too_late_for_flat) => good and not missed_dark and missed_flat
     :reject(:no_time_for_dark(deadline)) =>
-      good and no_time and stays_good and is_next_camera_change(deadline, log, now)
+      good and no_time and stays_good and is_next_change(deadline, :darks, log, now)
+    :reject(:no_time_for_flat(deadline)) => good
+      and cut_short
+      and not (missed_dark or missed_flat or no_time)
+      and is_next_change(deadline, :flats, log, now)
   }
 }
 
@@ -131,26 +153,37 @@ pub fn assess(
     == (is_good(exposure, benchmark, records.log, policy)
       and result.dark is not none
       and result.flat is not none)
-  claim is_deserved(result, without_plans, records.log, policy, now)
+  claim is_deserved(result, without_plans, records, policy, now)
 
   dark = best_dark(exposure, records.darks, records.log, policy.dark_tolerance)
   flat =
     best_flat(exposure, records.flats, records.log, policy.angle_tolerance, policy.max_flat_days)
   span = exposure.span
-  too_old = not is_fresh(now, exposure, policy.max_flat_days)  // A flat begun now wouldn't serve.
+  would_pass = flaw_of(exposure, without_plans, policy.quality) is none
+
+  // No flat that's begun now would serve it, though one that's still being taken might.
+  too_old = flat is none and not is_fresh(now, exposure, policy.max_flat_days)
+  cut_short_at = if too_old and would_pass {
+    plan_in_the_way(exposure, records, policy, now)
+  } else {
+    none
+  }
+
   verdict: Verdict = if records.log.any(change => span.start < change.time < span.end()) {
     :reject(:interrupted)
   } else if flaw_of(exposure, benchmark, policy.quality) is some(flaw) {
     :reject(:poor(flaw))
   } else if dark is none and has_changed(span.start, now, :darks, records.log) {
     :reject(:too_late_for_dark)
-  } else if flat is none and (has_changed(span.start, now, :flats, records.log) or too_old) {
+  } else if (flat is none and has_changed(span.start, now, :flats, records.log))
+      or (too_old and cut_short_at is none) {
     :reject(:too_late_for_flat)
   } else if dark is none
       and period_at(now, :darks, records.log).until is some(deadline)
       and deadline - now < span.length.units * 1us {
-    would_pass = flaw_of(exposure, without_plans, policy.quality) is none
     :reject(if would_pass { :no_time_for_dark(deadline) } else { :too_late_for_dark })
+  } else if cut_short_at is some(deadline) {
+    :reject(:no_time_for_flat(deadline))
   } else if dark is none or flat is none {
     :awaiting_calibration
   } else {
@@ -164,4 +197,13 @@ pub fn assess(
   }
 
   Assessment { exposure, verdict, benchmark, dark, flat, closest_flat }
+}
+
+// For an exposure that has no flat, returns the first planned change that affects flats, if one on
+// record would serve it without the plans.
+fn plan_in_the_way(exposure: Exposure, records: Records, policy: Policy, now: Moment) -> Moment? {
+  planned = try period_at(now, :flats, records.log).until
+  made = records.log.filter(change => change.time <= now)
+  flat = best_flat(exposure, records.flats, made, policy.angle_tolerance, policy.max_flat_days)
+  if flat is none { none } else { planned }
 }

@@ -97,6 +97,21 @@ test "an exposure that's too old for a flat isn't told to put off a plan for its
     == :reject(:too_late_for_flat)
 }
 
+test "an old exposure isn't too late if only a plan would cut short the flat that's being taken" {
+  exposure = light(599 - day)
+  flats = [flat_at(599, length: 180)]
+  cleaning = change(601, :optics)
+  expect verdict(exposure, [dark_at(9)], flats, [], some(1)) == :keep
+  expect verdict(exposure, [dark_at(9)], flats, [cleaning], some(1))
+    == :reject(:no_time_for_flat(minute(601)))
+
+  // Wherever another reason is true, that one is given.
+  expect verdict(light(598 - day), [dark_at(9)], flats, [cleaning], some(1))
+    == :reject(:too_late_for_flat)
+  expect verdict(exposure, [], flats, [change(601, :camera)], some(1))
+    == :reject(:no_time_for_dark(minute(601)))
+}
+
 test "the default limits are those that README.md gives" {
   expect Policy {} == Policy {
     quality: Limits { min_stars_percent: 50, max_fwhm_percent: 150, min_stars: 20, max_fwhm: none },
