@@ -4,13 +4,13 @@ import json
 import random
 import sim
 import ./angles { Angle, AngleTolerance }
-import ./calibration { Tolerance }
+import ./calibration { FlatDays, Tolerance }
 import ./equipment { Change, Part }
 import ./frames { Celsius, Dark, Degrees, Exposure, Flat, Fwhm, Length, Span }
 import ./json_report
 import ./quality { Benchmark, Flaw, FwhmPercent, Limits, StarPercent }
 import ./requests { Request, Wanted }
-import ./samples { minute }
+import ./samples { day, minute }
 import ./text_report
 import ./triage { triage }
 import ./verdicts { Policy, Records, Verdict }
@@ -59,6 +59,12 @@ pub fn make_night(seed: u64) -> Records {
     for edit flat in records.flats { flat.angle = make_angle(edit rng) }
   }
 
+  // A third have images from the day before, of which about half are now over a day old.
+  if rng.below(3) == 0 {
+    for edit exposure in records.exposures { exposure.span.start -= make_age(edit rng) }
+    for edit flat in records.flats { flat.span.start -= make_age(edit rng) }
+  }
+
   records
 }
 
@@ -69,6 +75,22 @@ fn make_last_minutes(seed: u64) -> Records {
   for edit exposure in night.exposures { exposure.span.start = minute(now_minute - rng.below(3)) }
   for edit dark in night.darks { dark.span.start = minute(now_minute - rng.below(3)) }
   night.log.push(Change { time: minute(now_minute + 1), part: :camera })
+  night
+}
+
+// The exposures are about a day old, their flats are being taken, and a change is due.
+fn make_last_flats(seed: u64) -> Records {
+  var rng = random.new(seed), night = make_night(seed)
+  for edit exposure in night.exposures {
+    exposure.span.start = minute(now_minute - day - rng.below(3))
+  }
+
+  for edit flat in night.flats {
+    flat.span = Span { start: minute(now_minute - rng.below(3)), length: 180 }
+  }
+
+  night.log.retain(change => change.time > minute(now_minute))
+  night.log.push(Change { time: minute(now_minute + 1), part: pick(edit rng, Part.all) })
   night
 }
 
@@ -85,6 +107,7 @@ pub fn make_policy(seed: u64) -> Policy {
     },
     dark_tolerance: pick(edit rng, tolerances),
     angle_tolerance: pick(edit rng, angle_tolerances),
+    max_flat_days: if rng.below(4) == 0 { none } else { pick(edit rng, day_limits) },
   }
 }
 
@@ -92,6 +115,7 @@ const star_percents: List<StarPercent> = [0, 10, 50, 90, 100]
 const fwhm_percents: List<FwhmPercent> = [100, 110, 150, 300, 4_294_967_295]
 const tolerances: List<Tolerance> = [0, 0.1, 0.7, 1, 1.1, 2, 3.1, 500]
 const angle_tolerances: List<AngleTolerance> = [0, 0.1, 0.7, 1, 1.1, 80, 120, 179.9, 180]
+const day_limits: List<FlatDays> = [1, 1, 1, 2, 36_500]
 const positions: List<Angle> = [359, 359.9, 0, 0, 0.6, 1, 1.6, 1.7, 120, 180, 240]
 const filters: List<Text> = ["Ha", "L"]
 const lengths: List<Length> = [60, 120, 120]
@@ -103,6 +127,10 @@ fn pick<T: Copy>(edit rng: random.Rng, choices: [T]) -> T { choices[rng.below(ch
 
 fn make_span(edit rng: random.Rng) -> Span {
   Span { start: minute(rng.below(now_minute)), length: pick(edit rng, lengths) }
+}
+
+fn make_age(edit rng: random.Rng) -> Duration {
+  if rng.below(2) == 0 { 0s } else { 24h - 30m }
 }
 
 fn make_angle(edit rng: random.Rng) -> Angle? {
@@ -127,12 +155,18 @@ fn same_side(a: Span, b: Span, parts: [Part], log: [Change]) -> Bool {
   })
 }
 
-fn valid_flats(exposure: Exposure, night: Records, tolerance: AngleTolerance) -> List<Flat> {
+fn close_in_days(a: Span, b: Span, policy: Policy) -> Bool {
+  days = policy.max_flat_days else return true
+  (a.start.seconds() - b.start.seconds()).abs() <= days * 24 * 60 * 60
+}
+
+fn valid_flats(exposure: Exposure, night: Records, policy: Policy) -> List<Flat> {
   night.flats.filter(flat => {
     flat.filter == exposure.filter
+      and close_in_days(flat.span, exposure.span, policy)
       and same_side(flat.span, exposure.span, [:optics, :camera], night.log)
       and if flat.angle is some(own) and exposure.angle is some(wanted) {
-        smallest_turn(own, wanted) <= tolerance.units
+        smallest_turn(own, wanted) <= policy.angle_tolerance.units
       } else {
         flat.angle == exposure.angle
       }
@@ -209,27 +243,45 @@ fn expected_verdict(exposure: Exposure, night: Records, policy: Policy) -> Verdi
   new_dark = Span { ..exposure.span, start: now }
   dark_helps = same_side(new_dark, exposure.span, [:camera], night.log)
   dark_could_help = same_side(new_dark, exposure.span, [:camera], without_plans(night).log)
-  flat_helps =
-    same_side(Span { start: now, length: 0.000001 }, exposure.span, [:optics, :camera], night.log)
+  new_flat = Span { start: now, length: 0.000001 }
+  flat_helps = same_side(new_flat, exposure.span, [:optics, :camera], night.log)
+    and close_in_days(new_flat, exposure.span, policy)
 
   lacks_dark = valid_darks(exposure, night, policy.dark_tolerance).is_empty()
-  lacks_flat = valid_flats(exposure, night, policy.angle_tolerance).is_empty()
+  lacks_flat = valid_flats(exposure, night, policy).is_empty()
   if lacks_dark and not dark_could_help { return :reject(:too_late_for_dark) }
-  if lacks_flat and not flat_helps { return :reject(:too_late_for_flat) }
-  if lacks_dark and not dark_helps {
-    if expected_verdict(exposure, without_plans(night), policy) is :reject(_) {
-      return :reject(:too_late_for_dark)
-    }
+  if lacks_flat and not flat_helps and not is_saved_without_plans(exposure, night, policy) {
+    return :reject(:too_late_for_flat)
+  }
 
-    planned = night.log.filter(change => change.part is :camera and change.time > now)
-    return :reject(:no_time_for_dark(planned.map(change => change.time).sorted()[0]))
+  if lacks_dark and not dark_helps {
+    if not is_saved_without_plans(exposure, night, policy) { return :reject(:too_late_for_dark) }
+    return :reject(:no_time_for_dark(plans_for([:camera], night)[0]))
+  }
+
+  if lacks_flat and not flat_helps {
+    return :reject(:no_time_for_flat(plans_for([:optics, :camera], night)[0]))
   }
 
   if lacks_dark or lacks_flat { :awaiting_calibration } else { :keep }
 }
 
+// It's only asked of an exposure that's rejected as the log stands.
+fn is_saved_without_plans(exposure: Exposure, night: Records, policy: Policy) -> Bool {
+  plans_for(Part.all, night).size > 0
+    and expected_verdict(exposure, without_plans(night), policy) is not :reject(_)
+}
+
+// When changes to these parts are planned for, soonest first.
+fn plans_for(parts: [Part], night: Records) -> List<Moment> {
+  night.log
+    .filter(change => parts.has(change.part) and change.time > minute(now_minute))
+    .map(change => change.time)
+    .sorted()
+}
+
 test "verdicts, benchmarks and references match the model" (seed: u64, policy_seed: u64) {
-  night = each(make_night(seed), make_last_minutes(seed))
+  night = each(make_night(seed), make_last_minutes(seed), make_last_flats(seed))
   policy = make_policy(policy_seed)
   report = triage(night, minute(now_minute), policy)
   expect report.assessments.map(each => each.verdict)
@@ -240,7 +292,7 @@ test "verdicts, benchmarks and references match the model" (seed: u64, policy_se
     start = exposure.span.start.seconds()
     expect each.benchmark == expected_benchmark(exposure, night, policy.quality)
     expect each.flat
-      == valid_flats(exposure, night, policy.angle_tolerance)
+      == valid_flats(exposure, night, policy)
         .sorted_by(flat => (flat.span.start.seconds() - start).abs())
         .first()
     expect each.dark
@@ -278,10 +330,15 @@ test "each report warns just where two or fewer had a say in the FWHM" (
 }
 
 // The flat that's named as a near miss, and how far off it is.
-fn expected_near_miss(exposure: Exposure, verdict: Verdict, night: Records) -> (Flat, Degrees)? {
+fn expected_near_miss(
+  exposure: Exposure,
+  verdict: Verdict,
+  night: Records,
+  policy: Policy,
+) -> (Flat, Degrees)? {
   if verdict is not :reject(:too_late_for_flat) { return none }
   own = try exposure.angle
-  valid_flats(exposure, night, 180)
+  valid_flats(exposure, night, Policy { ..policy, angle_tolerance: 180 })
     .sorted_by(flat => flat.id[..])
     .sorted_by(flat => (flat.span.start.seconds() - exposure.span.start.seconds()).abs())
     .filter_map(flat => flat.angle.map(angle => (flat, Degrees.units(smallest_turn(angle, own)))))
@@ -295,11 +352,12 @@ test "each report names a near miss just where the model does" (seed: u64, polic
     night.log.push(Change { time: minute(now_minute), part: :optics })
   }
 
-  report = triage(night, minute(now_minute), make_policy(policy_seed))
+  policy = make_policy(policy_seed)
+  report = triage(night, minute(now_minute), policy)
   lines = text_report.render(report).lines()
   document = json.parse(json_report.render(report))
   for at, found in report.assessments {
-    miss = expected_near_miss(found.exposure, found.verdict, night)
+    miss = expected_near_miss(found.exposure, found.verdict, night, policy)
     named = document.at("exposures").item(at).at("closest_flat").opt_text()
     if miss is some((flat, off)) {
       expect found.closest_flat == flat and named == flat.id
@@ -388,12 +446,12 @@ test "a good exposure's reason says whether dropping the plans would save it" (
   policy_seed: u64,
 ) {
   policy = make_policy(policy_seed)
-  for night in [make_night(seed), make_last_minutes(seed)] {
+  for night in [make_night(seed), make_last_minutes(seed), make_last_flats(seed)] {
     unplanned = triage(without_plans(night), minute(now_minute), policy).assessments
     for at, each in triage(night, minute(now_minute), policy).assessments {
       is_saved = unplanned[at].verdict is :keep | :awaiting_calibration
       if each.verdict is :reject(:too_late_for_dark | :too_late_for_flat) { expect not is_saved }
-      if each.verdict is :reject(:no_time_for_dark(_)) { expect is_saved }
+      if each.verdict is :reject(:no_time_for_dark(_) | :no_time_for_flat(_)) { expect is_saved }
     }
   }
 }
@@ -439,6 +497,36 @@ test "taking the listed references keeps all that waited, even if each is a litt
   }
 }
 
+test "a listed flat still serves its exposures if it's left until the last moment" (
+  seed: u64,
+  policy_seed: u64,
+) {
+  night = make_night(seed)
+  policy = make_policy(policy_seed)
+  for request in triage(night, minute(now_minute), policy).requests {
+    :flat(filter, angle) = request.wanted else continue
+    due = request.deadline else minute(now_minute + 40_000 * day)
+    start = if night.log.any(change => change.time == due) { due - 1s } else { due }
+    flat = Flat { id: "new", span: Span { start, length: 1 }, filter, angle }
+    for exposure in named_by(request, night) {
+      expect valid_flats(exposure, Records { ..night, flats: [flat] }, policy) == [flat]
+    }
+  }
+}
+
+test "a limit on days that no two images reach changes nothing but flats' deadlines" (
+  seed: u64,
+  policy_seed: u64,
+) {
+  night = make_night(seed)
+  policy = make_policy(policy_seed)
+  limited = triage(night, minute(now_minute), Policy { ..policy, max_flat_days: some(2) })
+  unlimited = triage(night, minute(now_minute), Policy { ..policy, max_flat_days: none })
+  expect limited.assessments == unlimited.assessments
+  expect limited.requests.map(each => (each.wanted, each.exposure_ids))
+    == unlimited.requests.map(each => (each.wanted, each.exposure_ids))
+}
+
 test "each listed reference serves the exposures that it names" (seed: u64, policy_seed: u64) {
   night = make_night(seed)
   policy = make_policy(policy_seed)
@@ -446,7 +534,7 @@ test "each listed reference serves the exposures that it names" (seed: u64, poli
     var alone = Records { exposures: [], log: night.log }
     take_reference(edit alone, "new", request, policy)
     for exposure in named_by(request, night) {
-      expect valid_flats(exposure, alone, policy.angle_tolerance).size
+      expect valid_flats(exposure, alone, policy).size
           + valid_darks(exposure, alone, policy.dark_tolerance).size
         == 1
     }
@@ -474,7 +562,8 @@ test "a request has the right seconds, deadline and place in the list" (
 ) {
   night = make_night(seed)
   now = minute(now_minute)
-  listed = triage(night, now, make_policy(policy_seed)).requests
+  policy = make_policy(policy_seed)
+  listed = triage(night, now, policy).requests
   expect listed.map(request => request.seconds).reversed().is_sorted()
   for request in listed {
     named = named_by(request, night)
@@ -483,8 +572,12 @@ test "a request has the right seconds, deadline and place in the list" (
     expect listed.count(other => other.wanted == request.wanted) == 1
 
     parts: List<Part> = if request.wanted is :flat(_, _) { [:optics, :camera] } else { [:camera] }
-    planned = night.log.filter(change => change.time > now and parts.has(change.part))
-    expect request.deadline == planned.map(change => change.time).min()
+    var deadlines = plans_for(parts, night)
+    if request.wanted is :flat(_, _) and policy.max_flat_days is some(days) {
+      deadlines.extend(named.map(exposure => exposure.span.start + days * 24h))
+    }
+
+    expect request.deadline == deadlines.min()
     if request.wanted is :dark(length, _) and request.deadline is some(deadline) {
       expect now.micros() + length.units <= deadline.micros()
     }
@@ -555,7 +648,7 @@ test "no one dark could stand in for two that are listed" (seed: u64, policy_see
   }
 }
 
-test "the generated nights reach every verdict" {
+test "the generated nights reach every verdict that needs no limit on days" {
   var seen = Set<Verdict>()
   for seed in 0..100 {
     seen.extend(
@@ -594,4 +687,19 @@ test "the generated nights reach a match by angle, a near miss and a band of sev
   }
 
   expect matches > 0 and misses > 0 and bands > 0
+}
+
+test "the generated nights reach the limit on days exactly, and a last flat that's cut short" {
+  policy = Policy { max_flat_days: some(1) }
+  var exact = 0, due_now = 0, cut_short = 0
+  for seed in 0..100 {
+    report = triage(make_last_flats(u64(seed)), minute(now_minute), policy)
+    exact += report.assessments.count(
+      each => each.flat?.span.start == each.exposure.span.start + 24h
+    )
+    due_now += report.requests.count(request => request.deadline == minute(now_minute))
+    cut_short += report.assessments.count(each => each.verdict is :reject(:no_time_for_flat(_)))
+  }
+
+  expect exact > 0 and due_now > 0 and cut_short > 0
 }
