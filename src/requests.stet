@@ -212,6 +212,13 @@ fn flat_requests(
 
   var requests = List<Request>()
   for (filter, angle), group in groups {
+    invariant every key, members in groups {
+      _rest.has(key) or any each in requests {
+        each.wanted == :flat(key.0, key.1)
+          and every exposure in members { names_in_time(each, exposure, max_days) }
+      }
+    }
+
     requests.push(request(:flat(filter, angle), group, flat_deadline(group, log, max_days, now)))
   }
 
