@@ -33,3 +33,13 @@ grep -q '^e1800 .*(f0 is 180.0° off)$' out
 test "$(grep -c '^flat in .* for 119 exposures' out)" = 1266
 test "$(grep -c '^flat in .* at 359.3°  *for 91 exposures' out)" = 6
 test "$(grep -c '^flat in ' out)" = 1272
+
+# With flats that are good for a day, the later half can wait for exactly that long.
+"$PROGRAM" e.csv r.csv c.csv --max-flat-days 1 --now 2020-01-04T02:00:00Z > out
+grep -q '^kept  *882 s$' out
+test "$(grep -c '^flat in .* before 2020-01-04T02:00:00Z$' out)" = 1272
+
+"$PROGRAM" e.csv r.csv c.csv --max-flat-days 1 --now 2020-01-04T02:00:01Z > out
+grep -q '^kept  *882 s$' out
+grep -q '^rejected  *301518 s$' out
+grep -q '^No references to take.$' out
