@@ -89,6 +89,13 @@ master. A change's `part` is one of these:
   change to the camera is in the way, it has *no time* for its dark (`no_time_for_dark` in JSON),
   and the note names the first such change. Put that off in the log, and run the command again. But
   if it would then be found poor, beside an exposure that isn't finished yet, it's called too late.
+- **`--max-flat-days N`** lets a flat serve only if it and the exposure started at most N days apart,
+  whichever came first. N is a whole number from 1 to 36500, a day is 24 hours, and exactly N days
+  passes. By default there's no limit, and darks never have one. A flat that's beyond it is never
+  named, even as a near miss. **A good exposure that has no flat and is over N days old is too late
+  for one,** since a new flat wouldn't serve it. Raise the limit to get it back. If one that would
+  serve it is being taken now, and only a planned change would cut that short, it has *no time* for
+  its flat instead (`no_time_for_flat` in JSON), and the note names the change to put off.
 - **A near miss** is named if an exposure is too late for its flat, and a wider tolerance would let
   one serve it. The note gives the closest in angle, as in "(f1 is 2.5° off)", and just those JSON
   entries end with `"closest_flat":"f1"`.
@@ -96,6 +103,9 @@ master. A change's `part` is one of these:
   band of angles, as in "flat in Ha at 90.0°" (`"angle":90.0` in JSON). The rotator may miss that by
   the *slack*, which is a quarter of the tolerance, rounded down to a tenth. So by default the slack
   is 0.2°, and a band is at most 1.6° wide. NOTES.md says how the bands are drawn.
+- **A deadline** on the list ("before …") is the first planned change that would spoil the reference,
+  which has to be finished by then. With `--max-flat-days`, a flat also has to be begun within N days
+  of the oldest exposure that waits for it, and the list gives whichever time is sooner.
 
 ## The library
 
@@ -118,10 +128,10 @@ fn main() {
 }
 ```
 
-A third argument, a `Policy`, moves the limits. An assessment's `has_too_few_to_compare()` says
-whether the report warns of that. Its `closest_flat` is the near miss. An `Exposure` or a `Flat` may
-have an `angle` from 0 to 359.9, and `on_circle` in src/angles.stet makes one from any number of
-degrees. src/sheets.stet reads the CSV files.
+A third argument, a `Policy`, moves the limits, as in `Policy { max_flat_days: some(30) }`. An
+assessment's `has_too_few_to_compare()` says whether the report warns of that. Its `closest_flat` is
+the near miss. An `Exposure` or a `Flat` may have an `angle` from 0 to 359.9, and `on_circle` in
+src/angles.stet makes one from any number of degrees. src/sheets.stet reads the CSV files.
 
 ## What's proved, and what's only tested
 
@@ -130,9 +140,10 @@ the future, and that its only panic is the check that a sum of seconds fits in 2
 are proved of every report, whatever the limits are:
 
 - **References.** A flat has its exposure's filter, and never serves across a change to the optics or
-  the camera. Their angles are within the tolerance, or neither has one. A dark has its exposure's
-  length and a temperature within the tolerance, and never serves across a change to the camera. If
-  any can serve, the nearest is chosen, and in a tie the one with the lower id.
+  the camera. Their angles are within the tolerance, or neither has one. With a limit on days, their
+  starts are at most that far apart, and so are a near miss's and its exposure's. A dark has its
+  exposure's length and a temperature within the tolerance, and never serves across a change to the
+  camera. If any can serve, the nearest is chosen, and in a tie the one with the lower id.
 - **Turning.** Turning every image's angle by the same number of tenths changes no verdict, and no
   exposure's dark or flat. That's of angles once they're rounded.
 - **Near misses.** One is named exactly when an exposure with an angle is too late for its flat, and
@@ -147,16 +158,18 @@ are proved of every report, whatever the limits are:
 - **Too late, or no time.** If an exposure is rejected for want of a dark or a flat, then as the log
   stands, none that's on record can serve it, and nor could any that's begun from now on. If every
   planned change were dropped, one that's too late would still be rejected, and one that has no time
-  for its dark would wait or be kept. The time in its reason is the first planned camera change.
+  for its dark or flat would wait or be kept. The time in its reason is the first planned change
+  that would spoil that kind of reference.
 - **Seconds.** Kept, rejected and waiting seconds are each the length of the exposures with that
   verdict, and add up exactly to the length of them all.
 - **The list.** It asks for every reference that an exposure waits for, and names only exposures that
-  wait for it. A deadline is the first planned change that would spoil the reference, and a dark
+  wait for it. A deadline is the first planned change that would spoil the reference, or for a flat,
+  N days after its oldest exposure started if that's sooner. It's never in the past, and a dark
   that's begun now would be finished by it. Requests are in order of their seconds, most first.
 - **Taking the list.** If you take each listed reference by its deadline and change nothing else, the
   next report keeps all that waited or was kept, and nothing waits. A dark may miss its temperature
   by a quarter of the tolerance, rounded down to a tenth of a degree, and a flat its angle by the
-  slack.
+  slack. A flat need only be begun by its deadline, if no planned change cuts it short.
 
 The claims are on `triage` in src/triage.stet, but those that compare two reports are in
 src/proved.stet. They stop here:
@@ -165,7 +178,8 @@ src/proved.stet. They stop here:
   taken to happen on time. So before you delete an exposure that's too late, consider whether an
   older reference could be added.
 - There's time for each listed reference alone, and not always for all of them in a row. A flat has
-  no set length, so any time before its deadline counts as enough.
+  no set length, so any time before its deadline counts as enough. An exposure that's exactly N days
+  old still waits, though its flat has to be begun that instant.
 - They begin with the values that `triage` is given, and end with the report that it returns. They
   say nothing of time or memory.
 
@@ -179,13 +193,15 @@ These are only tested:
   print. It checks verdicts, benchmarks and references too, and which exposures the library, the text
   and the JSON call too few to compare. The figures that are printed for a poor exposure are checked
   against the limits. By default, any number of exposures with under 20 stars change nothing for the
-  others.
+  others. A limit on days that no image reaches changes no verdict or match, and no listed reference
+  but for its deadline.
 - **On generated sheets:** which column is read as the target.
 - **By examples:** the default limits, which image a refusal names, reading CSV and rounding its
   numbers, the options, the exit codes, and printing text and JSON.
 - **At size:** two scripts check the totals and the list for 300,000 exposures with 6,000 references,
-  one with no angles and one with every angle. Measured by hand, each takes 3 to 6 seconds, with
-  about 250 and 340 MB. Time grows with exposures times references, and more of them can serve if
-  changes are rare: that size then takes about 10 seconds. One night takes a hundredth of a second.
+  one with no angles and one with every angle, which also tries a limit on days. Measured by hand,
+  each run takes 3 to 6 seconds, with about 250 and 340 MB. Time grows with exposures times
+  references, and more of them can serve if changes are rare: that size then takes about 10 seconds.
+  One night takes a hundredth of a second.
 
 The ranges of lengths, temperatures, angles and limits are checked at run time, as they're read.
