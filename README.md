@@ -137,49 +137,56 @@ src/angles.stet makes one from any number of degrees. src/sheets.stet reads the 
 
 It's proved that `triage` accepts records exactly when no two images share an id and none starts in
 the future, and that its only panic is the check that a sum of seconds fits in 292,000 years. These
-are proved of every report, whatever the limits are:
+are proved too, for any limits that you set:
 
-- **References.** A flat has its exposure's filter, and never serves across a change to the optics or
-  the camera. Their angles are within the tolerance, or neither has one. With a limit on days, their
-  starts are at most that far apart, and so are a near miss's and its exposure's. A dark has its
-  exposure's length and a temperature within the tolerance, and never serves across a change to the
-  camera. If any can serve, the nearest is chosen, and in a tie the one with the lower id.
-- **Turning.** Turning every image's angle by the same number of tenths changes no verdict, and no
-  exposure's dark or flat. That's of angles once they're rounded.
+- **Flats.** A flat has its exposure's filter, and never serves across a change to the optics or the
+  camera. Their angles are within the tolerance, or neither has one. With a limit on days, they
+  started at most that far apart.
+- **Darks.** A dark has its exposure's length and a temperature within the tolerance, and never
+  serves across a change to the camera.
+- **The choice.** If any flat or dark can serve, the nearest is chosen, and in a tie the one with the
+  lower id.
+- **Turning.** Turning every image's rounded angle by the same number of tenths changes no verdict,
+  and no exposure's dark or flat.
 - **Near misses.** One is named exactly when an exposure with an angle is too late for its flat, and
-  a tolerance of 180° would let one serve. It's the closest of those in angle, then time, then id.
-- **Comparison.** An exposure's benchmark is drawn from exactly the comparable exposures that were
-  measured and are within the fixed limits, has the values described above, and rightly counts those
-  that had a say in its FWHM. If there are any, at least one is good enough to pass. If an exposure
-  is rejected for its quality, so is each comparable one that has no more stars and is no sharper.
-- **Verdicts.** Each exposure has one verdict, and it and its reason are those that the rules above
-  give. So it's kept exactly when it's good and both references exist, and it waits exactly when it's
-  good, lacks a reference, and there's time for each one that it lacks.
-- **Too late, or no time.** If an exposure is rejected for want of a dark or a flat, then as the log
-  stands, none that's on record can serve it, and nor could any that's begun from now on. If every
-  planned change were dropped, one that's too late would still be rejected, and one that has no time
-  for its dark or flat would wait or be kept. The time in its reason is the first planned change
-  that would spoil that kind of reference.
+  a tolerance of 180° would let one serve, within any limit on days. It's the closest of those in
+  angle, then time, then id.
+- **Comparison.** An exposure's benchmark is drawn, as described above, from just the comparable
+  exposures that were measured and are within the fixed limits. If there are any, at least one is
+  good enough to pass. The count of those that had a say in its FWHM is right. If an exposure is
+  rejected for its quality, so is each comparable one that has no more stars and is no sharper.
+- **Verdicts.** Each exposure has one verdict, with the reason that the rules above give. It's kept
+  exactly when it's good and has both references. It waits exactly when it's good, lacks a
+  reference, and each that it lacks can still be taken.
+- **Too late, or no time.** If an exposure is rejected for want of a dark or a flat, none that's on
+  record can serve it, and nor could any that's begun from now on. If every planned change were
+  dropped, one that's too late would still be rejected, and one that has no time would wait or be
+  kept. A "no time" reason names the first planned change that would spoil that kind of reference.
 - **Seconds.** Kept, rejected and waiting seconds are each the length of the exposures with that
   verdict, and add up exactly to the length of them all.
 - **The list.** It asks for every reference that an exposure waits for, and names only exposures that
-  wait for it. A deadline is the first planned change that would spoil the reference, or for a flat,
-  N days after its oldest exposure started if that's sooner. It's never in the past, and a dark
-  that's begun now would be finished by it. Requests are in order of their seconds, most first.
-- **Taking the list.** If you take each listed reference by its deadline and change nothing else, the
-  next report keeps all that waited or was kept, and nothing waits. A dark may miss its temperature
-  by a quarter of the tolerance, rounded down to a tenth of a degree, and a flat its angle by the
-  slack. A flat need only be begun by its deadline, if no planned change cuts it short.
+  wait for it. Requests are in order of their seconds, most first.
+- **Deadlines.** Each is the first planned change that would spoil the reference. With a limit of N
+  days, a flat's is N days after the oldest exposure that waits for it started, if that's sooner. No
+  deadline is in the past, and a dark that's begun now would be finished in time.
+- **Taking the list.** If you finish each listed reference by its deadline and change nothing else,
+  the next report keeps all that waited or was kept, and nothing waits. A flat need only be begun by
+  its deadline, if no planned change cuts it short. It may miss its angle by the slack, and a dark
+  its temperature by a quarter of the tolerance, rounded down to a tenth of a degree.
 
 The claims are on `triage` in src/triage.stet, but those that compare two reports are in
 src/proved.stet. They stop here:
 
-- They believe the records. A change that wasn't logged is unknown to them, and a planned one is
-  taken to happen on time. So before you delete an exposure that's too late, consider whether an
-  older reference could be added.
+- They hold for the records and limits that you gave. A change that wasn't logged is unknown to
+  them, and a planned one is taken to happen on time. So **before you delete an exposure that's too
+  late,** check the log, and see whether an older reference, a wider tolerance or a higher
+  `--max-flat-days` would save it.
+- It's proved what dropping all the plans does, and not what a short delay does. An exposure that
+  would be found poor without the plans is called too late in place of "no time", for its flat as
+  for its dark. For a flat, a short delay may still save it.
 - There's time for each listed reference alone, and not always for all of them in a row. A flat has
-  no set length, so any time before its deadline counts as enough. An exposure that's exactly N days
-  old still waits, though its flat has to be begun that instant.
+  no set length, so any time before its deadline counts as enough. With a limit of N days, an
+  exposure that's exactly that old still waits, though its flat has to be begun that instant.
 - They begin with the values that `triage` is given, and end with the report that it returns. They
   say nothing of time or memory.
 
@@ -201,7 +208,8 @@ These are only tested:
 - **At size:** two scripts check the totals and the list for 300,000 exposures with 6,000 references,
   one with no angles and one with every angle, which also tries a limit on days. Measured by hand,
   each run takes 3 to 6 seconds, with about 250 and 340 MB. Time grows with exposures times
-  references, and more of them can serve if changes are rare: that size then takes about 10 seconds.
-  One night takes a hundredth of a second.
+  references, and more of them can serve if changes are rare. That size then takes about 10 seconds
+  if the references are flats, and about a minute if they're darks that can all serve. One night
+  takes a hundredth of a second.
 
 The ranges of lengths, temperatures, angles and limits are checked at run time, as they're read.
