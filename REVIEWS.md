@@ -85,3 +85,75 @@ I saw each of these. They're known or look deliberate, but could cost a user, th
 - **Should a last line with no line ending get a warning?** A file that's cut inside its last number
   is read: FWHM 12.5 becomes 1, and a blurred exposure is kept.
 - **Should the same exposure under two ids be refused?** Its seconds count twice.
+
+## 2027-01-08, a second review, at 3cab136
+
+I found one small bug, which is a contrived relative of 3 above. The questions for the owner are
+likelier to matter. No code has changed since the first review, so its findings are still open.
+
+### What I tried
+- Using the library from another project.
+- Sheets as spreadsheets, capture programs and people write them: ditto and inch marks, blank and
+  short rows, other encodings, stand-ins for no reading, and a dozen forms of time.
+- 3,000 random nights, each written plainly and again with shuffled, quoted and padded columns, and
+  notes that look like rows. The two reports always agreed. 9,000 damaged copies caused no panic.
+- The gaps in README.md and NOTES.md that the first review didn't list, small groups, two plans at
+  once, and a full or closed output.
+- 300,000 exposures that all wait, or each have their own length, target or filter (under 2 s). With
+  6,000 flats at other angles, 5,000 changes, a plan and a limit on days, they took 21 s.
+
+### Bugs
+`--now` is 2027-01-07T15:00:00Z, here and below.
+
+1. **An exposure is called too late for its dark, though putting off every plan saves it.** This needs
+   two plans, and an exposure that's under way:
+
+       id,time,seconds,filter,temperature,stars,fwhm
+       a,2027-01-07T02:00:00Z,300,Ha,-10,300,2
+       b,2027-01-07T03:00:00Z,300,Ha,-10,800,2
+       u,2027-01-07T14:59:50Z,300,Ha,-10,800,2
+
+       id,kind,time,seconds,filter,temperature
+       f,flat,2027-01-06T12:30:00Z,3,Ha,
+
+       time,part
+       2027-01-07T15:00:10Z,other
+       2027-01-07T15:01:40Z,camera
+
+   By rule 10, `a` isn't too late. With both plans put off by 4 minutes it waits, and with a dark
+   that's begun now in place of `u`, it's kept. The program says "too late to take its dark". That
+   follows NOTES.md's exception, since `a` is poor if the plans are dropped, so the exception and
+   rule 10 disagree. README.md warns that a short delay may save it only "for a flat".
+
+### For the owner to decide
+I saw each of these. They're known or look deliberate, but could cost a user, the likeliest first.
+
+- **Should another project be able to use the library?** SPEC.md asks for a library, but
+  `stet add DIR ranch/triage` refuses both the project ("The source has no `triage.stet`") and its
+  src/ ("nothing in it could be imported"). An import by path is refused too. It works only from a
+  file in src/, as README.md shows, or by copying the source files.
+- **Should "too late" name a reference that only just fails to match?** After a change, exposures in
+  `HA` are too late for their flat beside one in `Ha`. Those of 300.001 s are too late for their dark
+  beside one of 300 s, and so is one at -7.9 °C beside one at -10. An edit or an option would keep
+  each, but the note reads as if it were lost. Only an angle gets a near miss.
+- **Should a group of six need three good exposures?** Of two at FWHM 2 and four at FWHM 6, all six
+  are kept with no note. So are two with 800 stars and four with 60. README.md warns only of a group
+  that's "nearly all bad", and doesn't say that its quarter is rounded toward the worse end.
+- **Should blurred exposures have a say in the stars' benchmark?** Trailing or noise can inflate a
+  count. Three exposures with 1,700 stars at FWHM 8 are kept with no note, and get five with 800 at
+  FWHM 2 rejected for few stars. `--max-fwhm 5` reverses all eight verdicts.
+- **Should a comparison across nights be pointed out?** Four exposures with 380 stars are kept. Add
+  three with 800 from a darker night, and all four are rejected, with no hint of the other night.
+- **Should a blank `target` give way to `object`?** With both columns, and `target` left empty, M81's
+  exposures (300 stars) are rejected beside M42's (2,000), with no warning.
+- **Should a cell that no verdict needs get the whole night refused?** A flat's temperature of -999 or
+  NaN does, though README.md says that the column is for a dark. So do a blank `stars`, where a blank
+  `fwhm` only rejects that exposure, and a Latin-1 `°` or a bare `2"` in an ignored note.
+- **Should the report say which changes it read?** This log is valid CSV, in which the two ditto marks
+  quote the last row. So the change to the optics is lost without a word, and a flat from before it
+  serves exposures after it. The same happens if its year is mistyped as 2072.
+
+      time,part,note
+      2027-01-01T20:00:00Z,other,service
+      2027-01-01T21:00:00Z,other,"
+      2027-01-06T20:00:00Z,optics,"
