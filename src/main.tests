@@ -803,3 +803,83 @@ test "the limit on days is a whole number from 1 to 36500, and is in --help" wit
     expect run_command("--help").stdout.contains("--max-flat-days N")
   })
 }
+
+// How the command ends for these files on the afternoon of January 7.
+fn run_on(
+  exposure_sheet: Str,
+  reference_sheet: Str,
+  change_sheet: Str,
+  options: Str = "",
+) -> CommandResult {
+  write_file("e.csv", "{exposure_sheet}\n")
+  write_file("r.csv", "{reference_sheet}\n")
+  write_file("c.csv", "{change_sheet}\n")
+  run_command("{example} {options}")
+}
+
+fn printed(report: Str) -> CommandResult { CommandResult { stdout: "{report}\n" } }
+
+fn refused(message: Str) -> CommandResult {
+  CommandResult { exit_code: 1, stderr: "usable: {message}\n" }
+}
+
+const one_exposure = """
+  id,time,seconds,filter,temperature,stars,fwhm
+  a,2027-01-07T01:00:00Z,300,Ha,-10,800,2
+  """
+
+const noon_references = """
+  id,kind,time,seconds,filter,temperature
+  d,dark,2027-01-06T12:00:00Z,300,,-10
+  f,flat,2027-01-06T12:30:00Z,3,Ha,
+  """
+
+const may_hide_a_row =
+  "a cell has both a line break and a comma, so it may hide a row; look for a stray quote"
+
+test "two ditto marks get the file refused, and don't lose a change or an exposure" with scenarios {
+  log = """
+    time,part,note
+    2027-01-01T20:00:00Z,other,service
+    2027-01-01T21:00:00Z,other,"
+    2027-01-06T20:00:00Z,optics,"
+    """
+
+  night = """
+    sky,id,time,seconds,filter,temperature,stars,fwhm
+    clear,a,2027-01-07T01:00:00Z,300,Ha,-10,800,2
+    hazy,b,2027-01-07T02:00:00Z,300,Ha,-10,800,2
+    ",c,2027-01-07T03:00:00Z,300,Ha,-10,800,2
+    ",e,2027-01-07T04:00:00Z,300,Ha,-10,800,2
+    """
+
+  scenarios.run(main, autostart: false, () => {
+    expect run_on(one_exposure, noon_references, log) == refused("c.csv: line 3: {may_hide_a_row}")
+    expect run_on(night, noon_references, "time,part") == refused("e.csv: line 4: {may_hide_a_row}")
+  })
+}
+
+test "a note may have a line break, a quoted ditto mark or a comma" with scenarios {
+  log = """
+    time,part,note
+    2027-01-01T20:00:00Z,other,"service
+    of the mount"
+    2027-01-01T21:00:00Z,other,\"\"\"\"
+    2027-01-06T20:00:00Z,optics,"cleaned, collimated"
+    """
+
+  scenarios.run(main, autostart: false, () => {
+    expect run_on(one_exposure, noon_references, log) == printed("""
+      exposure  verdict               dark  flat  note
+      a         awaiting calibration  d     -     too few like it to compare
+
+      kept        0 s
+      rejected    0 s
+      waiting   300 s
+      total     300 s
+
+      References to take:
+      flat in Ha  for 1 exposure, 300 s
+      """)
+  })
+}
