@@ -197,3 +197,72 @@ test "a damaged sheet is read or refused, and never panics" (position: u16, new_
   if new_byte is some(byte) { input[at] = byte } else { input.truncate(at) }
   _ = read_exposures(input.utf8_lossy()) catch _ { [] }
 }
+
+type Sheet = exposures | references | log
+
+fn Sheet.columns(self) -> Str {
+  match self {
+    :exposures => header.trim()
+    :references => reference_header.trim()
+    :log => "time,part"
+  }
+}
+
+// The cells for those columns in a good row, which differs for each `n`.
+fn Sheet.row(self, n: Int) -> Text {
+  match self {
+    :exposures => "e{n},{minute(n)},300,Ha,-10,800,2"
+    :references => "r{n},dark,{minute(n)},300,,-10"
+    :log => "{minute(n)},optics"
+  }
+}
+
+// The time of each row that's read.
+fn Sheet.times(self, text: Str) -> List<Moment> {
+  match self {
+    :exposures => read_exposures(text).map(exposure => exposure.span.start)
+    :references => read_references(text).darks.map(dark => dark.span.start)
+    :log => read_log(text).map(entry => entry.time)
+  }
+}
+
+table Note     | typed: Str    | is_well_quoted: Bool {
+  plain        | "hazy"        | true
+  with_comma   | "\"hazy, 2\"" | true
+  on_two_lines | "\"hazy\n2\"" | true
+  quoted_ditto | "\"\"\"\""    | true
+  ditto        | "\""          | false
+  opening      | "\"hazy"      | false
+  inches       | "2\""         | false
+}
+
+table Ending | typed: Str {
+  lf         | "\n"
+  cr_lf      | "\r\n"
+  cr         | "\r"
+}
+
+test "whatever the notes are, a sheet is refused or each of its rows is read" (
+  lines: List<(Note, Ending)>,
+) {
+  sheet = each(Sheet.all)
+  are_notes_first = each(false, true)
+
+  // Each run of lines makes a sheet, since one stray quote gets most long ones refused.
+  for from in 0..lines.size {
+    var text = "", is_clean = true
+    for n, (note, ending) in lines[from..].first_items(4) {
+      cells: Text = if n == 0 { sheet.columns() } else { sheet.row(n) }
+      text.add(if are_notes_first { "{note.typed},{cells}" } else { "{cells},{note.typed}" })
+      text.add(ending.typed)
+      is_clean = is_clean and note.is_well_quoted and ending is not :cr
+
+      times = sheet.times(text) catch _ {
+        expect not is_clean
+        continue
+      }
+
+      expect times == List.filled_by(n, at => minute(at + 1))
+    }
+  }
+}
