@@ -32,8 +32,10 @@ SPEC.md's "evenly lit reference" is called a *flat* here, and its dark reference
     or match.
 15. With a limit of N days, no flat serves an exposure that started more than N days before or after
     it. Without one, age alone rules out no flat.
+16. In a file that's accepted, no row is hidden inside another row's cell.
 
 ## Other rules
+- In the rule that no cell holds both a line break and a comma, a lone CR is a line break too.
 - A change at the instant when an image starts is before it, and one at the instant when it ends is
   after it. A reference with a change that affects it in the middle serves nothing.
 - A change that's logged for later than now is a plan. It's the deadline for the references that it

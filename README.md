@@ -38,6 +38,10 @@ and 3 if output was lost.
 
 Each file is CSV with a header line. Columns may be in any order and any case, and others are ignored.
 
+**No cell may hold both a line break and a comma,** even in the header or an ignored column. Two
+stray quotes, such as ditto marks, can hide a row in such a cell, so the file is refused, with the
+line where that cell's row begins. A quoted cell may have either one alone.
+
 | File | Columns |
 |-|-|
 | exposures | `id`, `time`, `seconds`, `filter`, `temperature` (°C), `stars`, `fwhm`, and optionally `target` and `angle` |
@@ -202,7 +206,8 @@ These are only tested:
   against the limits. By default, any number of exposures with under 20 stars change nothing for the
   others. A limit on days that no image reaches changes no verdict or match, and no listed reference
   but for its deadline.
-- **On generated sheets:** which column is read as the target.
+- **On generated sheets:** which column is read as the target, and that a sheet with stray quotes in
+  a column of notes is refused or loses no row.
 - **By examples:** the default limits, which image a refusal names, reading CSV and rounding its
   numbers, the options, the exit codes, and printing text and JSON.
 - **At size:** two scripts check the totals and the list for 300,000 exposures with 6,000 references,

@@ -47,12 +47,17 @@ ChangeRow is Csv
 
 pub data References { darks: List<Dark> = [], flats: List<Flat> = [] }
 
-pub type Mistake = missing_column(Text) | dark_without_temperature(line: Int) | bad_fwhm(line: Int)
+pub type Mistake =
+  | missing_column(Text)
+  | may_hide_a_row(line: Int)
+  | dark_without_temperature(line: Int)
+  | bad_fwhm(line: Int)
 
 pub Mistake is Shown {
   fn text(self) -> Text {
     match self {
       :missing_column(name) => "the first line has no column called {name}"
+      :may_hide_a_row(line) => "line {line}: a cell has both a line break and a comma, so it may hide a row; look for a stray quote"
       :dark_without_temperature(line) => "line {line}: a dark needs a temperature"
       :bad_fwhm(line) => "line {line}: the fwhm is negative or too large"
     }
@@ -67,7 +72,7 @@ pub fn read_exposures(text: Str) -> List<Exposure> {
     sheet.rename_columns(name => if name == "object" { "target" } else { name })
   }
 
-  while sheet.next() {
+  while next_row(edit sheet) {
     row = sheet.decode<ExposureRow>(row_options)
     exposures.push(Exposure {
       id: row.id,
@@ -86,7 +91,7 @@ pub fn read_exposures(text: Str) -> List<Exposure> {
 
 pub fn read_references(text: Str) -> References {
   var references = References {}, sheet = open<ReferenceRow>(text)
-  while sheet.next() {
+  while next_row(edit sheet) {
     row = sheet.decode<ReferenceRow>(row_options)
     span = to_span(row.time, row.seconds)
     match row.kind {
@@ -106,7 +111,7 @@ pub fn read_references(text: Str) -> References {
 
 pub fn read_log(text: Str) -> List<Change> {
   var log = List<Change>(), sheet = open<ChangeRow>(text)
-  while sheet.next() {
+  while next_row(edit sheet) {
     row = sheet.decode<ChangeRow>(row_options)
     log.push(Change { time: row.time.moment(), part: row.part })
   }
@@ -121,6 +126,7 @@ const row_options = csv.RecordOptions { allow_missing: optional_columns, trim_ce
 // header would read as a log of none.
 fn open<Row: Csv>(text: Str) -> csv.Reader {
   var sheet = csv.named_reader(text, ',')
+  check_cells(sheet.names, sheet.line)
   sheet.rename_columns(name => name.trim().lower_ascii())
   for name in csv.column_names<Row>() {
     if not sheet.names.has(name) and not optional_columns.has(name) {
@@ -129,6 +135,20 @@ fn open<Row: Csv>(text: Str) -> csv.Reader {
   }
 
   sheet
+}
+
+fn next_row(edit sheet: csv.Reader) -> Bool {
+  if not sheet.next() { return false }
+  check_cells(sheet.row, sheet.line)
+  true
+}
+
+// Two stray quotes, such as ditto marks, make one cell of all that's between them. If that takes in
+// a row, the cell has a line break and a comma, and can't be told from a real note that has both.
+fn check_cells(cells: [Text], line: Int) {
+  if cells.any(cell => cell.has(',') and (cell.has('\n') or cell.has('\r'))) {
+    fail Mistake.may_hide_a_row(line)
+  }
 }
 
 fn to_span(start: time.Timestamp, seconds: LengthCell) -> Span {

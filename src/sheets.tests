@@ -266,3 +266,17 @@ test "whatever the notes are, a sheet is refused or each of its rows is read" (
     }
   }
 }
+
+test "a cell with a line break and a comma is refused at the line where its row begins" {
+  sheet = each(Sheet.all)
+  cell = each("\"a,\nb\"", "\"\r\n,\"", "\"a\rb,\"")
+  expect sheet.times("\n{sheet.columns()},{cell}\n") fails Mistake.may_hide_a_row(2)
+
+  start = "note,{sheet.columns()},more\n\"a\nb\",{sheet.row(1)},\",\"\n\n"
+  expect sheet.times(start) == [minute(1)]
+  expect sheet.times("{start}\"a\nb\",{sheet.row(2)},{cell}\n") fails Mistake.may_hide_a_row(5)
+}
+
+test "a cell that's read can't have a line break and a comma either" {
+  expect read_one("\"a,\nb\",2027-01-07T00:00:00Z,300,Ha,-10,5,2") fails Mistake.may_hide_a_row(2)
+}
