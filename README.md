@@ -113,29 +113,86 @@ master. A change's `part` is one of these:
 
 ## The library
 
-`triage` in src/triage.stet takes plain values and the time, and uses no files or clock. From a file
-in src/:
+It takes plain values and the time, and uses no files or clock, so it needs no grants. To use it in
+a new project, with `$LIBRARY` set to the folder that holds this README.md:
+
+```sh
+stet new night tool empty
+cd night
+stet add "$LIBRARY" ranch/triage
+```
+
+Put this in src/main.stet:
 
 ```stet
-import ./frames { Exposure, Flat, Span }
-import ./triage { triage }
-import ./verdicts { Records }
+import time
+import ranch/triage { Limits, Policy, Records, read_exposures, read_log, read_references, triage }
+
+const exposure_sheet = """
+  id,time,seconds,filter,temperature,stars,fwhm
+  a,2027-01-07T01:00:00Z,300,Ha,-10,800,2
+  b,2027-01-07T02:00:00Z,300,OIII,-10,700,2.1
+  """
+
+const reference_sheet = """
+  id,kind,time,seconds,filter,temperature
+  d,dark,2027-01-06T12:00:00Z,300,,-10
+  f,flat,2027-01-06T12:30:00Z,3,Ha,
+  """
 
 fn main() {
-  now = Clock.now()
-  span = Span { start: now - 8h, length: 300 }
-  exposure = Exposure { id: "a", span, filter: "Ha", temperature: -10, stars: 820, fwhm: some(2.1) }
-  flat = Flat { id: "f", span: Span { start: now - 1h, length: 4 }, filter: "Ha" }
+  references = read_references(reference_sheet)
+  records = Records {
+    exposures: read_exposures(exposure_sheet),
+    darks: references.darks,
+    flats: references.flats,
+    log: read_log("time,part\n2027-01-05T20:00:00Z,optics"),
+  }
 
-  report = triage(Records { exposures: [exposure], flats: [flat] }, now)
-  Console.print("{report.assessments[0].verdict}, for {report.requests[0].wanted}")
+  policy = Policy {
+    quality: Limits {
+      min_stars_percent: 60,
+      max_fwhm_percent: 140,
+      min_stars: 30,
+      max_fwhm: some(5),
+    },
+    dark_tolerance: 1.5,
+    angle_tolerance: 0.5,
+    max_flat_days: some(30),
+  }
+
+  now = time.parse("2027-01-07T15:00:00Z") else panic("it's a valid time")  // Or use Clock.now().
+  report = triage(records, now, policy)
+  for each in report.assessments { Console.print("{each.exposure.id}: {each.verdict}") }
+  for request in report.requests {
+    if request.wanted is :flat(filter, _) { Console.print("take a flat in {filter}") }
+  }
+
+  Console.print("kept {report.totals.kept} of {report.totals.total} s")
 }
 ```
 
-A third argument, a `Policy`, moves the limits, as in `Policy { max_flat_days: some(30) }`. An
-assessment's `has_too_few_to_compare()` says whether the report warns of that. Its `closest_flat` is
-the near miss. An `Exposure` or a `Flat` may have an `angle` from 0 to 359.9, and `on_circle` in
-src/angles.stet makes one from any number of degrees. src/sheets.stet reads the CSV files.
+Then `stet run` prints:
+
+```text
+a: keep
+b: awaiting_calibration
+take a flat in OIII
+kept 300.000000 of 600.000000 s
+```
+
+That sets every limit. Leave any out, or the whole `Policy`, to get the defaults. triage.stet, at the
+top of this project, lists all that you can import.
+
+- `read_exposures`, `read_references` and `read_log` take a sheet's text, and fail where the command
+  would refuse it. You can build an `Exposure`, a `Dark`, a `Flat` or a `Change` yourself too. An
+  `angle` is from 0 to 359.9, and `on_circle` makes one from any number of degrees.
+- A `Report` has `assessments`, `totals`, `requests` and the `policy`. `to_text` and `to_json` write
+  it as the command does.
+- An `Assessment` has its `exposure`, `verdict`, `benchmark`, `dark` and `flat`. Its `closest_flat` is
+  the near miss, and `has_too_few_to_compare()` says whether the report warns of that.
+- A `Request` has what's `wanted`, the `exposure_ids` and `seconds` that wait for it, and any
+  `deadline`.
 
 ## What's proved, and what's only tested
 
@@ -209,7 +266,8 @@ These are only tested:
 - **On generated sheets:** which column is read as the target, and that a sheet with stray quotes in
   a column of notes is refused or loses no row.
 - **By examples:** the default limits, which image a refusal names, reading CSV and rounding its
-  numbers, the options, the exit codes, and printing text and JSON.
+  numbers, the options, the exit codes, and printing text and JSON. A script adds the library to a
+  new project, runs the example above, and reads each part of a report there.
 - **At size:** two scripts check the totals and the list for 300,000 exposures with 6,000 references,
   one with no angles and one with every angle, which also tries a limit on days. Measured by hand,
   each run takes 3 to 6 seconds, with about 250 and 340 MB. Time grows with exposures times

@@ -1,11 +1,16 @@
 #!/bin/sh
-# Adds the library to a new project, and uses it there.
+# Adds the library to a new project by README.md's steps, and uses it there.
 set -eu
 
-library=$(cd "$(dirname "$0")/.." && pwd)
-stet new night tool empty
-cd night
-stet add "$library" ranch/triage
+LIBRARY=$(cd "$(dirname "$0")/.." && pwd)
+
+# Prints README.md's block of code in this language.
+block() { sed -n '/^```'"$1"'$/,/^```$/p' "$LIBRARY/README.md" | grep -v '^```'; }
+
+eval "$(block sh)"
+block stet > src/main.stet
+stet run > ../out
+block text | diff - ../out
 
 # A user can read each sheet, set each limit, tell each refusal and read each part of a report.
 cat > src/main.tests <<'END'
