@@ -883,3 +883,58 @@ test "a note may have a line break, a quoted ditto mark or a comma" with scenari
       """)
   })
 }
+
+test "an exposure has no time for its flat, though it's poor without the plan" with scenarios {
+  night = """
+    id,time,seconds,filter,temperature,stars,fwhm
+    a,2026-12-31T14:59:59Z,300,Ha,-10,300,2
+    b,2027-01-01T00:00:00Z,300,Ha,-10,800,2
+    u,2027-01-07T14:59:00Z,300,Ha,-10,800,2
+    """
+
+  last_flat = """
+    id,kind,time,seconds,filter,temperature
+    d,dark,2027-01-06T12:00:00Z,300,,-10
+    f,flat,2027-01-07T14:59:58Z,30,Ha,
+    """
+
+  planned = "time,part\n2027-01-07T15:00:10Z,optics"
+  put_off = "time,part\n2027-01-07T15:00:30Z,optics"
+  scenarios.run(main, autostart: false, () => {
+    expect run_on(night, last_flat, put_off, "--max-flat-days 7").stdout
+      .contains("\na         keep")
+    expect run_on(night, last_flat, planned, "--max-flat-days 7") == printed("""
+      exposure  verdict               dark  flat  note
+      a         reject                d     -     good, but no time for its flat unless the change planned for 2027-01-07T15:00:10Z is put off
+      b         awaiting calibration  d     -     too few like it to compare
+      u         reject                d     -     the equipment changed during it
+
+      kept        0 s
+      rejected  600 s
+      waiting   300 s
+      total     900 s
+
+      References to take:
+      flat in Ha  for 1 exposure, 300 s  before 2027-01-07T15:00:10Z
+      """)
+  })
+}
+
+test "an exposure has no time for its dark, though it's poor without the plans" with scenarios {
+  night = """
+    id,time,seconds,filter,temperature,stars,fwhm
+    a,2027-01-07T02:00:00Z,300,Ha,-10,300,2
+    b,2027-01-07T03:00:00Z,300,Ha,-10,800,2
+    u,2027-01-07T14:59:50Z,300,Ha,-10,800,2
+    """
+
+  only_a_flat = "id,kind,time,seconds,filter,temperature\nf,flat,2027-01-06T12:30:00Z,3,Ha,"
+  planned = "time,part\n2027-01-07T15:00:10Z,other\n2027-01-07T15:01:40Z,camera"
+  put_off = "time,part\n2027-01-07T15:04:10Z,other\n2027-01-07T15:05:40Z,camera"
+  scenarios.run(main, autostart: false, () => {
+    expect run_on(night, only_a_flat, put_off).stdout.contains("\na         awaiting calibration")
+    expect run_on(night, only_a_flat, planned, "--json") == printed(
+      `{"exposures":[{"id":"a","verdict":"reject","reason":"no_time_for_dark","flat":"f"},{"id":"b","verdict":"reject","reason":"no_time_for_dark","flat":"f"},{"id":"u","verdict":"reject","reason":"interrupted"}],"seconds":{"kept":0.000000,"rejected":900.000000,"waiting":0.000000,"total":900.000000},"references_to_take":[]}`
+    )
+  })
+}
