@@ -116,6 +116,7 @@ const fwhm_percents: List<FwhmPercent> = [100, 110, 150, 300, 4_294_967_295]
 const tolerances: List<Tolerance> = [0, 0.1, 0.7, 1, 1.1, 2, 3.1, 500]
 const angle_tolerances: List<AngleTolerance> = [0, 0.1, 0.7, 1, 1.1, 80, 120, 179.9, 180]
 const day_limits: List<FlatDays> = [1, 1, 1, 2, 36_500]
+const delays: List<Duration> = [0s, 1us, 30s, 1m, 2m, 24h]
 const positions: List<Angle> = [359, 359.9, 0, 0, 0.6, 1, 1.6, 1.7, 120, 180, 240]
 const filters: List<Text> = ["Ha", "L"]
 const lengths: List<Length> = [60, 120, 120]
@@ -452,6 +453,29 @@ test "a good exposure's reason says whether dropping the plans would save it" (
       is_saved = unplanned[at].verdict is :keep | :awaiting_calibration
       if each.verdict is :reject(:too_late_for_dark | :too_late_for_flat) { expect not is_saved }
       if each.verdict is :reject(:no_time_for_dark(_) | :no_time_for_flat(_)) { expect is_saved }
+    }
+  }
+}
+
+test "no putting off of plans, short or long, saves an exposure that's too late" (
+  seed: u64,
+  policy_seed: u64,
+) {
+  policy = make_policy(policy_seed)
+  var rng = random.new(seed)
+  for night in [make_night(seed), make_last_minutes(seed), make_last_flats(seed)] {
+    before = triage(night, minute(now_minute), policy).assessments
+    for _ in 0..8 {
+      var delayed = copy night
+      for edit change in delayed.log {
+        if change.time > minute(now_minute) { change.time += pick(edit rng, delays) }
+      }
+
+      for at, each in triage(delayed, minute(now_minute), policy).assessments {
+        if before[at].verdict is :reject(:too_late_for_dark | :too_late_for_flat) {
+          expect each.verdict is :reject(_)
+        }
+      }
     }
   }
 }

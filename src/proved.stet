@@ -1,5 +1,5 @@
 // These rules compare two reports, from before and after the listed references are taken, the
-// planned changes are dropped or every image is turned, so they can't be claims on `triage` itself.
+// plans are changed or every image is turned, so they can't be claims on `triage` itself.
 import ./angles { Angle, are_within }
 import ./calibration { dark_serves, flat_serves, is_nearest_dark, is_nearest_flat }
 import ./cohorts { peers, peers_ignore_angles }
@@ -133,6 +133,62 @@ proof fn taken_references_serve(
         dark_serves(dark, each.exposure, after.log, policy.dark_tolerance)
       }
     }
+  }
+}
+
+// The images, and the changes that are already made, are the same. The plans may be any at all.
+spec fn only_changes_plans(before: Records, after: Records, now: Moment) -> Bool {
+  after.exposures == before.exposures
+    and after.darks == before.darks
+    and after.flats == before.flats
+    and (every change in before.log { change.time > now or after.log.has(change) })
+    and (every change in after.log { change.time > now or before.log.has(change) })
+}
+
+// People delete what's too late. This covers putting off any of the plans, each by any time.
+pub proof fn no_change_of_plans_saves_what_is_too_late(
+  before: Records,
+  after: Records,
+  now: Moment,
+  policy: Policy,
+) {
+  require only_changes_plans(before, after, now)
+
+  claim if triage(before, now, policy) returns first and triage(after, now, policy) returns second {
+    every at, each in first.assessments {
+      if each.verdict is :reject(:too_late_for_dark | :too_late_for_flat) {
+        second.assessments[at].verdict is :reject(_)
+      }
+    }
+  }
+
+  if triage(before, now, policy) returns first and triage(after, now, policy) returns second {
+    prove second.assessments.size == first.assessments.size
+      and every at, each in first.assessments { second.assessments[at].exposure == each.exposure }
+
+    prove every at, each in first.assessments {
+      if each.verdict is :reject(:too_late_for_dark | :too_late_for_flat) {
+        second.assessments[at].verdict is :reject(_)
+      }
+    } by {
+      too_late_stays_rejected(each, second.assessments[at], before, after, now, policy)
+    }
+  }
+}
+
+proof fn too_late_stays_rejected(
+  first: Assessment,
+  second: Assessment,
+  before: Records,
+  after: Records,
+  now: Moment,
+  policy: Policy,
+) {
+  require only_changes_plans(before, after, now), first.exposure == second.exposure
+  require is_sound(first, before, now, policy), is_sound(second, after, now, policy)
+
+  claim if first.verdict is :reject(:too_late_for_dark | :too_late_for_flat) {
+    second.verdict is :reject(_)
   }
 }
 
