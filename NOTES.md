@@ -23,8 +23,10 @@ SPEC.md's "evenly lit reference" is called a *flat* here, and its dark reference
 8. An exposure is rejected for want of a reference only if none that I could still take would serve
    it, as the log stands. The list never asks for a dark that can't be finished by its deadline.
 9. An exposure that misses a fixed limit never gets another one rejected.
-10. An exposure is called too late only if putting off every planned change wouldn't save it.
-11. One that has no time for its dark or flat would wait, or be kept, if the planned changes were dropped.
+10. An exposure is called too late only if no putting off of planned changes, short or long, would
+    save it.
+11. One that has no time for its dark or flat would wait, be kept, or be rejected for its quality, if
+    the planned changes were dropped.
 12. The text and the JSON warn of too few to compare on the same exposures.
 13. A flat never serves an exposure whose angle is beyond the tolerance, the short way round. An
     image with an angle never matches one without.
@@ -46,8 +48,6 @@ SPEC.md's "evenly lit reference" is called a *flat* here, and its dark reference
   again under another id counts twice.
 - A good exposure that can never be calibrated is rejected, since it would wait forever. If the
   references that it lacks turn up and are added, it's kept.
-- An exposure that has no time for its dark, but would be found poor without the plans, is called too
-  late for its dark. It has no reason of its own.
 - A rotator's turn isn't a change, so an exposure can wait for its flat despite later turns. Angles
   play no part in comparisons, or in choosing among the flats that serve.
 - If an exposure is too late for its flat, and a wider tolerance would let one serve it, the closest

@@ -91,8 +91,8 @@ master. A change's `part` is one of these:
   any planned change, it's awaiting calibration. Otherwise it's rejected. It's *too late* for its
   dark, or else for its flat, if a change that's already made rules that out. If only a planned
   change to the camera is in the way, it has *no time* for its dark (`no_time_for_dark` in JSON),
-  and the note names the first such change. Put that off in the log, and run the command again. But
-  if it would then be found poor, beside an exposure that isn't finished yet, it's called too late.
+  and the note names the first such change. Put that off in the log, and run the command again. It
+  may then be found poor, beside an unfinished exposure that the plan would have cut short.
 - **`--max-flat-days N`** lets a flat serve only if it and the exposure started at most N days apart,
   whichever came first. N is a whole number from 1 to 36500, a day is 24 hours, and exactly N days
   passes. By default there's no limit, and darks never have one. A flat that's beyond it is never
@@ -220,9 +220,10 @@ are proved too, for any limits that you set:
   exactly when it's good and has both references. It waits exactly when it's good, lacks a
   reference, and each that it lacks can still be taken.
 - **Too late, or no time.** If an exposure is rejected for want of a dark or a flat, none that's on
-  record can serve it, and nor could any that's begun from now on. If every planned change were
-  dropped, one that's too late would still be rejected, and one that has no time would wait or be
-  kept. A "no time" reason names the first planned change that would spoil that kind of reference.
+  record can serve it, and nor could any that's begun from now on. One that's too late would still
+  be rejected if any of the planned changes were put off, by any time, or dropped. If they were all
+  dropped, one that has no time would wait, be kept, or be rejected for its quality. A "no time"
+  reason names the first planned change that would spoil that kind of reference.
 - **Seconds.** Kept, rejected and waiting seconds are each the length of the exposures with that
   verdict, and add up exactly to the length of them all.
 - **The list.** It asks for every reference that an exposure waits for, and names only exposures that
@@ -242,9 +243,7 @@ src/proved.stet. They stop here:
   them, and a planned one is taken to happen on time. So **before you delete an exposure that's too
   late,** check the log, and see whether an older reference, a wider tolerance or a higher
   `--max-flat-days` would save it.
-- It's proved what dropping all the plans does, and not what a short delay does. An exposure that
-  would be found poor without the plans is called too late in place of "no time", for its flat as
-  for its dark. For a flat, a short delay may still save it.
+- "No time" doesn't promise that some delay would save the exposure, or say how long a delay it needs.
 - There's time for each listed reference alone, and not always for all of them in a row. A flat has
   no set length, so any time before its deadline counts as enough. With a limit of N days, an
   exposure that's exactly that old still waits, though its flat has to be begun that instant.

@@ -86,26 +86,6 @@ proof fn peers_are_the_cohort(exposure: Exposure, exposures: [Exposure], log: [C
   }
 }
 
-// A planned change comes after every finished exposure, so it parts none of them.
-pub proof fn plans_leave_peers_alone(
-  exposure: Exposure,
-  exposures: [Exposure],
-  log: [Change],
-  now: Moment,
-) {
-  require exposure.span.end() <= now, every other in exposures { other.span.end() <= now }
-
-  claim identical(
-    peers(exposure, exposures, log),
-    peers(exposure, exposures, log.filter(change => change.time <= now)),
-  )
-
-  prove every other in exposures {
-    are_comparable(exposure, other, log)
-      == are_comparable(exposure, other, log.filter(change => change.time <= now))
-  }
-}
-
 pub proof fn peers_ignore_angles(exposure: Exposure, exposures: [Exposure], log: [Change]) {
   claim identical(
     peers(exposure, exposures, log).map(without_angle),

@@ -250,13 +250,11 @@ fn expected_verdict(exposure: Exposure, night: Records, policy: Policy) -> Verdi
 
   lacks_dark = valid_darks(exposure, night, policy.dark_tolerance).is_empty()
   lacks_flat = valid_flats(exposure, night, policy).is_empty()
+  flat_could_help = flat_helps or valid_flats(exposure, without_plans(night), policy).size > 0
   if lacks_dark and not dark_could_help { return :reject(:too_late_for_dark) }
-  if lacks_flat and not flat_helps and not is_saved_without_plans(exposure, night, policy) {
-    return :reject(:too_late_for_flat)
-  }
+  if lacks_flat and not flat_could_help { return :reject(:too_late_for_flat) }
 
   if lacks_dark and not dark_helps {
-    if not is_saved_without_plans(exposure, night, policy) { return :reject(:too_late_for_dark) }
     return :reject(:no_time_for_dark(plans_for([:camera], night)[0]))
   }
 
@@ -265,12 +263,6 @@ fn expected_verdict(exposure: Exposure, night: Records, policy: Policy) -> Verdi
   }
 
   if lacks_dark or lacks_flat { :awaiting_calibration } else { :keep }
-}
-
-// It's only asked of an exposure that's rejected as the log stands.
-fn is_saved_without_plans(exposure: Exposure, night: Records, policy: Policy) -> Bool {
-  plans_for(Part.all, night).size > 0
-    and expected_verdict(exposure, without_plans(night), policy) is not :reject(_)
 }
 
 // When changes to these parts are planned for, soonest first.
@@ -442,7 +434,7 @@ test "by default, any amount of cloud is rejected and changes nothing for the ot
   })
 }
 
-test "a good exposure's reason says whether dropping the plans would save it" (
+test "a good exposure's reason says what dropping the plans would do" (
   seed: u64,
   policy_seed: u64,
 ) {
@@ -452,7 +444,9 @@ test "a good exposure's reason says whether dropping the plans would save it" (
     for at, each in triage(night, minute(now_minute), policy).assessments {
       is_saved = unplanned[at].verdict is :keep | :awaiting_calibration
       if each.verdict is :reject(:too_late_for_dark | :too_late_for_flat) { expect not is_saved }
-      if each.verdict is :reject(:no_time_for_dark(_) | :no_time_for_flat(_)) { expect is_saved }
+      if each.verdict is :reject(:no_time_for_dark(_) | :no_time_for_flat(_)) {
+        expect is_saved or unplanned[at].verdict is :reject(:poor(_))
+      }
     }
   }
 }

@@ -5,10 +5,10 @@ import ./calibration { dark_serves, flat_serves, is_nearest_dark, is_nearest_fla
 import ./cohorts { peers, peers_ignore_angles }
 import ./equipment { Change }
 import ./frames { Exposure, Flat, Span, without_angle }
-import ./quality { Benchmark, Limits, benchmark_ignores_angles, benchmark_of }
+import ./quality { Limits, benchmark_ignores_angles, benchmark_of }
 import ./requests { Request, is_due_before_plans, lists_all_that_is_lacked }
-import ./triage { benchmark_without_plans, triage }
-import ./verdicts { Assessment, Policy, Records, Verdict, is_deserved }
+import ./triage { triage }
+import ./verdicts { Assessment, Policy, Records, is_deserved }
 
 spec fn is_in_time(span: Span, request: Request, now: Moment) -> Bool {
   span.start >= now and if request.deadline is some(deadline) { span.end() <= deadline }
@@ -110,8 +110,7 @@ proof fn taken_references_serve(
 ) {
   require after.log == before.log
   require every each in assessments {
-    without_plans = benchmark_without_plans(each.exposure, before, policy, now)
-    is_deserved(each, without_plans, before, policy, now) and each.exposure.span.start <= now
+    is_deserved(each, before, policy, now) and each.exposure.span.start <= now
   }
 
   require lists_all_that_is_lacked(listed, assessments, policy)
@@ -171,78 +170,46 @@ pub proof fn no_change_of_plans_saves_what_is_too_late(
         second.assessments[at].verdict is :reject(_)
       }
     } by {
-      too_late_stays_rejected(each, second.assessments[at], before, after, now, policy)
+      reason_is_borne_out(each, second.assessments[at], before, after, now, policy)
     }
   }
 }
 
-proof fn too_late_stays_rejected(
-  first: Assessment,
-  second: Assessment,
+// An unfinished exposure that a plan would have cut short may raise the benchmark, so one that had
+// no time may be found poor.
+pub proof fn dropping_plans_leaves_time_for_references(
   before: Records,
   after: Records,
   now: Moment,
   policy: Policy,
 ) {
-  require only_changes_plans(before, after, now), first.exposure == second.exposure
-  require is_sound(first, before, now, policy), is_sound(second, after, now, policy)
-
-  claim if first.verdict is :reject(:too_late_for_dark | :too_late_for_flat) {
-    second.verdict is :reject(_)
-  }
-}
-
-spec fn only_drops_plans(before: Records, after: Records, now: Moment) -> Bool {
-  after.exposures == before.exposures
-    and after.darks == before.darks
-    and after.flats == before.flats
-    and after.log == before.log.filter(change => change.time <= now)
-}
-
-pub proof fn dropping_plans_bears_out_each_reason(
-  before: Records,
-  after: Records,
-  now: Moment,
-  policy: Policy,
-) {
-  require only_drops_plans(before, after, now)
+  require only_changes_plans(before, after, now), every change in after.log { change.time <= now }
 
   claim if triage(before, now, policy) returns first and triage(after, now, policy) returns second {
     every at, each in first.assessments {
-      is_borne_out(each.verdict, second.assessments[at].verdict)
+      if each.verdict is :reject(:no_time_for_dark(_) | :no_time_for_flat(_)) {
+        second.assessments[at].verdict is :keep | :awaiting_calibration | :reject(:poor(_))
+      }
     }
   }
 
   if triage(before, now, policy) returns first and triage(after, now, policy) returns second {
     prove second.assessments.size == first.assessments.size
-      and every at, each in first.assessments {
-        second.assessments[at].exposure == each.exposure
-          and second.assessments[at].benchmark
-            == benchmark_without_plans(each.exposure, before, policy, now)
-      }
+      and every at, each in first.assessments { second.assessments[at].exposure == each.exposure }
 
     prove every at, each in first.assessments {
-      is_borne_out(each.verdict, second.assessments[at].verdict)
+      if each.verdict is :reject(:no_time_for_dark(_) | :no_time_for_flat(_)) {
+        second.assessments[at].verdict is :keep | :awaiting_calibration | :reject(:poor(_))
+      }
     } by {
       reason_is_borne_out(each, second.assessments[at], before, after, now, policy)
     }
   }
 }
 
-// Without the plans, what was too late is still rejected, and what had no time waits or is kept.
-spec fn is_borne_out(verdict: Verdict, without_plans: Verdict) -> Bool {
-  match verdict {
-    :reject(:too_late_for_dark | :too_late_for_flat) => without_plans is :reject(_)
-    :reject(:no_time_for_dark(_) | :no_time_for_flat(_)) =>
-      without_plans is :keep | :awaiting_calibration
-    else => true
-  }
-}
-
 // Its verdict is deserved, and it has each kind of reference just if one on record serves it.
 spec fn is_sound(each: Assessment, records: Records, now: Moment, policy: Policy) -> Bool {
-  without_plans = benchmark_without_plans(each.exposure, records, policy, now)
-  is_deserved(each, without_plans, records, policy, now)
+  is_deserved(each, records, policy, now)
     and (each.flat is not none) == (any flat in records.flats {
       flat_serves(flat, each.exposure, records.log, policy.angle_tolerance, policy.max_flat_days)
     })
@@ -259,11 +226,17 @@ proof fn reason_is_borne_out(
   now: Moment,
   policy: Policy,
 ) {
-  require only_drops_plans(before, after, now), first.exposure == second.exposure
+  require only_changes_plans(before, after, now), first.exposure == second.exposure
   require is_sound(first, before, now, policy), is_sound(second, after, now, policy)
-  require second.benchmark == benchmark_without_plans(first.exposure, before, policy, now)
 
-  claim is_borne_out(first.verdict, second.verdict)
+  claim if first.verdict is :reject(:too_late_for_dark | :too_late_for_flat) {
+    second.verdict is :reject(_)
+  }
+
+  claim if first.verdict is :reject(:no_time_for_dark(_) | :no_time_for_flat(_))
+      and (every change in after.log { change.time <= now }) {
+    second.verdict is :keep | :awaiting_calibration | :reject(:poor(_))
+  }
 }
 
 spec fn is_turned(before: Angle?, after: Angle?, turn: Angle) -> Bool {
@@ -314,26 +287,13 @@ pub proof fn turning_every_image_changes_no_verdict_or_match(
         is_turned_exposure(each.exposure, second.assessments[at].exposure, turn)
       }
 
-    made = before.log.filter(change => change.time <= now)
     prove every at, each in first.assessments {
       have_same_outcome(each, second.assessments[at])
     } by {
       turned = second.assessments[at]
-      turning_keeps_benchmark(
-        each.exposure, turned.exposure, before, after, before.log, policy.quality,
-      )
-      turning_keeps_benchmark(each.exposure, turned.exposure, before, after, made, policy.quality)
+      turning_keeps_benchmark(each.exposure, turned.exposure, before, after, policy.quality)
       turning_keeps_matches(each, turned, before, after, turn, policy)
-      turning_keeps_verdict(
-        each,
-        turned,
-        benchmark_without_plans(each.exposure, before, policy, now),
-        before,
-        after,
-        turn,
-        now,
-        policy,
-      )
+      turning_keeps_verdict(each, turned, before, after, turn, now, policy)
     }
   }
 }
@@ -343,20 +303,19 @@ proof fn turning_keeps_benchmark(
   second: Exposure,
   before: Records,
   after: Records,
-  log: [Change],
   limits: Limits,
 ) {
-  require without_angle(first) == without_angle(second)
+  require without_angle(first) == without_angle(second), after.log == before.log
   require identical(before.exposures.map(without_angle), after.exposures.map(without_angle))
 
-  claim benchmark_of(peers(first, before.exposures, log), limits)
-    == benchmark_of(peers(second, after.exposures, log), limits)
+  claim benchmark_of(peers(first, before.exposures, before.log), limits)
+    == benchmark_of(peers(second, after.exposures, after.log), limits)
 
   // Each is the benchmark that it would be with no angles at all.
-  peers_ignore_angles(first, before.exposures, log)
-  peers_ignore_angles(second, after.exposures, log)
-  benchmark_ignores_angles(peers(first, before.exposures, log), limits)
-  benchmark_ignores_angles(peers(second, after.exposures, log), limits)
+  peers_ignore_angles(first, before.exposures, before.log)
+  peers_ignore_angles(second, after.exposures, after.log)
+  benchmark_ignores_angles(peers(first, before.exposures, before.log), limits)
+  benchmark_ignores_angles(peers(second, after.exposures, after.log), limits)
 }
 
 // Each of its references is on record, serves it, and is the nearest that does.
@@ -405,7 +364,6 @@ proof fn turning_keeps_matches(
 proof fn turning_keeps_verdict(
   first: Assessment,
   second: Assessment,
-  without_plans: Benchmark?,
   before: Records,
   after: Records,
   turn: Angle,
@@ -416,8 +374,7 @@ proof fn turning_keeps_verdict(
     is_turned_exposure(first.exposure, second.exposure, turn)
   require first.benchmark == second.benchmark
   require first.dark?.id == second.dark?.id, first.flat?.id == second.flat?.id
-  require is_deserved(first, without_plans, before, policy, now),
-    is_deserved(second, without_plans, after, policy, now)
+  require is_deserved(first, before, policy, now), is_deserved(second, after, policy, now)
 
   claim first.verdict == second.verdict
 }

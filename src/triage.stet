@@ -2,9 +2,9 @@
 import ./calibration {
   dark_serves, flat_serves, is_closest_in_angle, is_nearest_dark, is_nearest_flat,
 }
-import ./cohorts { are_comparable, benchmarks, peers, plans_leave_peers_alone }
+import ./cohorts { are_comparable, benchmarks, peers }
 import ./frames { Dark, Exposure, Flat, Total, add_length, too_many_seconds }
-import ./quality { Benchmark, benchmark_of, is_benchmark, is_first_flaw, is_no_better }
+import ./quality { benchmark_of, is_benchmark, is_first_flaw, is_no_better }
 import ./requests {
   Request, has_true_deadline, is_waited_for, lists_all_that_is_lacked, requests_for,
 }
@@ -61,16 +61,6 @@ pub spec fn match_verdicts(totals: Totals, assessments: [Assessment]) -> Bool {
     } else {
       0
     })
-}
-
-pub spec fn benchmark_without_plans(
-  exposure: Exposure,
-  records: Records,
-  policy: Policy,
-  now: Moment,
-) -> Benchmark? {
-  made = records.log.filter(change => change.time <= now)
-  benchmark_of(peers(exposure, records.exposures, made), policy.quality)
 }
 
 pub fn triage(records: Records, now: Moment, policy: Policy = Policy {}) -> Report {
@@ -247,10 +237,7 @@ pub fn triage(records: Records, now: Moment, policy: Policy = Policy {}) -> Repo
 
   // Each verdict, and the reason for it, is the one that the rules give.
   claim if succeeds {
-    every each in result.assessments {
-      unplanned = benchmark_without_plans(each.exposure, records, policy, now)
-      is_deserved(each, unplanned, records, policy, now)
-    }
+    every each in result.assessments { is_deserved(each, records, policy, now) }
   }
 
   // If an exposure is rejected for want of a reference, none could save it as the log stands: none
@@ -371,41 +358,7 @@ fn check_image(id: Str, start: Moment, now: Moment, edit seen: Set<Text>) {
 
 fn assess_all(records: Records, policy: Policy, now: Moment) -> List<Assessment> {
   found = benchmarks(records.exposures, records.log, policy.quality)
-  without_plans = redo_without_plans(found, records, policy, now)
-  List.filled_by(found.size, at => {
-    assess(records.exposures[at], found[at], without_plans[at], records, policy, now)
-  })
-}
-
-// Returns what the benchmarks that were `found` would be, if no change were planned.
-fn redo_without_plans(
-  found: [Benchmark?],
-  records: Records,
-  policy: Policy,
-  now: Moment,
-) -> List<Benchmark?> {
-  proved require found.size == records.exposures.size
-  proved require every at, each in records.exposures {
-    found[at] == benchmark_of(peers(each, records.exposures, records.log), policy.quality)
-  }
-
-  claim result.size == records.exposures.size
-  claim every at, each in records.exposures {
-    result[at] == benchmark_without_plans(each, records, policy, now)
-  }
-
-  // A plan can only move a benchmark by cutting an unfinished exposure short.
-  if records.exposures.all(each => each.span.end() <= now) {
-    prove every at, each in records.exposures {
-      found[at] == benchmark_without_plans(each, records, policy, now)
-    } by {
-      plans_leave_peers_alone(each, records.exposures, records.log, now)
-    }
-
-    return copy found
-  }
-
-  benchmarks(records.exposures, records.log.filter(change => change.time <= now), policy.quality)
+  List.filled_by(found.size, at => assess(records.exposures[at], found[at], records, policy, now))
 }
 
 fn add_up(assessments: [Assessment]) -> Totals {

@@ -1,5 +1,6 @@
 import ./frames { Flat }
 import ./samples { change, dark_at, flat_at, light, minute }
+import ./verdicts { Verdict }
 
 test "a night with a turn of the camera in the middle" {
   records = Records {
@@ -21,15 +22,15 @@ test "a night with a turn of the camera in the middle" {
   expect report.totals == Totals { kept: 600, rejected: 300, waiting: 300.1, total: 1200.1 }
 }
 
-test "putting a plan off isn't offered if the exposure would then be found poor" {
+test "being found poor without the plans has no say in an exposure's reason" {
   // The plan cuts the last exposure short. Without it, that one would raise the benchmark.
   exposures = [light(0, stars: 400), light(5), light(599)]
   unplanned = triage(Records { exposures }, minute(600))
   expect unplanned.assessments[0].verdict == :reject(:poor(:few_stars))
 
   planned = triage(Records { exposures, log: [change(602, :camera)] }, minute(600))
-  expect planned.assessments.map(each => each.verdict)
-    == [:reject(:too_late_for_dark), :reject(:no_time_for_dark(minute(602))), :reject(:interrupted)]
+  no_time: Verdict = :reject(:no_time_for_dark(minute(602)))
+  expect planned.assessments.map(each => each.verdict) == [no_time, no_time, :reject(:interrupted)]
 }
 
 test "no exposures make an empty report" {

@@ -28,7 +28,7 @@ pub type Verdict = keep | awaiting_calibration | reject(Reason)
 pub type Reason =
   | interrupted  // The equipment changed while the shutter was open.
   | poor(Flaw)
-  | too_late_for_dark  // It has no dark, the camera changes first, and no delay would save it.
+  | too_late_for_dark  // It has no dark, and the camera has been changed since.
   | too_late_for_flat  // It has no flat, and a change or its age rules out a new one.
   | no_time_for_dark(deadline: Moment)  // Only a planned change to the camera is in the way.
   | no_time_for_flat(deadline: Moment)  // It's too old for a new flat, and a plan cuts one short.
@@ -105,7 +105,6 @@ pub spec fn has_flat_without_plans(
 // What has to be true of an exposure to be given each verdict. No two of these can hold at once.
 pub spec fn is_deserved(
   assessment: Assessment,
-  without_plans: Benchmark?,
   records: Records,
   policy: Policy,
   now: Moment,
@@ -114,10 +113,9 @@ pub spec fn is_deserved(
   log = records.log
   whole = is_unchanged(exposure.span, exposure.span, :comparisons, log)
   good = is_good(exposure, benchmark, log, policy)
-  stays_good = is_good(exposure, without_plans, log, policy)
   missed_dark = dark is none and is_too_late_for_dark(exposure, log, now)
   too_old = flat is none and not are_within_days(now, exposure.span.start, policy.max_flat_days)
-  cut_short = too_old and stays_good and has_flat_without_plans(exposure, records, policy, now)
+  cut_short = too_old and has_flat_without_plans(exposure, records, policy, now)
   missed_flat =
     (flat is none and is_too_late_for_flat(exposure, log, now)) or (too_old and not cut_short)
   no_time =
@@ -129,10 +127,10 @@ pub spec fn is_deserved(
       and not (missed_dark or missed_flat or no_time or cut_short)
     :reject(:interrupted) => not whole
     :reject(:poor(flaw)) => whole and is_first_flaw(flaw, exposure, benchmark, policy.quality)
-    :reject(:too_late_for_dark) => good and (missed_dark or (no_time and not stays_good))
+    :reject(:too_late_for_dark) => good and missed_dark
     :reject(:too_late_for_flat) => good and not missed_dark and missed_flat
     :reject(:no_time_for_dark(deadline)) =>
-      good and no_time and stays_good and is_next_change(deadline, :darks, log, now)
+      good and no_time and is_next_change(deadline, :darks, log, now)
     :reject(:no_time_for_flat(deadline)) => good
       and cut_short
       and not (missed_dark or missed_flat or no_time)
@@ -140,11 +138,9 @@ pub spec fn is_deserved(
   }
 }
 
-// `without_plans` is the benchmark that the exposure would have if no change were planned.
 pub fn assess(
   exposure: Exposure,
   benchmark: Benchmark?,
-  without_plans: Benchmark?,
   records: Records,
   policy: Policy,
   now: Moment,
@@ -153,21 +149,16 @@ pub fn assess(
     == (is_good(exposure, benchmark, records.log, policy)
       and result.dark is not none
       and result.flat is not none)
-  claim is_deserved(result, without_plans, records, policy, now)
+  claim is_deserved(result, records, policy, now)
 
   dark = best_dark(exposure, records.darks, records.log, policy.dark_tolerance)
   flat =
     best_flat(exposure, records.flats, records.log, policy.angle_tolerance, policy.max_flat_days)
   span = exposure.span
-  would_pass = flaw_of(exposure, without_plans, policy.quality) is none
 
   // No flat that's begun now would serve it, though one that's still being taken might.
   too_old = flat is none and not is_fresh(now, exposure, policy.max_flat_days)
-  cut_short_at = if too_old and would_pass {
-    plan_in_the_way(exposure, records, policy, now)
-  } else {
-    none
-  }
+  cut_short_at = if too_old { plan_in_the_way(exposure, records, policy, now) } else { none }
 
   verdict: Verdict = if records.log.any(change => span.start < change.time < span.end()) {
     :reject(:interrupted)
@@ -181,7 +172,7 @@ pub fn assess(
   } else if dark is none
       and period_at(now, :darks, records.log).until is some(deadline)
       and deadline - now < span.length.units * 1us {
-    :reject(if would_pass { :no_time_for_dark(deadline) } else { :too_late_for_dark })
+    :reject(:no_time_for_dark(deadline))
   } else if cut_short_at is some(deadline) {
     :reject(:no_time_for_flat(deadline))
   } else if dark is none or flat is none {

@@ -10,7 +10,7 @@ fn verdict(
   max_flat_days: FlatDays? = none,
 ) -> Verdict {
   records = Records { exposures: [exposure], darks, flats, log }
-  assess(exposure, none, none, records, Policy { max_flat_days }, minute(600)).verdict
+  assess(exposure, none, records, Policy { max_flat_days }, minute(600)).verdict
 }
 
 test "a good exposure is kept with both references, and waits without either" {
@@ -21,14 +21,8 @@ test "a good exposure is kept with both references, and waits without either" {
 
 test "a poor exposure doesn't wait for references, but is told of those that it has" {
   poor = light(0, stars: 0)
-  found = assess(
-    poor,
-    none,
-    none,
-    Records { exposures: [poor], darks: [dark_at(9)] },
-    Policy {},
-    minute(600),
-  )
+  found =
+    assess(poor, none, Records { exposures: [poor], darks: [dark_at(9)] }, Policy {}, minute(600))
   expect found.verdict == :reject(:poor(:no_stars))
   expect found.dark == dark_at(9) and found.flat is none
 }
