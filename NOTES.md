@@ -3,13 +3,7 @@
 SPEC.md's "evenly lit reference" is called a *flat* here, and its dark reference a *dark*.
 
 ## Open questions
-- **Is an exposure that's older than `--max-flat-days`, and has no flat, too late for one?** It's taken
-  to be, since no flat that's begun now could serve it, and listing one would break rule 7. So a short
-  limit rejects good old exposures. For the same rule, the limit is a deadline on the list.
-- **May there be one new reason, `no_time_for_flat`?** The ticket for the limit says that there's none,
-  but rule 10 outranks it in one case. The exposure is too old for a new flat, but one that would serve
-  it is being taken right now, and a planned change would cut that short. It can't wait (rule 7), and
-  it isn't too late, since putting the change off would save it.
+None, apart from those that REVIEWS.md leaves for the owner.
 
 ## Rules that must always hold
 1. A flat never serves an exposure on the other side of a change to the optics, at any angle.
@@ -73,7 +67,7 @@ SPEC.md's "evenly lit reference" is called a *flat* here, and its dark reference
 - An angle in CSV is from -360 to 360 as it's written, so 360.04 is refused, even for a dark. It's
   rounded to a tenth, and then taken round the circle.
 - The list asks for one dark for each length and band of temperatures. A dark that misses the listed
-  temperature by a quarter of the tolerance still serves.
+  temperature by a quarter of the tolerance, rounded down to a tenth, still serves.
 - In each filter, it asks for one flat for the exposures with no angle, and one for each band of
   angles. The *slack* is a quarter of the tolerance, rounded down to a tenth, and a band is at most
   twice as wide as the rest of the tolerance. Bands go once round, upward, from the angle after the
