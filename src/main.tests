@@ -938,3 +938,47 @@ test "an exposure has no time for its dark, though it's poor without the plans" 
     )
   })
 }
+
+test "ignored columns may share a name, in all three files" with scenarios {
+  night = """
+    id,time,seconds,filter,temperature,stars,fwhm,COMMENT,COMMENT,target,object,OBJECT
+    a,2027-01-07T01:00:00Z,300,Ha,-10,800,2,x,y,M42,p,q
+    b,2027-01-07T02:00:00Z,300,Ha,-10,800,2,,,M42,r,s
+    c,2027-01-07T03:00:00Z,300,Ha,-10,300,2,x,,M42,t,u
+    """
+
+  with_notes = """
+    id,kind,time,seconds,filter,temperature,Note,note
+    d,dark,2027-01-06T12:00:00Z,300,,-10,x,y
+    f,flat,2027-01-06T12:30:00Z,3,Ha,,,
+    """
+
+  log = "note,time,part,note\nx,2027-01-01T20:00:00Z,other,y"
+  scenarios.run(main, autostart: false, () => {
+    expect run_on(night, with_notes, log) == printed("""
+      exposure  verdict  dark  flat  note
+      a         keep     d     f     too few like it to compare
+      b         keep     d     f     too few like it to compare
+      c         reject   d     f     few stars: 300, benchmark 800
+
+      kept      600 s
+      rejected  300 s
+      waiting     0 s
+      total     900 s
+
+      No references to take.
+      """)
+  })
+}
+
+test "two columns called object are refused if there's no target" with scenarios {
+  night = """
+    id,time,seconds,filter,temperature,stars,fwhm,object,OBJECT
+    a,2027-01-07T01:00:00Z,300,Ha,-10,800,2,M42,M81
+    """
+
+  scenarios.run(main, autostart: false, () => {
+    expect run_on(night, noon_references, "time,part")
+      == refused("e.csv: two columns have the same name, on line 1")
+  })
+}
