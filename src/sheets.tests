@@ -280,3 +280,70 @@ test "a cell with a line break and a comma is refused at the line where its row 
 test "a cell that's read can't have a line break and a comma either" {
   expect read_one("\"a,\nb\",2027-01-07T00:00:00Z,300,Ha,-10,5,2") fails Mistake.may_hide_a_row(2)
 }
+
+// Each is read from some of the sheets, or from none.
+table Heading  | typed: Str {
+  comment      | "COMMENT"
+  padded       | " comment "
+  blank        | ""
+  on_two_lines | "\"a\nb\""
+  with_comma   | "\"a,b\""
+  target       | "Target"
+  object       | "object"
+  angle        | "ANGLE"
+  stars        | "Stars"
+  kind         | "kind"
+  part         | "part"
+  time         | " Time"
+}
+
+// Whether README.md says that the column is read from this sheet.
+fn Sheet.reads(self, heading: Heading, has_target: Bool) -> Bool {
+  match heading {
+    :time => true
+    :target | :stars => self is :exposures
+    :object => self is :exposures and not has_target
+    :angle => self is not :log
+    :kind => self is :references
+    :part => self is :log
+    else => false
+  }
+}
+
+// A sheet of one row, with more columns before and after its own.
+fn Sheet.with_columns(self, before: [Heading], after: [Heading]) -> Text {
+  names =
+    before.map(each => "{each.typed},") + ["{@columns()}"] + after.map(each => ",{each.typed}")
+  cells = before.map(each => "{Int(each)},") + [@row(1)] + after.map(each => ",{Int(each)}")
+  "{names.join("")}\n{cells.join("")}\n"
+}
+
+fn Sheet.read_alike(self, a: Str, b: Str) -> Bool {
+  match self {
+    :exposures => read_exposures(a) == read_exposures(b)
+    :references => read_references(a) == read_references(b)
+    :log => read_log(a) == read_log(b)
+  }
+}
+
+test "ignored columns change nothing, and a column that's read can't be repeated" (
+  headings: List<Heading>,
+) {
+  sheet = each(Sheet.all)
+
+  // Each run of headings makes a sheet, since most long ones repeat a column that's read.
+  for from in 0..headings.size {
+    added = headings[from..].first_items(4)
+    text = sheet.with_columns(added[..added.size / 2], added[added.size / 2..])
+    are_read = added.filter(heading => sheet.reads(heading, added.has(:target)))
+    is_repeated = are_read.any(heading => {
+      sheet.columns().split(',').has(heading.name) or are_read.count(other => other == heading) > 1
+    })
+
+    if is_repeated {
+      expect sheet.times(text) fails csv.ParseError { line: 1, kind: :duplicate_column }
+    } else {
+      expect sheet.read_alike(text, sheet.with_columns([], are_read))
+    }
+  }
+}
