@@ -29,6 +29,8 @@ None, apart from those that REVIEWS.md leaves for the owner.
 15. With a limit of N days, no flat serves an exposure that started more than N days before or after
     it. Without one, age alone rules out no flat.
 16. In a file that's accepted, no row is hidden inside another row's cell.
+17. The names of ignored columns never change the answer, so long as none has both a line break and
+    a comma.
 
 ## Other rules
 - In the rule that no cell holds both a line break and a comma, a lone CR is a line break too.

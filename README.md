@@ -37,6 +37,7 @@ you can move. It exits with 1 for a mistake in the data, 2 for a wrong option or
 and 3 if output was lost.
 
 Each file is CSV with a header line. Columns may be in any order and any case, and others are ignored.
+Ignored columns may share a name, but a file that repeats a column that's read from it is refused.
 
 **No cell may hold both a line break and a comma,** even in the header or an ignored column. Two
 stray quotes, such as ditto marks, can hide a row in such a cell, so the file is refused, with the
@@ -262,8 +263,8 @@ These are only tested:
   against the limits. By default, any number of exposures with under 20 stars change nothing for the
   others. A limit on days that no image reaches changes no verdict or match, and no listed reference
   but for its deadline.
-- **On generated sheets:** which column is read as the target, and that a sheet with stray quotes in
-  a column of notes is refused or loses no row.
+- **On generated sheets:** which column is read as the target, that ignored columns change nothing,
+  and that a sheet with stray quotes in a column of notes is refused or loses no row.
 - **By examples:** the default limits, which image a refusal names, reading CSV and rounding its
   numbers, the options, the exit codes, and printing text and JSON. A script adds the library to a
   new project, runs the example above, and reads each part of a report there.

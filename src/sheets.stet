@@ -65,15 +65,8 @@ pub Mistake is Shown {
 }
 
 pub fn read_exposures(text: Str) -> List<Exposure> {
-  var exposures = List<Exposure>(), sheet = open<ExposureRow>(text)
-
-  // FITS headers call the target the object.
-  if not sheet.names.has("target") {
-    sheet.rename_columns(name => if name == "object" { "target" } else { name })
-  }
-
-  while next_row(edit sheet) {
-    row = sheet.decode<ExposureRow>(row_options)
+  var exposures = List<Exposure>()
+  for_each_row<ExposureRow>(text, (row, line) => {
     exposures.push(Exposure {
       id: row.id,
       span: to_span(row.time, row.seconds),
@@ -81,18 +74,17 @@ pub fn read_exposures(text: Str) -> List<Exposure> {
       target: row.target,
       temperature: to_celsius(row.temperature),
       stars: row.stars,
-      fwhm: to_fwhm(row.fwhm, sheet.line),
+      fwhm: to_fwhm(row.fwhm, line),
       angle: row.angle.map(to_angle),
     })
-  }
+  })
 
   exposures
 }
 
 pub fn read_references(text: Str) -> References {
-  var references = References {}, sheet = open<ReferenceRow>(text)
-  while next_row(edit sheet) {
-    row = sheet.decode<ReferenceRow>(row_options)
+  var references = References {}
+  for_each_row<ReferenceRow>(text, (row, line) => {
     span = to_span(row.time, row.seconds)
     match row.kind {
       :flat => {
@@ -100,21 +92,20 @@ pub fn read_references(text: Str) -> References {
         references.flats.push(Flat { id: row.id, span, filter: row.filter, angle })
       }
       :dark => {
-        temperature = row.temperature else fail Mistake.dark_without_temperature(sheet.line)
+        temperature = row.temperature else fail Mistake.dark_without_temperature(line)
         references.darks.push(Dark { id: row.id, span, temperature: to_celsius(temperature) })
       }
     }
-  }
+  })
 
   references
 }
 
 pub fn read_log(text: Str) -> List<Change> {
-  var log = List<Change>(), sheet = open<ChangeRow>(text)
-  while next_row(edit sheet) {
-    row = sheet.decode<ChangeRow>(row_options)
+  var log = List<Change>()
+  for_each_row<ChangeRow>(text, (row, _) => {
     log.push(Change { time: row.time.moment(), part: row.part })
-  }
+  })
 
   log
 }
@@ -122,25 +113,47 @@ pub fn read_log(text: Str) -> List<Change> {
 const optional_columns: [Str; 2] = ["target", "angle"]
 const row_options = csv.RecordOptions { allow_missing: optional_columns, trim_cells: true }
 
-// The header is checked even if no row follows. Otherwise, a log of one change that lacked its
-// header would read as a log of none.
-fn open<Row: Csv>(text: Str) -> csv.Reader {
-  var sheet = csv.named_reader(text, ',')
-  check_cells(sheet.names, sheet.line)
-  sheet.rename_columns(name => name.trim().lower_ascii())
-  for name in csv.column_names<Row>() {
+// Calls `visit` with each row after the header, and the line where that row begins.
+fn for_each_row<Row: Csv + Owned>(text: Str, visit: fn(Row, Int) fails Mistake) {
+  columns = csv.column_names<Row>()
+  tidied = with_tidy_header(text, columns)
+  var sheet = csv.named_reader(tidied, ',')
+
+  // The header is checked even if no row follows. Otherwise, a log of one change that lacked its
+  // header would read as a log of none.
+  for name in columns {
     if not sheet.names.has(name) and not optional_columns.has(name) {
       fail Mistake.missing_column(name)
     }
   }
 
-  sheet
+  while sheet.next() {
+    check_cells(sheet.row, sheet.line)
+    visit(sheet.decode<Row>(row_options), sheet.line)
+  }
 }
 
-fn next_row(edit sheet: csv.Reader) -> Bool {
-  if not sheet.next() { return false }
-  check_cells(sheet.row, sheet.line)
-  true
+// Returns the sheet with each of `columns` spelled as it is there, and every other name made blank,
+// since that's the only name that `named_reader` lets columns share. Each row stays on its line.
+fn with_tidy_header(text: Str, columns: [Text]) -> Text {
+  var header = csv.reader(text, ',')
+  if not header.next() { return text }
+  check_cells(header.row, header.line)
+
+  var names = header.row.map(name => name.trim().lower_ascii())
+
+  // FITS headers call the target the object.
+  if not names.has("target") {
+    names = names.map(name => if name == "object" { "target" } else { name })
+  }
+
+  // Without its quotes, a lone blank name would be skipped as a blank line.
+  tidy = names.map(name => if columns.has(name) { name } else { `""` }).join(",")
+  height = 1 + header.row.sum(name => name.count("\n"))
+  var body = text
+  for _ in 1..header.line + height { body = body.cut('\n').1 else "" }
+
+  "{"\n".repeat(header.line - 1)}{tidy}{"\n".repeat(height)}{body}"
 }
 
 // Two stray quotes, such as ditto marks, make one cell of all that's between them. If that takes in

@@ -347,3 +347,15 @@ test "ignored columns change nothing, and a column that's read can't be repeated
     }
   }
 }
+
+test "a mistake keeps its line, wherever the header is and however many lines it takes" {
+  start = each("\u{feff}\n\n\"a\nb\",\"\n\",time,part", "\r\n\r\n\"a\r\n\r\n\",\"b\r\",time,part")
+  expect read_log(start).is_empty()
+  expect read_log("{start},Part") fails csv.ParseError { line: 3, kind: :duplicate_column }
+  expect read_log("{start}\n,,{minute(10)},optics") == [change(10, :optics)]
+  expect read_log("{start}\r\n\n,,noon,optics") fails csv.RecordError { line: 7, .. }
+}
+
+test "a first line with one ignored name is still the header" {
+  expect read_log("changes\ntime,part\n") fails Mistake.missing_column("time")
+}
