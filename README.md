@@ -270,9 +270,10 @@ These are only tested:
   new project, runs the example above, and reads each part of a report there.
 - **At size:** two scripts check the totals and the list for 300,000 exposures with 6,000 references,
   one with no angles and one with every angle, which also tries a limit on days. Measured by hand,
-  each run takes 3 to 6 seconds, with about 250 and 340 MB. Time grows with exposures times
-  references, and more of them can serve if changes are rare. That size then takes about 10 seconds
-  if the references are flats, and about a minute if they're darks that can all serve. One night
-  takes a hundredth of a second.
+  each run takes 4 to 7 seconds, with about 250 and 340 MB. A third checks that 6,000 darks that can
+  all serve are chosen from rightly, and take about as long as flats at most, on one night or spread
+  over 1,000. They take 1 to 2 seconds, and as many flats with no changes take about 10, since that
+  time grows with exposures times flats. All of those exposures wait, which takes nearly 500 MB. One
+  night takes a hundredth of a second.
 
 The ranges of lengths, temperatures, angles and limits are checked at run time, as they're read.

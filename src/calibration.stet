@@ -2,6 +2,7 @@
 import ./angles { AngleTolerance, angles_match, are_within, short_way, tenths_apart }
 import ./equipment { Change, is_unchanged, period_at }
 import ./frames { Celsius, Dark, Degrees, Exposure, Flat, Span }
+import ./shelves { Shelf }
 
 // How far a dark's temperature may be from its exposure's.
 pub type Tolerance = Degrees where it >= 0
@@ -192,30 +193,62 @@ fn choose_flat(
 }
 
 // Of the darks that can serve the exposure, returns the nearest in temperature, and then in time.
-pub fn best_dark(exposure: Exposure, darks: [Dark], log: [Change], tolerance: Tolerance) -> Dark? {
-  claim (result is not none) == any dark in darks { dark_serves(dark, exposure, log, tolerance) }
+pub fn best_dark(
+  exposure: Exposure,
+  shelves: [Shelf],
+  log: [Change],
+  tolerance: Tolerance,
+) -> Dark? {
   claim if result is some(dark) {
-    darks.has(dark) and dark_serves(dark, exposure, log, tolerance)
+    (any shelf in shelves { shelf.darks.has(dark) }) and dark_serves(dark, exposure, log, tolerance)
   }
 
-  claim is_nearest_dark(result, exposure, darks, log, tolerance)
+  claim every shelf in shelves {
+    is_nearest_dark(result, exposure, shelf.darks, log, tolerance)
+  }
 
   period = period_at(exposure.span.start, :darks, log)
   if not period.covers(exposure.span) { return none }
 
-  darks
-    .filter(dark => {
-      period.covers(dark.span)
-        and dark.span.length == exposure.span.length
-        and degrees_apart(dark.temperature, exposure.temperature) <= tolerance
-    })
-    .min_by(
-      dark => (
-        degrees_apart(dark.temperature, exposure.temperature),
-        time_apart(dark.span.start, exposure.span.start),
-        dark.id[..],
-      )
+  // Only a shelf's nearest on each side can be chosen. If a change rules that one out, it rules out
+  // those beyond it too.
+  var nearest = List<read Dark>()
+  for at, shelf in shelves {
+    invariant every dark in nearest {
+      (any each in shelves { each.darks.has(dark) }) and dark_serves(dark, exposure, log, tolerance)
+    }
+
+    invariant every done in shelves[..at] {
+      every dark in done.darks {
+        if dark_serves(dark, exposure, log, tolerance) {
+          any near in nearest {
+            near.temperature == dark.temperature
+              and (micros_between(near.span, exposure.span), near.id)
+                <= (micros_between(dark.span, exposure.span), dark.id)
+          }
+        }
+      }
+    }
+
+    if shelf.length == exposure.span.length
+        and degrees_apart(shelf.temperature, exposure.temperature) <= tolerance {
+      if shelf.last_before(exposure.span.start) is some(dark) and period.covers(dark.span) {
+        nearest.push(dark)
+      }
+
+      if shelf.first_from(exposure.span.start) is some(dark) and period.covers(dark.span) {
+        nearest.push(dark)
+      }
+    }
+  }
+
+  nearest.min_by(
+    dark => (
+      degrees_apart(dark.temperature, exposure.temperature),
+      time_apart(dark.span.start, exposure.span.start),
+      dark.id[..],
     )
+  )
 }
 
 // Whether a flat that starts at `start` is near enough in time to serve the exposure.

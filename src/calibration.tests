@@ -1,6 +1,7 @@
 import ./angles { Angle }
 import ./equipment { Part }
 import ./samples { change, dark_at, day, flat_at, light, minute }
+import ./shelves { shelve }
 
 test "a flat doesn't reach across a change to the optics or the camera, in either direction" {
   log = [change(50, each(Part.optics, Part.camera))]
@@ -24,9 +25,9 @@ test "a change at the instant between two images separates them" {
 test "an image with a change in the middle matches nothing on either side" {
   log = [change(50, :camera)]
   expect best_flat(light(48), [flat_at(0), flat_at(60)], log, 1) is none
-  expect best_dark(light(48), [dark_at(0), dark_at(60)], log, 2) is none
+  expect best_dark(light(48), shelve([dark_at(0), dark_at(60)]), log, 2) is none
   expect best_flat(light(each(0, 60)), [flat_at(49, length: 120)], log, 1) is none
-  expect best_dark(light(each(0, 60)), [dark_at(48)], log, 2) is none
+  expect best_dark(light(each(0, 60)), shelve([dark_at(48)]), log, 2) is none
 }
 
 test "the flat is the nearest in time of those with the same filter" {
@@ -35,26 +36,26 @@ test "the flat is the nearest in time of those with the same filter" {
 }
 
 test "a dark outlasts a change to the optics, and not one to the camera" {
-  expect best_dark(light(60), [dark_at(0)], [change(30, :optics)], 2) == dark_at(0)
-  expect best_dark(light(60), [dark_at(0)], [change(30, :camera)], 2) is none
+  expect best_dark(light(60), shelve([dark_at(0)]), [change(30, :optics)], 2) == dark_at(0)
+  expect best_dark(light(60), shelve([dark_at(0)]), [change(30, :camera)], 2) is none
 }
 
 test "a dark has the same length, and a temperature within the tolerance" {
-  expect best_dark(light(0), [dark_at(9, length: each(299.999999, 301))], [], 2) is none
-  expect best_dark(light(0), [dark_at(9, temperature: each(-12, -8))], [], 2) is not none
-  expect best_dark(light(0), [dark_at(9, temperature: each(-12.1, -7.9))], [], 2) is none
+  expect best_dark(light(0), shelve([dark_at(9, length: each(299.999999, 301))]), [], 2) is none
+  expect best_dark(light(0), shelve([dark_at(9, temperature: each(-12, -8))]), [], 2) is not none
+  expect best_dark(light(0), shelve([dark_at(9, temperature: each(-12.1, -7.9))]), [], 2) is none
 }
 
 test "the dark is the nearest in temperature, and then in time" {
   darks = [dark_at(10, temperature: -9), dark_at(900), dark_at(-500)]
-  expect best_dark(light(0), darks, [], 2) == dark_at(-500)
+  expect best_dark(light(0), shelve(darks), [], 2) == dark_at(-500)
 }
 
 test "a tie goes the same way in either order" {
   expect best_flat(light(0), [flat_at(9), flat_at(-9)], [], 1) == flat_at(-9)
   expect best_flat(light(0), [flat_at(-9), flat_at(9)], [], 1) == flat_at(-9)
-  expect best_dark(light(0), [dark_at(9), dark_at(-9)], [], 2) == dark_at(-9)
-  expect best_dark(light(0), [dark_at(-9), dark_at(9)], [], 2) == dark_at(-9)
+  expect best_dark(light(0), shelve([dark_at(9), dark_at(-9)]), [], 2) == dark_at(-9)
+  expect best_dark(light(0), shelve([dark_at(-9), dark_at(9)]), [], 2) == dark_at(-9)
 }
 
 // Whether a flat at one angle serves an exposure at another.

@@ -296,6 +296,26 @@ test "verdicts, benchmarks and references match the model" (seed: u64, policy_se
   }
 }
 
+test "of many darks, with ties and changes among them, the model's is chosen" (seed: u64) {
+  var rng = random.new(seed), night = make_night(seed)
+  night.darks = List.filled_by(100, n => Dark {
+    id: "dark {n}",
+    span: make_span(edit rng),
+    temperature: pick(edit rng, temperatures),
+  })
+
+  policy = Policy { dark_tolerance: pick(edit rng, tolerances) }
+  for each in triage(night, minute(now_minute), policy).assessments {
+    exposure = each.exposure
+    expect each.dark
+      == valid_darks(exposure, night, policy.dark_tolerance)
+        .sorted_by(dark => dark.id[..])
+        .sorted_by(dark => (dark.span.start.seconds() - exposure.span.start.seconds()).abs())
+        .sorted_by(dark => (dark.temperature - exposure.temperature).abs())
+        .first()
+  }
+}
+
 fn expected_warning(exposure: Exposure, night: Records, policy: Policy) -> Bool {
   if expected_verdict(exposure, night, policy) is :reject(_) { return false }
   limits = policy.quality

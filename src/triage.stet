@@ -8,6 +8,7 @@ import ./quality { benchmark_of, is_benchmark, is_first_flaw, is_no_better }
 import ./requests {
   Request, has_true_deadline, is_waited_for, lists_all_that_is_lacked, requests_for,
 }
+import ./shelves { shelve }
 import ./verdicts { Assessment, Policy, Records, assess, is_deserved, is_good }
 
 pub data Totals { kept: Total, rejected: Total, waiting: Total, total: Total }
@@ -358,7 +359,10 @@ fn check_image(id: Str, start: Moment, now: Moment, edit seen: Set<Text>) {
 
 fn assess_all(records: Records, policy: Policy, now: Moment) -> List<Assessment> {
   found = benchmarks(records.exposures, records.log, policy.quality)
-  List.filled_by(found.size, at => assess(records.exposures[at], found[at], records, policy, now))
+  shelves = shelve(records.darks)
+  List.filled_by(found.size, at => {
+    assess(records.exposures[at], found[at], records, shelves, policy, now)
+  })
 }
 
 fn add_up(assessments: [Assessment]) -> Totals {

@@ -2,11 +2,12 @@
 import ./angles { AngleTolerance }
 import ./calibration {
   FlatDays, Tolerance, are_within_days, best_dark, best_flat, closest_in_angle, flat_serves,
-  is_fresh,
+  is_fresh, dark_serves, is_nearest_dark,
 }
 import ./equipment { Change, Concern, affects, has_changed, is_unchanged, period_at }
 import ./frames { Dark, Exposure, Flat }
 import ./quality { Benchmark, Flaw, Limits, flaw_of, is_first_flaw }
+import ./shelves { Shelf, are_shelved }
 
 // Everything that's known about one telescope. Each list may be in any order.
 pub data Records {
@@ -142,16 +143,23 @@ pub fn assess(
   exposure: Exposure,
   benchmark: Benchmark?,
   records: Records,
+  shelves: [Shelf],
   policy: Policy,
   now: Moment,
 ) -> Assessment {
+  proved require are_shelved(records.darks, shelves)
+
   claim (result.verdict is :keep)
     == (is_good(exposure, benchmark, records.log, policy)
       and result.dark is not none
       and result.flat is not none)
   claim is_deserved(result, records, policy, now)
+  claim is_nearest_dark(result.dark, exposure, records.darks, records.log, policy.dark_tolerance)
+  claim if result.dark is some(dark) {
+    records.darks.has(dark) and dark_serves(dark, exposure, records.log, policy.dark_tolerance)
+  }
 
-  dark = best_dark(exposure, records.darks, records.log, policy.dark_tolerance)
+  dark = best_dark(exposure, shelves, records.log, policy.dark_tolerance)
   flat =
     best_flat(exposure, records.flats, records.log, policy.angle_tolerance, policy.max_flat_days)
   span = exposure.span

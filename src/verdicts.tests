@@ -1,5 +1,6 @@
 import ./equipment { Part }
 import ./samples { change, dark_at, day, flat_at, light, minute }
+import ./shelves { shelve }
 
 // The verdict at minute 600 on an exposure that's compared with no others.
 fn verdict(
@@ -10,7 +11,7 @@ fn verdict(
   max_flat_days: FlatDays? = none,
 ) -> Verdict {
   records = Records { exposures: [exposure], darks, flats, log }
-  assess(exposure, none, records, Policy { max_flat_days }, minute(600)).verdict
+  assess(exposure, none, records, shelve(darks), Policy { max_flat_days }, minute(600)).verdict
 }
 
 test "a good exposure is kept with both references, and waits without either" {
@@ -21,8 +22,8 @@ test "a good exposure is kept with both references, and waits without either" {
 
 test "a poor exposure doesn't wait for references, but is told of those that it has" {
   poor = light(0, stars: 0)
-  found =
-    assess(poor, none, Records { exposures: [poor], darks: [dark_at(9)] }, Policy {}, minute(600))
+  records = Records { exposures: [poor], darks: [dark_at(9)] }
+  found = assess(poor, none, records, shelve(records.darks), Policy {}, minute(600))
   expect found.verdict == :reject(:poor(:no_stars))
   expect found.dark == dark_at(9) and found.flat is none
 }

@@ -6,27 +6,27 @@ set -eu
 # Writes sheets with references of the kind $1. The images are spread over $2 nights, and the
 # references over $3 tenths of a degree. Each id begins with its night. References go newest first.
 write_sheets() {
-  awk -v kind="$1" -v nights="$2" -v tenths="$3" '
-    function date(night) {
-      return sprintf("%d-%02d-%02d", 2020 + int(night / 336), int(night / 28) % 12 + 1, night % 28 + 1)
+  awk -v kind="$1" -v nights="$2" -v tenths="$3" 'BEGIN {
+    split("31 28 31 30 31 30 31 31 30 31 30 31", days, " ")
+    for (year = 2021; year <= 2023; year++)
+      for (month = 1; month <= 12; month++)
+        for (day = 1; day <= days[month]; day++) dates[count++] = sprintf("%d-%02d-%02d", year, month, day)
+
+    split("L R G B Ha OIII", filters, " ")
+    print "id,time,seconds,filter,temperature,stars,fwhm" > "e.csv"
+    print "id,kind,time,seconds,filter,temperature" > "r.csv"
+    print "time,part" > "c.csv"
+    for (n = 0; n < 300000; n++) {
+      night = int(n * nights / 300000)
+      printf "%d/e%d,%sT02:00:00Z,60,%s,-10,800,2\n", night, n, dates[night], filters[n % 6 + 1] > "e.csv"
     }
 
-    BEGIN {
-      split("L R G B Ha OIII", filters, " ")
-      print "id,time,seconds,filter,temperature,stars,fwhm" > "e.csv"
-      print "id,kind,time,seconds,filter,temperature" > "r.csv"
-      print "time,part" > "c.csv"
-      for (n = 0; n < 300000; n++) {
-        night = int(n * nights / 300000)
-        printf "%d/e%d,%sT02:00:00Z,60,%s,-10,800,2\n", night, n, date(night), filters[n % 6 + 1] > "e.csv"
-      }
-
-      for (n = 5999; n >= 0; n--) {
-        night = int(n * nights / 6000)
-        printf "%d/r%04d,%s,%sT01:00:00Z,60,%s,%.1f\n", night, n, kind, date(night), filters[n % 6 + 1],
-          -10 + n % tenths / 10 > "r.csv"
-      }
-    }'
+    for (n = 5999; n >= 0; n--) {
+      night = int(n * nights / 6000)
+      printf "%d/r%04d,%s,%sT01:00:00Z,60,%s,%.1f\n", night, n, kind, dates[night], filters[n % 6 + 1],
+        -10 + n % tenths / 10 > "r.csv"
+    }
+  }'
 }
 
 write_sheets flat 1 1
