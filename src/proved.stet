@@ -315,6 +315,8 @@ proof fn turning_keeps_benchmark(
   peers_ignore_angles(first, before.exposures, before.log)
   peers_ignore_angles(second, after.exposures, after.log)
   benchmark_ignores_angles(peers(first, before.exposures, before.log), limits)
+
+  // The prover can do without this one, but it's the other half of the argument.
   benchmark_ignores_angles(peers(second, after.exposures, after.log), limits)
 }
 
