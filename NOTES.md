@@ -3,7 +3,11 @@
 SPEC.md's "evenly lit reference" is called a *flat* here, and its dark reference a *dark*.
 
 ## Open questions
-None, apart from those that REVIEWS.md leaves for the owner.
+- **Should a header's name that's only a line break be refused?** If the header ends with a lone `"`
+  and a file's only row begins with one, that row is read as more column names. No cell has both a
+  line break and a comma, so the file is accepted, as one with no rows.
+
+REVIEWS.md has the reviewers' questions.
 
 ## Rules that must always hold
 1. A flat never serves an exposure on the other side of a change to the optics, at any angle.
