@@ -112,6 +112,18 @@ master. A change's `part` is one of these:
   which has to be finished by then. With `--max-flat-days`, a flat also has to be begun within N days
   of the oldest exposure that waits for it, and the list gives whichever time is sooner.
 
+## Limits of today's program
+
+- **A small group needs several good exposures to catch the poor ones.** The benchmark's quarter is
+  rounded toward the worse end, so a group of six needs three. If two exposures have 800 stars and
+  four have 100, all six are kept. With three of each, the poor three are rejected.
+- **Blurred exposures can get sharp ones rejected,** if noise or trailing has inflated their star
+  counts. Three blurred exposures with 1,700 stars set a benchmark that four sharp ones with 800
+  miss. Set `--max-fwhm` to prevent that, since an exposure that's over it has no say in the
+  benchmark.
+- **Two stray quotes can lose a file's only row.** If the header ends with a lone `"` and that row
+  begins with one, the row is read as more column names, and the file as having no rows.
+
 ## The library
 
 It takes plain values and the time, and uses no files or clock, so it needs no grants. To use it in
