@@ -1,38 +1,32 @@
-// These tests run the real main on a simulated machine, with the files in example/.
+// These tests run the real main on a simulated machine.
 import server/scenarios { CommandResult, run_command, start_command, write_file }
+import ./command/harness {
+  dark_and_flat, printed, printed_json, refused, run_on, usual_arguments, with_sheets,
+}
 
 const exposures: [u8] = embed "../example/exposures.csv"
 const references: [u8] = embed "../example/references.csv"
 const changes: [u8] = embed "../example/changes.csv"
 const expected_report: [u8] = embed "../example/report.txt"
 
-const example = "e.csv r.csv c.csv --now 2027-01-07T15:00:00Z"
-
-fn with_example(scene: fn()) {
-  scenarios.run(main, autostart: false, () => {
-    write_file("e.csv", exposures)
-    write_file("r.csv", references)
-    write_file("c.csv", changes)
-    scene()
-  })
-}
+fn with_example(scene: fn()) { with_sheets(exposures, references, changes, scene) }
 
 // The example's line for one exposure, with single spaces between the columns.
 fn line_for(id: Str, options: Str) -> Text {
-  output = run_command("{example} {options}").stdout
+  output = run_command("{usual_arguments} {options}").stdout
   line = output.lines().first_where(each => each.starts_with(id)) else panic("it has no line")
   line.words().list().join(" ")
 }
 
 test "the example's report" with scenarios {
   with_example(() => {
-    expect run_command(example) == CommandResult { stdout: expected_report.utf8_lossy() }
+    expect run_command(usual_arguments) == CommandResult { stdout: expected_report.utf8_lossy() }
   })
 }
 
 test "--json chooses the other format" with scenarios {
   with_example(() => {
-    expect run_command("{example} --json").stdout.starts_with(`{"exposures":[{"id":"ha-1",`)
+    expect run_command("{usual_arguments} --json").stdout.starts_with(`{"exposures":[{"id":"ha-1",`)
   })
 }
 
@@ -44,7 +38,7 @@ test "each option moves its own limit" with scenarios {
     expect line_for("ha-6", "--max-fwhm 3.45")
       == "ha-6 reject dark-300 - blurred: FWHM 3.5, limit 3.45"
     expect line_for("ha-2", "--dark-tolerance 0") == "ha-2 awaiting calibration - flat-ha"
-    expect run_command("{example} --max-fwhm-percent 99").exit_code == 2
+    expect run_command("{usual_arguments} --max-fwhm-percent 99").exit_code == 2
   })
 }
 
@@ -60,15 +54,10 @@ test "bad input gets a message, an exit code and no report" with scenarios {
   with_example(() => {
     expect run_command("e.csv r.csv x")
       == CommandResult { exit_code: 2, stderr: "usable: \"x\": no such file or folder\n" }
-    expect run_command("e.csv c.csv r.csv") == CommandResult {
-      exit_code: 1,
-      stderr: "usable: c.csv: the first line has no column called id\n",
-    }
-
-    expect run_command("e.csv r.csv c.csv --now 2027-01-07T03:00:00Z") == CommandResult {
-      exit_code: 1,
-      stderr: "usable: l-1 starts in the future, so check its time and time zone\n",
-    }
+    expect run_command("e.csv c.csv r.csv")
+      == refused("c.csv: the first line has no column called id")
+    expect run_command("e.csv r.csv c.csv --now 2027-01-07T03:00:00Z")
+      == refused("l-1 starts in the future, so check its time and time zone")
   })
 }
 
@@ -96,707 +85,640 @@ test "a mistake in a row is named" with scenarios {
     )
 
     write_file(file, concat([rows, row]))
-    expect run_command(example) == CommandResult { exit_code: 1, stderr: "usable: {message}\n" }
+    expect run_command(usual_arguments) == refused(message)
   })
 }
 
 test "a reader that goes away ends the tool with 141" with scenarios {
   with_example(() => {
-    process = start_command(example)
+    process = start_command(usual_arguments)
     process.close_output()
     expect process.wait_for_exit(1m) == 141
   })
 }
 
-const dark_and_flat = """
-  id,kind,time,seconds,filter,temperature
-  d,dark,2027-01-05T18:00:00Z,300,,-10
-  f,flat,2027-01-05T23:00:00Z,4,Ha,
-  """
-
-// What the command prints for these files on the afternoon of January 6, less the last newline.
-fn report_for(
-  exposure_sheet: Str,
-  options: Str = "",
-  reference_sheet: Str = dark_and_flat,
-  change_sheet: Str = "time,part",
-) -> Text {
-  write_file("e.csv", "{exposure_sheet}\n")
-  write_file("r.csv", "{reference_sheet}\n")
-  write_file("c.csv", "{change_sheet}\n")
-  ran = run_command("e.csv r.csv c.csv --now 2027-01-06T15:00:00Z {options}")
-  expect ran.exit_code == 0 and ran.stderr == ""
-  ran.stdout.strip_suffix("\n") else panic("a report ends with a newline")
-}
-
 test "with no options, a cloudy night keeps its clear exposures and not the cloud" with scenarios {
   night = """
     id,time,seconds,filter,target,temperature,stars,fwhm
-    c1,2027-01-06T01:00:00Z,300,Ha,M42,-10,9,0.8
-    c2,2027-01-06T02:00:00Z,300,Ha,M42,-10,9,0.8
-    c3,2027-01-06T03:00:00Z,300,Ha,M42,-10,9,0.8
-    c4,2027-01-06T04:00:00Z,300,Ha,M42,-10,9,0.8
-    c5,2027-01-06T05:00:00Z,300,Ha,M42,-10,9,0.8
-    c6,2027-01-06T06:00:00Z,300,Ha,M42,-10,9,0.8
-    g1,2027-01-06T07:00:00Z,300,Ha,M42,-10,800,2.2
-    g2,2027-01-06T08:00:00Z,300,Ha,M42,-10,800,2.2
+    c1,2027-01-07T01:00:00Z,300,Ha,M42,-10,9,0.8
+    c2,2027-01-07T02:00:00Z,300,Ha,M42,-10,9,0.8
+    c3,2027-01-07T03:00:00Z,300,Ha,M42,-10,9,0.8
+    c4,2027-01-07T04:00:00Z,300,Ha,M42,-10,9,0.8
+    c5,2027-01-07T05:00:00Z,300,Ha,M42,-10,9,0.8
+    c6,2027-01-07T06:00:00Z,300,Ha,M42,-10,9,0.8
+    g1,2027-01-07T07:00:00Z,300,Ha,M42,-10,800,2.2
+    g2,2027-01-07T08:00:00Z,300,Ha,M42,-10,800,2.2
     """
 
-  scenarios.run(main, autostart: false, () => {
-    expect report_for(night) == """
-      exposure  verdict  dark  flat  note
-      c1        reject   d     f     few stars: 9, limit 20
-      c2        reject   d     f     few stars: 9, limit 20
-      c3        reject   d     f     few stars: 9, limit 20
-      c4        reject   d     f     few stars: 9, limit 20
-      c5        reject   d     f     few stars: 9, limit 20
-      c6        reject   d     f     few stars: 9, limit 20
-      g1        keep     d     f     too few like it to compare
-      g2        keep     d     f     too few like it to compare
+  expect run_on(night) == printed("""
+    exposure  verdict  dark  flat  note
+    c1        reject   d     f     few stars: 9, limit 20
+    c2        reject   d     f     few stars: 9, limit 20
+    c3        reject   d     f     few stars: 9, limit 20
+    c4        reject   d     f     few stars: 9, limit 20
+    c5        reject   d     f     few stars: 9, limit 20
+    c6        reject   d     f     few stars: 9, limit 20
+    g1        keep     d     f     too few like it to compare
+    g2        keep     d     f     too few like it to compare
 
-      kept       600 s
-      rejected  1800 s
-      waiting      0 s
-      total     2400 s
+    kept       600 s
+    rejected  1800 s
+    waiting      0 s
+    total     2400 s
 
-      No references to take.
-      """
-  })
+    No references to take.
+    """)
 }
 
 // There's no dark on record. Two changes have been made, and three are planned within minutes.
-fn report_before_plans(options: Str) -> Text {
+fn run_before_plans(options: Str = "") -> CommandResult {
   nights = """
     id,time,seconds,filter,target,temperature,stars,fwhm
-    old-camera,2027-01-03T02:00:00Z,300,Ha,M42,-10,800,2
-    old-optics,2027-01-05T02:00:00Z,300,Ha,M42,-10,800,2
-    long,2027-01-06T02:00:00Z,300,Ha,M42,-10,800,2
-    long-oiii,2027-01-06T03:00:00Z,300,OIII,M42,-10,800,2
-    short,2027-01-06T04:00:00Z,120,Ha,M42,-10,800,2
+    old-camera,2027-01-04T02:00:00Z,300,Ha,M42,-10,800,2
+    old-optics,2027-01-06T02:00:00Z,300,Ha,M42,-10,800,2
+    long,2027-01-07T02:00:00Z,300,Ha,M42,-10,800,2
+    long-oiii,2027-01-07T03:00:00Z,300,OIII,M42,-10,800,2
+    short,2027-01-07T04:00:00Z,120,Ha,M42,-10,800,2
     """
 
   flat = """
     id,kind,time,seconds,filter,temperature
-    f,flat,2027-01-05T23:00:00Z,4,Ha,
+    f,flat,2027-01-06T23:00:00Z,4,Ha,
     """
 
   log = """
     time,part
-    2027-01-04T12:00:00Z,camera
-    2027-01-05T12:00:00Z,optics
-    2027-01-06T15:04:00Z,camera
-    2027-01-06T15:01:00Z,optics
-    2027-01-06T09:02:00-06:00,camera
+    2027-01-05T12:00:00Z,camera
+    2027-01-06T12:00:00Z,optics
+    2027-01-07T15:04:00Z,camera
+    2027-01-07T15:01:00Z,optics
+    2027-01-07T09:02:00-06:00,camera
     """
 
-  report_for(nights, options, flat, log)
+  run_on(nights, flat, log, options)
 }
 
 test "an exposure that only a plan stands in the way of isn't called too late" with scenarios {
-  scenarios.run(main, autostart: false, () => {
-    expect report_before_plans("") == """
-      exposure    verdict               dark  flat  note
-      old-camera  reject                -     -     good, but it's too late to take its dark
-      old-optics  reject                -     -     good, but it's too late to take its flat
-      long        reject                -     f     good, but no time for its dark unless the change planned for 2027-01-06T15:02:00Z is put off
-      long-oiii   reject                -     -     good, but no time for its dark unless the change planned for 2027-01-06T15:02:00Z is put off
-      short       awaiting calibration  -     f     too few like it to compare
+  expect run_before_plans() == printed("""
+    exposure    verdict               dark  flat  note
+    old-camera  reject                -     -     good, but it's too late to take its dark
+    old-optics  reject                -     -     good, but it's too late to take its flat
+    long        reject                -     f     good, but no time for its dark unless the change planned for 2027-01-07T15:02:00Z is put off
+    long-oiii   reject                -     -     good, but no time for its dark unless the change planned for 2027-01-07T15:02:00Z is put off
+    short       awaiting calibration  -     f     too few like it to compare
 
-      kept         0 s
-      rejected  1200 s
-      waiting    120 s
-      total     1320 s
+    kept         0 s
+    rejected  1200 s
+    waiting    120 s
+    total     1320 s
 
-      References to take:
-      dark of 120 s at -10.0 °C  for 1 exposure, 120 s  before 2027-01-06T15:02:00Z
-      """
-  })
+    References to take:
+    dark of 120 s at -10.0 °C  for 1 exposure, 120 s  before 2027-01-07T15:02:00Z
+    """)
 }
 
 test "a column called OBJECT keeps a galaxy from being compared with a nebula" with scenarios {
   night = """
     id,time,seconds,filter,OBJECT,temperature,stars,fwhm
-    n1,2027-01-06T01:00:00Z,300,Ha,M42,-10,2000,2.2
-    n2,2027-01-06T02:00:00Z,300,Ha,M42,-10,2000,2.2
-    n3,2027-01-06T03:00:00Z,300,Ha,M42,-10,2000,2.2
-    g1,2027-01-06T04:00:00Z,300,Ha,M51,-10,300,2.2
-    g2,2027-01-06T05:00:00Z,300,Ha,M51,-10,300,2.2
-    g3,2027-01-06T06:00:00Z,300,Ha,M51,-10,300,2.2
+    n1,2027-01-07T01:00:00Z,300,Ha,M42,-10,2000,2.2
+    n2,2027-01-07T02:00:00Z,300,Ha,M42,-10,2000,2.2
+    n3,2027-01-07T03:00:00Z,300,Ha,M42,-10,2000,2.2
+    g1,2027-01-07T04:00:00Z,300,Ha,M51,-10,300,2.2
+    g2,2027-01-07T05:00:00Z,300,Ha,M51,-10,300,2.2
+    g3,2027-01-07T06:00:00Z,300,Ha,M51,-10,300,2.2
     """
 
-  scenarios.run(main, autostart: false, () => {
-    expect report_for(night) == """
-      exposure  verdict  dark  flat  note
-      n1        keep     d     f
-      n2        keep     d     f
-      n3        keep     d     f
-      g1        keep     d     f
-      g2        keep     d     f
-      g3        keep     d     f
+  expect run_on(night) == printed("""
+    exposure  verdict  dark  flat  note
+    n1        keep     d     f
+    n2        keep     d     f
+    n3        keep     d     f
+    g1        keep     d     f
+    g2        keep     d     f
+    g3        keep     d     f
 
-      kept      1800 s
-      rejected     0 s
-      waiting      0 s
-      total     1800 s
+    kept      1800 s
+    rejected     0 s
+    waiting      0 s
+    total     1800 s
 
-      No references to take.
-      """
-  })
+    No references to take.
+    """)
 }
 
 test "a group of four is too few to compare if only two have enough stars" with scenarios {
   night = """
     id,time,seconds,filter,object,target,temperature,stars,fwhm
-    a,2027-01-06T01:00:00Z,300,Ha,one,,-10,800,2.1
-    b,2027-01-06T02:00:00Z,300,Ha,two,,-10,790,6
-    c,2027-01-06T03:00:00Z,300,Ha,three,,-10,100,2.2
-    e,2027-01-06T04:00:00Z,300,Ha,four,,-10,90,2.2
+    a,2027-01-07T01:00:00Z,300,Ha,one,,-10,800,2.1
+    b,2027-01-07T02:00:00Z,300,Ha,two,,-10,790,6
+    c,2027-01-07T03:00:00Z,300,Ha,three,,-10,100,2.2
+    e,2027-01-07T04:00:00Z,300,Ha,four,,-10,90,2.2
     """
 
-  scenarios.run(main, autostart: false, () => {
-    expect report_for(night) == """
-      exposure  verdict  dark  flat  note
-      a         keep     d     f     too few like it to compare
-      b         keep     d     f     too few like it to compare
-      c         reject   d     f     few stars: 100, benchmark 790
-      e         reject   d     f     few stars: 90, benchmark 790
+  expect run_on(night) == printed("""
+    exposure  verdict  dark  flat  note
+    a         keep     d     f     too few like it to compare
+    b         keep     d     f     too few like it to compare
+    c         reject   d     f     few stars: 100, benchmark 790
+    e         reject   d     f     few stars: 90, benchmark 790
 
-      kept       600 s
-      rejected   600 s
-      waiting      0 s
-      total     1200 s
+    kept       600 s
+    rejected   600 s
+    waiting      0 s
+    total     1200 s
 
-      No references to take.
-      """
-  })
+    No references to take.
+    """)
 }
 
 test "JSON warns of too few to compare, as the limit on stars leaves them" with scenarios {
   night = """
     id,time,seconds,filter,target,temperature,stars,fwhm
-    a,2027-01-06T01:00:00Z,300,Ha,M51,-10,19,2
-    b,2027-01-06T02:00:00Z,300,Ha,M51,-10,20,2
-    c,2027-01-06T03:00:00Z,300,Ha,M51,-10,21,2
-    o,2027-01-06T04:00:00Z,300,OIII,M51,-10,20,2
+    a,2027-01-07T01:00:00Z,300,Ha,M51,-10,19,2
+    b,2027-01-07T02:00:00Z,300,Ha,M51,-10,20,2
+    c,2027-01-07T03:00:00Z,300,Ha,M51,-10,21,2
+    o,2027-01-07T04:00:00Z,300,OIII,M51,-10,20,2
     """
 
-  scenarios.run(main, autostart: false, () => {
-    expect report_for(night, "--json")
-      == [
-        `{"exposures":[{"id":"a","verdict":"reject","reason":"few_stars","dark":"d","flat":"f"},`,
-        `{"id":"b","verdict":"keep","dark":"d","flat":"f","too_few_to_compare":true},`,
-        `{"id":"c","verdict":"keep","dark":"d","flat":"f","too_few_to_compare":true},`,
-        `{"id":"o","verdict":"awaiting_calibration","dark":"d","too_few_to_compare":true}],`,
-        `"seconds":{"kept":600.000000,"rejected":300.000000,"waiting":300.000000,"total":1200.000000},`,
-        `"references_to_take":[`,
-        `{"kind":"flat","filter":"OIII","exposures":["o"]}]}`,
-      ].join("")
-    expect report_for(night, "--json --min-stars 0")
-      == [
-        `{"exposures":[{"id":"a","verdict":"keep","dark":"d","flat":"f"},`,
-        `{"id":"b","verdict":"keep","dark":"d","flat":"f"},`,
-        `{"id":"c","verdict":"keep","dark":"d","flat":"f"},`,
-        `{"id":"o","verdict":"awaiting_calibration","dark":"d","too_few_to_compare":true}],`,
-        `"seconds":{"kept":900.000000,"rejected":0.000000,"waiting":300.000000,"total":1200.000000},`,
-        `"references_to_take":[`,
-        `{"kind":"flat","filter":"OIII","exposures":["o"]}]}`,
-      ].join("")
-  })
+  expect run_on(night, options: "--json") == printed_json([
+    `{"exposures":[{"id":"a","verdict":"reject","reason":"few_stars","dark":"d","flat":"f"},`,
+    `{"id":"b","verdict":"keep","dark":"d","flat":"f","too_few_to_compare":true},`,
+    `{"id":"c","verdict":"keep","dark":"d","flat":"f","too_few_to_compare":true},`,
+    `{"id":"o","verdict":"awaiting_calibration","dark":"d","too_few_to_compare":true}],`,
+    `"seconds":{"kept":600.000000,"rejected":300.000000,"waiting":300.000000,"total":1200.000000},`,
+    `"references_to_take":[`,
+    `{"kind":"flat","filter":"OIII","exposures":["o"]}]}`,
+  ])
+  expect run_on(night, options: "--json --min-stars 0") == printed_json([
+    `{"exposures":[{"id":"a","verdict":"keep","dark":"d","flat":"f"},`,
+    `{"id":"b","verdict":"keep","dark":"d","flat":"f"},`,
+    `{"id":"c","verdict":"keep","dark":"d","flat":"f"},`,
+    `{"id":"o","verdict":"awaiting_calibration","dark":"d","too_few_to_compare":true}],`,
+    `"seconds":{"kept":900.000000,"rejected":0.000000,"waiting":300.000000,"total":1200.000000},`,
+    `"references_to_take":[`,
+    `{"kind":"flat","filter":"OIII","exposures":["o"]}]}`,
+  ])
 }
 
 test "JSON tells no time from too late, and warns on no rejected exposure" with scenarios {
-  scenarios.run(main, autostart: false, () => {
-    expect report_before_plans("--json")
-      == [
-        `{"exposures":[{"id":"old-camera","verdict":"reject","reason":"too_late_for_dark"},`,
-        `{"id":"old-optics","verdict":"reject","reason":"too_late_for_flat"},`,
-        `{"id":"long","verdict":"reject","reason":"no_time_for_dark","flat":"f"},`,
-        `{"id":"long-oiii","verdict":"reject","reason":"no_time_for_dark"},`,
-        `{"id":"short","verdict":"awaiting_calibration","flat":"f","too_few_to_compare":true}],`,
-        `"seconds":{"kept":0.000000,"rejected":1200.000000,"waiting":120.000000,"total":1320.000000},`,
-        `"references_to_take":[`,
-        `{"kind":"dark","seconds":120.000000,"temperature":-10.0,`,
-        `"before":"2027-01-06T15:02:00Z","exposures":["short"]}]}`,
-      ].join("")
-  })
+  expect run_before_plans("--json") == printed_json([
+    `{"exposures":[{"id":"old-camera","verdict":"reject","reason":"too_late_for_dark"},`,
+    `{"id":"old-optics","verdict":"reject","reason":"too_late_for_flat"},`,
+    `{"id":"long","verdict":"reject","reason":"no_time_for_dark","flat":"f"},`,
+    `{"id":"long-oiii","verdict":"reject","reason":"no_time_for_dark"},`,
+    `{"id":"short","verdict":"awaiting_calibration","flat":"f","too_few_to_compare":true}],`,
+    `"seconds":{"kept":0.000000,"rejected":1200.000000,"waiting":120.000000,"total":1320.000000},`,
+    `"references_to_take":[`,
+    `{"kind":"dark","seconds":120.000000,"temperature":-10.0,`,
+    `"before":"2027-01-07T15:02:00Z","exposures":["short"]}]}`,
+  ])
 }
 
 const only_a_dark = """
   id,kind,time,seconds,filter,temperature,angle
-  d,dark,2027-01-05T18:00:00Z,300,,-10,
+  d,dark,2027-01-06T18:00:00Z,300,,-10,
   """
 
 test "an angle that's out of range is reported with its line" with scenarios {
   night = """
     id,time,seconds,filter,target,temperature,stars,fwhm,angle
-    a,2027-01-06T01:00:00Z,300,Ha,M42,-10,800,2,-360
-    b,2027-01-06T02:00:00Z,300,Ha,M42,-10,800,2,-999
+    a,2027-01-07T01:00:00Z,300,Ha,M42,-10,800,2,-360
+    b,2027-01-07T02:00:00Z,300,Ha,M42,-10,800,2,-999
     """
 
-  scenarios.run(main, autostart: false, () => {
-    write_file("e.csv", night)
-    write_file("r.csv", only_a_dark)
-    write_file("c.csv", "time,part")
-    ran = run_command("e.csv r.csv c.csv --now 2027-01-06T15:00:00Z")
-    expect ran.exit_code == 1 and ran.stdout == ""
-    expect ran.stderr.contains("line 3") and ran.stderr.contains("must be from -360 to 360")
-  })
+  expect run_on(night, only_a_dark) == refused("e.csv: angle: must be from -360 to 360, on line 3")
 }
 
 test "each exposure gets the flat for its angle, or waits for one" with scenarios {
   night = """
     id,time,seconds,filter,target,temperature,stars,fwhm,angle
-    a,2027-01-06T01:00:00Z,300,Ha,M42,-10,800,2,30
-    b,2027-01-06T02:00:00Z,300,Ha,M42,-10,800,2,90
-    c,2027-01-06T03:00:00Z,300,Ha,M42,-10,800,2,30.2
-    e,2027-01-06T04:00:00Z,300,Ha,M42,-10,800,2,89.9
-    g,2027-01-06T05:00:00Z,300,Ha,M42,-10,800,2,270
-    h,2027-01-06T06:00:00Z,300,Ha,M42,-10,100,2,200
+    a,2027-01-07T01:00:00Z,300,Ha,M42,-10,800,2,30
+    b,2027-01-07T02:00:00Z,300,Ha,M42,-10,800,2,90
+    c,2027-01-07T03:00:00Z,300,Ha,M42,-10,800,2,30.2
+    e,2027-01-07T04:00:00Z,300,Ha,M42,-10,800,2,89.9
+    g,2027-01-07T05:00:00Z,300,Ha,M42,-10,800,2,270
+    h,2027-01-07T06:00:00Z,300,Ha,M42,-10,100,2,200
     """
 
   flats = """
     id,kind,time,seconds,filter,temperature,angle
-    d,dark,2027-01-05T18:00:00Z,300,,-10,
-    f30,flat,2027-01-06T13:00:00Z,4,Ha,,30
-    f90,flat,2027-01-06T13:10:00Z,4,Ha,,90
+    d,dark,2027-01-06T18:00:00Z,300,,-10,
+    f30,flat,2027-01-07T13:00:00Z,4,Ha,,30
+    f90,flat,2027-01-07T13:10:00Z,4,Ha,,90
     """
 
-  scenarios.run(main, autostart: false, () => {
-    expect report_for(night, "", flats) == """
-      exposure  verdict               dark  flat  note
-      a         keep                  d     f30
-      b         keep                  d     f90
-      c         keep                  d     f30
-      e         keep                  d     f90
-      g         awaiting calibration  d     -
-      h         reject                d     -     few stars: 100, benchmark 800
+  expect run_on(night, flats) == printed("""
+    exposure  verdict               dark  flat  note
+    a         keep                  d     f30
+    b         keep                  d     f90
+    c         keep                  d     f30
+    e         keep                  d     f90
+    g         awaiting calibration  d     -
+    h         reject                d     -     few stars: 100, benchmark 800
 
-      kept      1200 s
-      rejected   300 s
-      waiting    300 s
-      total     1800 s
+    kept      1200 s
+    rejected   300 s
+    waiting    300 s
+    total     1800 s
 
-      References to take:
-      flat in Ha at 270.0°  for 1 exposure, 300 s
-      """
-  })
+    References to take:
+    flat in Ha at 270.0°  for 1 exposure, 300 s
+    """)
 }
 
 test "angles match round the circle, and JSON gives a request's angle if it has one"
     with scenarios {
   night = """
     id,time,seconds,filter,target,temperature,stars,fwhm,angle
-    a,2027-01-06T01:00:00Z,300,Ha,M42,-10,800,2,359
-    b,2027-01-06T02:00:00Z,300,Ha,M42,-10,800,2,1.04
-    c,2027-01-06T03:00:00Z,300,Ha,M42,-10,800,2,1.06
-    e,2027-01-06T04:00:00Z,300,Ha,M42,-10,800,2,-10
-    g,2027-01-06T05:00:00Z,300,Ha,M42,-10,800,2,
-    h,2027-01-06T06:00:00Z,300,L,M42,-10,800,2,0
-    i,2027-01-06T07:00:00Z,300,L,M42,-10,800,2,
+    a,2027-01-07T01:00:00Z,300,Ha,M42,-10,800,2,359
+    b,2027-01-07T02:00:00Z,300,Ha,M42,-10,800,2,1.04
+    c,2027-01-07T03:00:00Z,300,Ha,M42,-10,800,2,1.06
+    e,2027-01-07T04:00:00Z,300,Ha,M42,-10,800,2,-10
+    g,2027-01-07T05:00:00Z,300,Ha,M42,-10,800,2,
+    h,2027-01-07T06:00:00Z,300,L,M42,-10,800,2,0
+    i,2027-01-07T07:00:00Z,300,L,M42,-10,800,2,
     """
 
   flats = """
     id,kind,time,seconds,filter,temperature,angle
-    d,dark,2027-01-05T18:00:00Z,300,,-10,123
-    f0,flat,2027-01-05T23:00:00Z,4,Ha,,360
-    old,flat,2027-01-01T23:00:00Z,4,Ha,,350
-    new,flat,2027-01-05T23:10:00Z,4,Ha,,350.9
-    fl,flat,2027-01-05T23:20:00Z,4,L,,
+    d,dark,2027-01-06T18:00:00Z,300,,-10,123
+    f0,flat,2027-01-06T23:00:00Z,4,Ha,,360
+    old,flat,2027-01-02T23:00:00Z,4,Ha,,350
+    new,flat,2027-01-06T23:10:00Z,4,Ha,,350.9
+    fl,flat,2027-01-06T23:20:00Z,4,L,,
     """
 
-  scenarios.run(main, autostart: false, () => {
-    expect report_for(night, "--json", flats)
-      == [
-        `{"exposures":[{"id":"a","verdict":"keep","dark":"d","flat":"f0"},`,
-        `{"id":"b","verdict":"keep","dark":"d","flat":"f0"},`,
-        `{"id":"c","verdict":"awaiting_calibration","dark":"d"},`,
-        `{"id":"e","verdict":"keep","dark":"d","flat":"new"},`,
-        `{"id":"g","verdict":"awaiting_calibration","dark":"d"},`,
-        `{"id":"h","verdict":"awaiting_calibration","dark":"d","too_few_to_compare":true},`,
-        `{"id":"i","verdict":"keep","dark":"d","flat":"fl","too_few_to_compare":true}],`,
-        `"seconds":{"kept":1200.000000,"rejected":0.000000,"waiting":900.000000,"total":2100.000000},`,
-        `"references_to_take":[`,
-        `{"kind":"flat","filter":"Ha","angle":1.1,"exposures":["c"]},`,
-        `{"kind":"flat","filter":"Ha","exposures":["g"]},`,
-        `{"kind":"flat","filter":"L","angle":0.0,"exposures":["h"]}]}`,
-      ].join("")
-  })
+  expect run_on(night, flats, options: "--json") == printed_json([
+    `{"exposures":[{"id":"a","verdict":"keep","dark":"d","flat":"f0"},`,
+    `{"id":"b","verdict":"keep","dark":"d","flat":"f0"},`,
+    `{"id":"c","verdict":"awaiting_calibration","dark":"d"},`,
+    `{"id":"e","verdict":"keep","dark":"d","flat":"new"},`,
+    `{"id":"g","verdict":"awaiting_calibration","dark":"d"},`,
+    `{"id":"h","verdict":"awaiting_calibration","dark":"d","too_few_to_compare":true},`,
+    `{"id":"i","verdict":"keep","dark":"d","flat":"fl","too_few_to_compare":true}],`,
+    `"seconds":{"kept":1200.000000,"rejected":0.000000,"waiting":900.000000,"total":2100.000000},`,
+    `"references_to_take":[`,
+    `{"kind":"flat","filter":"Ha","angle":1.1,"exposures":["c"]},`,
+    `{"kind":"flat","filter":"Ha","exposures":["g"]},`,
+    `{"kind":"flat","filter":"L","angle":0.0,"exposures":["h"]}]}`,
+  ])
 }
 
 test "the angle's tolerance is from 0 to 180 in tenths, and does nothing without angles"
     with scenarios {
   with_example(() => {
     for tolerance in ["0", "0.1", "180"] {
-      expect run_command("{example} --angle-tolerance={tolerance}") == run_command(example)
+      expect run_command("{usual_arguments} --angle-tolerance={tolerance}")
+        == run_command(usual_arguments)
     }
 
     for tolerance in ["-0.1", "180.1", "1.25", "NaN", "wide"] {
-      expect run_command("{example} --angle-tolerance={tolerance}").exit_code == 2
+      expect run_command("{usual_arguments} --angle-tolerance={tolerance}").exit_code == 2
     }
   })
 }
 
 const night_across_zero = """
   id,time,seconds,filter,target,temperature,stars,fwhm,angle
-  n,2027-01-06T01:00:00Z,300,,M42,-10,800,2,45
-  a,2027-01-06T02:00:00Z,300,Ha,M42,-10,800,2,1.1
-  b,2027-01-06T03:00:00Z,300,Ha,M42,-10,800,2,0.7
-  c,2027-01-06T04:00:00Z,300,Ha,M42,-10,800,2,359.1
-  e,2027-01-06T05:00:00Z,300,Ha,M42,-10,800,2,0.8
-  g,2027-01-06T06:00:00Z,300,Ha,M42,-10,800,2,0
-  h,2027-01-06T07:00:00Z,300,Ha,M42,-10,800,2,
+  n,2027-01-07T01:00:00Z,300,,M42,-10,800,2,45
+  a,2027-01-07T02:00:00Z,300,Ha,M42,-10,800,2,1.1
+  b,2027-01-07T03:00:00Z,300,Ha,M42,-10,800,2,0.7
+  c,2027-01-07T04:00:00Z,300,Ha,M42,-10,800,2,359.1
+  e,2027-01-07T05:00:00Z,300,Ha,M42,-10,800,2,0.8
+  g,2027-01-07T06:00:00Z,300,Ha,M42,-10,800,2,0
+  h,2027-01-07T07:00:00Z,300,Ha,M42,-10,800,2,
   """
 
-const planned_cleaning = "time,part\n2027-01-07T18:00:00Z,optics"
+const planned_cleaning = "time,part\n2027-01-08T18:00:00Z,optics"
 
 test "the list asks for a flat for each band of angles" with scenarios {
   no_references = "id,kind,time,seconds,filter,temperature,angle"
-  scenarios.run(main, autostart: false, () => {
-    expect report_for(night_across_zero, "", no_references, planned_cleaning) == """
-      exposure  verdict               dark  flat  note
-      n         awaiting calibration  -     -     too few like it to compare
-      a         awaiting calibration  -     -
-      b         awaiting calibration  -     -
-      c         awaiting calibration  -     -
-      e         awaiting calibration  -     -
-      g         awaiting calibration  -     -
-      h         awaiting calibration  -     -
+  expect run_on(night_across_zero, no_references, planned_cleaning) == printed("""
+    exposure  verdict               dark  flat  note
+    n         awaiting calibration  -     -     too few like it to compare
+    a         awaiting calibration  -     -
+    b         awaiting calibration  -     -
+    c         awaiting calibration  -     -
+    e         awaiting calibration  -     -
+    g         awaiting calibration  -     -
+    h         awaiting calibration  -     -
 
-      kept         0 s
-      rejected     0 s
-      waiting   2100 s
-      total     2100 s
+    kept         0 s
+    rejected     0 s
+    waiting   2100 s
+    total     2100 s
 
-      References to take:
-      dark of 300 s at -10.0 °C     for 7 exposures, 2100 s
-      flat in Ha at 359.9°          for 3 exposures, 900 s   before 2027-01-07T18:00:00Z
-      flat in Ha at 0.9°            for 2 exposures, 600 s   before 2027-01-07T18:00:00Z
-      flat with no filter at 45.0°  for 1 exposure, 300 s    before 2027-01-07T18:00:00Z
-      flat in Ha                    for 1 exposure, 300 s    before 2027-01-07T18:00:00Z
-      """
-  })
+    References to take:
+    dark of 300 s at -10.0 °C     for 7 exposures, 2100 s
+    flat in Ha at 359.9°          for 3 exposures, 900 s   before 2027-01-08T18:00:00Z
+    flat in Ha at 0.9°            for 2 exposures, 600 s   before 2027-01-08T18:00:00Z
+    flat with no filter at 45.0°  for 1 exposure, 300 s    before 2027-01-08T18:00:00Z
+    flat in Ha                    for 1 exposure, 300 s    before 2027-01-08T18:00:00Z
+    """)
 }
 
 test "flats that miss the listed angles by the slack leave nothing waiting" with scenarios {
   taken = """
     id,kind,time,seconds,filter,temperature,angle
-    d,dark,2027-01-06T14:00:00Z,300,,-10,
-    f1,flat,2027-01-06T14:10:00Z,4,Ha,,359.7
-    f2,flat,2027-01-06T14:20:00Z,4,Ha,,1.1
-    f3,flat,2027-01-06T14:30:00Z,4,,,45.2
-    f4,flat,2027-01-06T14:40:00Z,4,Ha,,
+    d,dark,2027-01-07T14:00:00Z,300,,-10,
+    f1,flat,2027-01-07T14:10:00Z,4,Ha,,359.7
+    f2,flat,2027-01-07T14:20:00Z,4,Ha,,1.1
+    f3,flat,2027-01-07T14:30:00Z,4,,,45.2
+    f4,flat,2027-01-07T14:40:00Z,4,Ha,,
     """
 
-  scenarios.run(main, autostart: false, () => {
-    expect report_for(night_across_zero, "", taken, planned_cleaning) == """
-      exposure  verdict  dark  flat  note
-      n         keep     d     f3    too few like it to compare
-      a         keep     d     f2
-      b         keep     d     f1
-      c         keep     d     f1
-      e         keep     d     f2
-      g         keep     d     f1
-      h         keep     d     f4
+  expect run_on(night_across_zero, taken, planned_cleaning) == printed("""
+    exposure  verdict  dark  flat  note
+    n         keep     d     f3    too few like it to compare
+    a         keep     d     f2
+    b         keep     d     f1
+    c         keep     d     f1
+    e         keep     d     f2
+    g         keep     d     f1
+    h         keep     d     f4
 
-      kept      2100 s
-      rejected     0 s
-      waiting      0 s
-      total     2100 s
+    kept      2100 s
+    rejected     0 s
+    waiting      0 s
+    total     2100 s
 
-      No references to take.
-      """
-  })
+    No references to take.
+    """)
 }
 
 test "with equal gaps between the angles, the bands begin at the lowest" with scenarios {
   night = """
     id,time,seconds,filter,target,temperature,stars,fwhm,angle
-    a,2027-01-06T01:00:00Z,300,Ha,M42,-10,800,2,250
-    b,2027-01-06T02:00:00Z,300,Ha,M42,-10,800,2,130
-    c,2027-01-06T03:00:00Z,300,Ha,M42,-10,800,2,10
+    a,2027-01-07T01:00:00Z,300,Ha,M42,-10,800,2,250
+    b,2027-01-07T02:00:00Z,300,Ha,M42,-10,800,2,130
+    c,2027-01-07T03:00:00Z,300,Ha,M42,-10,800,2,10
     """
 
-  log = "time,part\n2027-01-07T18:00:00Z,camera"
-  scenarios.run(main, autostart: false, () => {
-    expect report_for(night, "--json --angle-tolerance 100", only_a_dark, log)
-      == [
-        `{"exposures":[{"id":"a","verdict":"awaiting_calibration","dark":"d"},`,
-        `{"id":"b","verdict":"awaiting_calibration","dark":"d"},`,
-        `{"id":"c","verdict":"awaiting_calibration","dark":"d"}],`,
-        `"seconds":{"kept":0.000000,"rejected":0.000000,"waiting":900.000000,"total":900.000000},`,
-        `"references_to_take":[`,
-        `{"kind":"flat","filter":"Ha","angle":70.0,"before":"2027-01-07T18:00:00Z","exposures":["b","c"]},`,
-        `{"kind":"flat","filter":"Ha","angle":250.0,"before":"2027-01-07T18:00:00Z","exposures":["a"]}]}`,
-      ].join("")
-  })
+  log = "time,part\n2027-01-08T18:00:00Z,camera"
+  expect run_on(night, only_a_dark, log, "--json --angle-tolerance 100") == printed_json([
+    `{"exposures":[{"id":"a","verdict":"awaiting_calibration","dark":"d"},`,
+    `{"id":"b","verdict":"awaiting_calibration","dark":"d"},`,
+    `{"id":"c","verdict":"awaiting_calibration","dark":"d"}],`,
+    `"seconds":{"kept":0.000000,"rejected":0.000000,"waiting":900.000000,"total":900.000000},`,
+    `"references_to_take":[`,
+    `{"kind":"flat","filter":"Ha","angle":70.0,"before":"2027-01-08T18:00:00Z","exposures":["b","c"]},`,
+    `{"kind":"flat","filter":"Ha","angle":250.0,"before":"2027-01-08T18:00:00Z","exposures":["a"]}]}`,
+  ])
 }
 
 // The optics were changed at noon, so it's too late for any more flats.
-fn report_of_near_misses(options: Str) -> Text {
+fn run_with_near_misses(options: Str = "") -> CommandResult {
   night = """
     id,time,seconds,filter,target,temperature,stars,fwhm,angle
-    a,2027-01-06T01:00:00Z,300,Ha,M42,-10,800,2,90
-    b,2027-01-06T02:00:00Z,300,Ha,M42,-10,800,2,92.5
-    c,2027-01-06T03:00:00Z,300,Ha,M42,-10,800,2,350
-    e,2027-01-06T04:00:00Z,300,Ha,M42,-10,800,2,
+    a,2027-01-07T01:00:00Z,300,Ha,M42,-10,800,2,90
+    b,2027-01-07T02:00:00Z,300,Ha,M42,-10,800,2,92.5
+    c,2027-01-07T03:00:00Z,300,Ha,M42,-10,800,2,350
+    e,2027-01-07T04:00:00Z,300,Ha,M42,-10,800,2,
     """
 
   flats = """
     id,kind,time,seconds,filter,temperature,angle
-    d,dark,2027-01-05T18:00:00Z,300,,-10,
-    f1,flat,2027-01-05T22:00:00Z,4,Ha,,92.5
-    f2,flat,2027-01-05T23:00:00Z,4,Ha,,95
-    f0,flat,2027-01-04T22:00:00Z,4,Ha,,87.5
-    after,flat,2027-01-06T13:00:00Z,4,Ha,,90
+    d,dark,2027-01-06T18:00:00Z,300,,-10,
+    f1,flat,2027-01-06T22:00:00Z,4,Ha,,92.5
+    f2,flat,2027-01-06T23:00:00Z,4,Ha,,95
+    f0,flat,2027-01-05T22:00:00Z,4,Ha,,87.5
+    after,flat,2027-01-07T13:00:00Z,4,Ha,,90
     """
 
-  report_for(night, options, flats, "time,part\n2027-01-06T12:00:00Z,optics")
+  run_on(night, flats, "time,part\n2027-01-07T12:00:00Z,optics", options)
 }
 
 test "an exposure that's too late for its flat is told the closest in angle" with scenarios {
-  scenarios.run(main, autostart: false, () => {
-    expect report_of_near_misses("") == """
-      exposure  verdict  dark  flat  note
-      a         reject   d     -     good, but it's too late to take its flat (f1 is 2.5° off)
-      b         keep     d     f1
-      c         reject   d     -     good, but it's too late to take its flat (f0 is 97.5° off)
-      e         reject   d     -     good, but it's too late to take its flat
+  expect run_with_near_misses() == printed("""
+    exposure  verdict  dark  flat  note
+    a         reject   d     -     good, but it's too late to take its flat (f1 is 2.5° off)
+    b         keep     d     f1
+    c         reject   d     -     good, but it's too late to take its flat (f0 is 97.5° off)
+    e         reject   d     -     good, but it's too late to take its flat
 
-      kept       300 s
-      rejected   900 s
-      waiting      0 s
-      total     1200 s
+    kept       300 s
+    rejected   900 s
+    waiting      0 s
+    total     1200 s
 
-      No references to take.
-      """
-  })
+    No references to take.
+    """)
 }
 
 test "a wider tolerance lets a near miss serve, and JSON names those that remain" with scenarios {
-  scenarios.run(main, autostart: false, () => {
-    expect report_of_near_misses("--json --angle-tolerance 2.5")
-      == [
-        `{"exposures":[{"id":"a","verdict":"keep","dark":"d","flat":"f1"},`,
-        `{"id":"b","verdict":"keep","dark":"d","flat":"f2"},`,
-        `{"id":"c","verdict":"reject","reason":"too_late_for_flat","dark":"d","closest_flat":"f0"},`,
-        `{"id":"e","verdict":"reject","reason":"too_late_for_flat","dark":"d"}],`,
-        `"seconds":{"kept":600.000000,"rejected":600.000000,"waiting":0.000000,"total":1200.000000},`,
-        `"references_to_take":[]}`,
-      ].join("")
-  })
+  expect run_with_near_misses("--json --angle-tolerance 2.5") == printed_json([
+    `{"exposures":[{"id":"a","verdict":"keep","dark":"d","flat":"f1"},`,
+    `{"id":"b","verdict":"keep","dark":"d","flat":"f2"},`,
+    `{"id":"c","verdict":"reject","reason":"too_late_for_flat","dark":"d","closest_flat":"f0"},`,
+    `{"id":"e","verdict":"reject","reason":"too_late_for_flat","dark":"d"}],`,
+    `"seconds":{"kept":600.000000,"rejected":600.000000,"waiting":0.000000,"total":1200.000000},`,
+    `"references_to_take":[]}`,
+  ])
 }
 
 // One flat is exactly a week before b, and the other a week and a second before g.
-fn report_with_old_flats(options: Str) -> Text {
+fn run_with_old_flats(options: Str = "") -> CommandResult {
   night = """
     id,time,seconds,filter,target,temperature,stars,fwhm,angle
-    a,2027-01-06T01:00:00Z,300,Ha,M42,-10,800,2,
-    b,2027-01-06T02:00:00Z,300,Ha,M42,-10,800,2,
-    c,2027-01-06T03:00:00Z,300,Ha,M42,-10,800,2,
-    e,2027-01-06T04:00:00Z,300,Ha,M42,-10,100,2,
-    g,2027-01-06T05:00:00Z,300,L,M42,-10,800,2,
+    a,2027-01-07T01:00:00Z,300,Ha,M42,-10,800,2,
+    b,2027-01-07T02:00:00Z,300,Ha,M42,-10,800,2,
+    c,2027-01-07T03:00:00Z,300,Ha,M42,-10,800,2,
+    e,2027-01-07T04:00:00Z,300,Ha,M42,-10,100,2,
+    g,2027-01-07T05:00:00Z,300,L,M42,-10,800,2,
     """
 
   flats = """
     id,kind,time,seconds,filter,temperature,angle
-    d,dark,2024-01-05T18:00:00Z,300,,-10,
-    f,flat,2026-12-29T20:00:00-06:00,4,Ha,,
-    fl,flat,2026-12-30T04:59:59Z,4,L,,
+    d,dark,2024-01-06T18:00:00Z,300,,-10,
+    f,flat,2026-12-30T20:00:00-06:00,4,Ha,,
+    fl,flat,2026-12-31T04:59:59Z,4,L,,
     """
 
-  report_for(night, options, flats, planned_cleaning)
+  run_on(night, flats, planned_cleaning, options)
 }
 
 test "a flat serves for exactly the days allowed, and then a fresh one is listed" with scenarios {
-  scenarios.run(main, autostart: false, () => {
-    expect report_with_old_flats("--max-flat-days 7") == """
-      exposure  verdict               dark  flat  note
-      a         keep                  d     f
-      b         keep                  d     f
-      c         awaiting calibration  d     -
-      e         reject                d     -     few stars: 100, benchmark 800
-      g         awaiting calibration  d     -     too few like it to compare
+  expect run_with_old_flats("--max-flat-days 7") == printed("""
+    exposure  verdict               dark  flat  note
+    a         keep                  d     f
+    b         keep                  d     f
+    c         awaiting calibration  d     -
+    e         reject                d     -     few stars: 100, benchmark 800
+    g         awaiting calibration  d     -     too few like it to compare
 
-      kept       600 s
-      rejected   300 s
-      waiting    600 s
-      total     1500 s
+    kept       600 s
+    rejected   300 s
+    waiting    600 s
+    total     1500 s
 
-      References to take:
-      flat in Ha  for 1 exposure, 300 s  before 2027-01-07T18:00:00Z
-      flat in L   for 1 exposure, 300 s  before 2027-01-07T18:00:00Z
-      """
-  })
+    References to take:
+    flat in Ha  for 1 exposure, 300 s  before 2027-01-08T18:00:00Z
+    flat in L   for 1 exposure, 300 s  before 2027-01-08T18:00:00Z
+    """)
 }
 
 test "by default, a flat is never too old" with scenarios {
-  scenarios.run(main, autostart: false, () => {
-    expect report_with_old_flats("") == """
-      exposure  verdict  dark  flat  note
-      a         keep     d     f
-      b         keep     d     f
-      c         keep     d     f
-      e         reject   d     f     few stars: 100, benchmark 800
-      g         keep     d     fl    too few like it to compare
+  expect run_with_old_flats() == printed("""
+    exposure  verdict  dark  flat  note
+    a         keep     d     f
+    b         keep     d     f
+    c         keep     d     f
+    e         reject   d     f     few stars: 100, benchmark 800
+    g         keep     d     fl    too few like it to compare
 
-      kept      1200 s
-      rejected   300 s
-      waiting      0 s
-      total     1500 s
+    kept      1200 s
+    rejected   300 s
+    waiting      0 s
+    total     1500 s
 
-      No references to take.
-      """
-  })
+    No references to take.
+    """)
 }
 
 test "the limit on days holds for a flat that's taken after its exposure too" with scenarios {
   night = """
     id,time,seconds,filter,target,temperature,stars,fwhm,angle
-    a,2027-01-01T01:00:00Z,300,Ha,M42,-10,800,2,
-    b,2027-01-01T02:00:00Z,300,Ha,M42,-10,800,2,
-    c,2027-01-01T03:00:00Z,300,Ha,M42,-10,800,2,
+    a,2027-01-02T01:00:00Z,300,Ha,M42,-10,800,2,
+    b,2027-01-02T02:00:00Z,300,Ha,M42,-10,800,2,
+    c,2027-01-02T03:00:00Z,300,Ha,M42,-10,800,2,
     """
 
   flats = """
     id,kind,time,seconds,filter,temperature,angle
-    d,dark,2027-01-05T18:00:00Z,300,,-10,
-    f,flat,2027-01-03T02:00:00Z,4,Ha,,
+    d,dark,2027-01-06T18:00:00Z,300,,-10,
+    f,flat,2027-01-04T02:00:00Z,4,Ha,,
     """
 
-  log = "time,part\n2027-01-03T02:30:00Z,optics\n2026-12-01T00:00:00Z,camera"
-  scenarios.run(main, autostart: false, () => {
-    expect report_for(night, "--json --max-flat-days 2", flats, log)
-      == [
-        `{"exposures":[{"id":"a","verdict":"reject","reason":"too_late_for_flat","dark":"d"},`,
-        `{"id":"b","verdict":"keep","dark":"d","flat":"f"},`,
-        `{"id":"c","verdict":"keep","dark":"d","flat":"f"}],`,
-        `"seconds":{"kept":600.000000,"rejected":300.000000,"waiting":0.000000,"total":900.000000},`,
-        `"references_to_take":[]}`,
-      ].join("")
-  })
+  log = "time,part\n2027-01-04T02:30:00Z,optics\n2026-12-02T00:00:00Z,camera"
+  expect run_on(night, flats, log, "--json --max-flat-days 2") == printed_json([
+    `{"exposures":[{"id":"a","verdict":"reject","reason":"too_late_for_flat","dark":"d"},`,
+    `{"id":"b","verdict":"keep","dark":"d","flat":"f"},`,
+    `{"id":"c","verdict":"keep","dark":"d","flat":"f"}],`,
+    `"seconds":{"kept":600.000000,"rejected":300.000000,"waiting":0.000000,"total":900.000000},`,
+    `"references_to_take":[]}`,
+  ])
 }
 
 test "a flat that's beyond the limit on days is never named as a near miss" with scenarios {
   night = """
     id,time,seconds,filter,target,temperature,stars,fwhm,angle
-    a,2027-01-06T01:00:00Z,300,Ha,M42,-10,800,2,90
-    b,2027-01-06T02:00:00Z,300,Ha,M42,-10,800,2,95
-    c,2027-01-06T03:00:00Z,300,Ha,M42,-10,800,2,95.5
-    e,2027-01-06T04:00:00Z,300,L,M42,-10,800,2,90
+    a,2027-01-07T01:00:00Z,300,Ha,M42,-10,800,2,90
+    b,2027-01-07T02:00:00Z,300,Ha,M42,-10,800,2,95
+    c,2027-01-07T03:00:00Z,300,Ha,M42,-10,800,2,95.5
+    e,2027-01-07T04:00:00Z,300,L,M42,-10,800,2,90
     """
 
   flats = """
     id,kind,time,seconds,filter,temperature,angle
-    d,dark,2027-01-05T18:00:00Z,300,,-10,
-    old,flat,2026-11-01T22:00:00Z,4,Ha,,90
-    near,flat,2026-11-01T22:10:00Z,4,Ha,,92
-    new,flat,2027-01-05T22:00:00Z,4,Ha,,95
-    fl,flat,2026-11-01T22:20:00Z,4,L,,92
+    d,dark,2027-01-06T18:00:00Z,300,,-10,
+    old,flat,2026-11-02T22:00:00Z,4,Ha,,90
+    near,flat,2026-11-02T22:10:00Z,4,Ha,,92
+    new,flat,2027-01-06T22:00:00Z,4,Ha,,95
+    fl,flat,2026-11-02T22:20:00Z,4,L,,92
     """
 
-  log = "time,part\n2027-01-06T12:00:00Z,optics"
-  scenarios.run(main, autostart: false, () => {
-    expect report_for(night, "--max-flat-days 30", flats, log) == """
-      exposure  verdict  dark  flat  note
-      a         reject   d     -     good, but it's too late to take its flat (new is 5.0° off)
-      b         keep     d     new
-      c         keep     d     new
-      e         reject   d     -     good, but it's too late to take its flat
+  log = "time,part\n2027-01-07T12:00:00Z,optics"
+  expect run_on(night, flats, log, "--max-flat-days 30") == printed("""
+    exposure  verdict  dark  flat  note
+    a         reject   d     -     good, but it's too late to take its flat (new is 5.0° off)
+    b         keep     d     new
+    c         keep     d     new
+    e         reject   d     -     good, but it's too late to take its flat
 
-      kept       600 s
-      rejected   600 s
-      waiting      0 s
-      total     1200 s
+    kept       600 s
+    rejected   600 s
+    waiting      0 s
+    total     1200 s
 
-      No references to take.
-      """
-  })
+    No references to take.
+    """)
 }
 
 test "exposures whose flat is too old share a fresh one for their band" with scenarios {
   night = """
     id,time,seconds,filter,target,temperature,stars,fwhm,angle
-    a,2027-01-06T01:00:00Z,300,Ha,M42,-10,800,2,30
-    b,2027-01-06T02:00:00Z,300,Ha,M42,-10,800,2,90
-    c,2027-01-06T03:00:00Z,300,Ha,M42,-10,800,2,30.4
+    a,2027-01-07T01:00:00Z,300,Ha,M42,-10,800,2,30
+    b,2027-01-07T02:00:00Z,300,Ha,M42,-10,800,2,90
+    c,2027-01-07T03:00:00Z,300,Ha,M42,-10,800,2,30.4
     """
 
   flats = """
     id,kind,time,seconds,filter,temperature,angle
-    d,dark,2027-01-05T18:00:00Z,300,,-10,
-    f30,flat,2026-12-01T22:00:00Z,4,Ha,,30
-    f90,flat,2026-12-24T22:00:00Z,4,Ha,,90
-    g90,flat,2027-01-02T22:00:00Z,4,Ha,,90.8
+    d,dark,2027-01-06T18:00:00Z,300,,-10,
+    f30,flat,2026-12-02T22:00:00Z,4,Ha,,30
+    f90,flat,2026-12-25T22:00:00Z,4,Ha,,90
+    g90,flat,2027-01-03T22:00:00Z,4,Ha,,90.8
     """
 
-  log = "time,part\n2027-01-07T18:00:00Z,camera"
-  scenarios.run(main, autostart: false, () => {
-    expect report_for(night, "--json --max-flat-days 14", flats, log)
-      == [
-        `{"exposures":[{"id":"a","verdict":"awaiting_calibration","dark":"d"},`,
-        `{"id":"b","verdict":"keep","dark":"d","flat":"g90"},`,
-        `{"id":"c","verdict":"awaiting_calibration","dark":"d"}],`,
-        `"seconds":{"kept":300.000000,"rejected":0.000000,"waiting":600.000000,"total":900.000000},`,
-        `"references_to_take":[{"kind":"flat","filter":"Ha","angle":30.2,`,
-        `"before":"2027-01-07T18:00:00Z","exposures":["a","c"]}]}`,
-      ].join("")
-  })
+  log = "time,part\n2027-01-08T18:00:00Z,camera"
+  expect run_on(night, flats, log, "--json --max-flat-days 14") == printed_json([
+    `{"exposures":[{"id":"a","verdict":"awaiting_calibration","dark":"d"},`,
+    `{"id":"b","verdict":"keep","dark":"d","flat":"g90"},`,
+    `{"id":"c","verdict":"awaiting_calibration","dark":"d"}],`,
+    `"seconds":{"kept":300.000000,"rejected":0.000000,"waiting":600.000000,"total":900.000000},`,
+    `"references_to_take":[{"kind":"flat","filter":"Ha","angle":30.2,`,
+    `"before":"2027-01-08T18:00:00Z","exposures":["a","c"]}]}`,
+  ])
 }
 
 test "the list says when a flat is due, and asks for none that would come too late" with scenarios {
   night = """
     id,time,seconds,filter,target,temperature,stars,fwhm
-    a,2027-01-03T02:00:00Z,300,Ha,M42,-10,800,2
-    b,2027-01-05T02:00:00Z,300,Ha,M42,-10,800,2
-    c,2027-01-06T02:00:00Z,300,Ha,M42,-10,800,2
+    a,2027-01-04T02:00:00Z,300,Ha,M42,-10,800,2
+    b,2027-01-06T02:00:00Z,300,Ha,M42,-10,800,2
+    c,2027-01-07T02:00:00Z,300,Ha,M42,-10,800,2
     """
 
-  scenarios.run(main, autostart: false, () => {
-    expect report_for(night, "--max-flat-days 2", only_a_dark) == """
-      exposure  verdict               dark  flat  note
-      a         reject                d     -     good, but it's too late to take its flat
-      b         awaiting calibration  d     -
-      c         awaiting calibration  d     -
+  expect run_on(night, only_a_dark, options: "--max-flat-days 2") == printed("""
+    exposure  verdict               dark  flat  note
+    a         reject                d     -     good, but it's too late to take its flat
+    b         awaiting calibration  d     -
+    c         awaiting calibration  d     -
 
-      kept        0 s
-      rejected  300 s
-      waiting   600 s
-      total     900 s
+    kept        0 s
+    rejected  300 s
+    waiting   600 s
+    total     900 s
 
-      References to take:
-      flat in Ha  for 2 exposures, 600 s  before 2027-01-07T02:00:00Z
-      """
-  })
+    References to take:
+    flat in Ha  for 2 exposures, 600 s  before 2027-01-08T02:00:00Z
+    """)
 }
 
 test "a plan that would cut short an old exposure's last flat is named" with scenarios {
   night = """
     id,time,seconds,filter,target,temperature,stars,fwhm
-    a,2027-01-05T14:59:30Z,300,Ha,M42,-10,800,2
+    a,2027-01-06T14:59:30Z,300,Ha,M42,-10,800,2
     """
 
-  flats = "{only_a_dark}\nf,flat,2027-01-06T14:59:00Z,120,Ha,,"
-  log = "time,part\n2027-01-06T15:00:30Z,optics"
-  scenarios.run(main, autostart: false, () => {
-    expect report_for(night, "--max-flat-days 1", flats, log)
-      .lines()[1]
-      .ends_with(
-        "good, but no time for its flat unless the change planned for 2027-01-06T15:00:30Z is put off"
-      )
-    expect report_for(night, "--max-flat-days 1 --json", flats, log).starts_with(
-      `{"exposures":[{"id":"a","verdict":"reject","reason":"no_time_for_flat","dark":"d"}]`
-    )
-  })
+  flats = "{only_a_dark}\nf,flat,2027-01-07T14:59:00Z,120,Ha,,"
+  log = "time,part\n2027-01-07T15:00:30Z,optics"
+  expect run_on(night, flats, log, "--max-flat-days 1") == printed("""
+    exposure  verdict  dark  flat  note
+    a         reject   d     -     good, but no time for its flat unless the change planned for 2027-01-07T15:00:30Z is put off
+
+    kept        0 s
+    rejected  300 s
+    waiting     0 s
+    total     300 s
+
+    No references to take.
+    """)
+  expect run_on(night, flats, log, "--max-flat-days 1 --json") == printed_json([
+    `{"exposures":[{"id":"a","verdict":"reject","reason":"no_time_for_flat","dark":"d"}],`,
+    `"seconds":{"kept":0.000000,"rejected":300.000000,"waiting":0.000000,"total":300.000000},`,
+    `"references_to_take":[]}`,
+  ])
 }
 
 test "the limit on days is a whole number from 1 to 36500, and is in --help" with scenarios {
   with_example(() => {
     for days in ["1", "36500"] {
-      expect run_command("{example} --max-flat-days {days}").exit_code == 0
+      expect run_command("{usual_arguments} --max-flat-days {days}").exit_code == 0
     }
 
     for days in ["0", "1.5", "-1", "36501", "99999999999999999999", "7d", "NaN", ""] {
-      ran = run_command("{example} --max-flat-days {days}")
+      ran = run_command("{usual_arguments} --max-flat-days {days}")
       expect ran.exit_code == 2 and ran.stdout == "" and ran.stderr.contains("--max-flat-days")
     }
 
@@ -804,34 +726,9 @@ test "the limit on days is a whole number from 1 to 36500, and is in --help" wit
   })
 }
 
-// How the command ends for these files on the afternoon of January 7.
-fn run_on(
-  exposure_sheet: Str,
-  reference_sheet: Str,
-  change_sheet: Str,
-  options: Str = "",
-) -> CommandResult {
-  write_file("e.csv", "{exposure_sheet}\n")
-  write_file("r.csv", "{reference_sheet}\n")
-  write_file("c.csv", "{change_sheet}\n")
-  run_command("{example} {options}")
-}
-
-fn printed(report: Str) -> CommandResult { CommandResult { stdout: "{report}\n" } }
-
-fn refused(message: Str) -> CommandResult {
-  CommandResult { exit_code: 1, stderr: "usable: {message}\n" }
-}
-
 const one_exposure = """
   id,time,seconds,filter,temperature,stars,fwhm
   a,2027-01-07T01:00:00Z,300,Ha,-10,800,2
-  """
-
-const noon_references = """
-  id,kind,time,seconds,filter,temperature
-  d,dark,2027-01-06T12:00:00Z,300,,-10
-  f,flat,2027-01-06T12:30:00Z,3,Ha,
   """
 
 const may_hide_a_row =
@@ -853,10 +750,8 @@ test "two ditto marks get the file refused, and don't lose a change or an exposu
     ",e,2027-01-07T04:00:00Z,300,Ha,-10,800,2
     """
 
-  scenarios.run(main, autostart: false, () => {
-    expect run_on(one_exposure, noon_references, log) == refused("c.csv: line 3: {may_hide_a_row}")
-    expect run_on(night, noon_references, "time,part") == refused("e.csv: line 4: {may_hide_a_row}")
-  })
+  expect run_on(one_exposure, dark_and_flat, log) == refused("c.csv: line 3: {may_hide_a_row}")
+  expect run_on(night) == refused("e.csv: line 4: {may_hide_a_row}")
 }
 
 test "a note may have a line break, a quoted ditto mark or a comma" with scenarios {
@@ -868,20 +763,18 @@ test "a note may have a line break, a quoted ditto mark or a comma" with scenari
     2027-01-06T20:00:00Z,optics,"cleaned, collimated"
     """
 
-  scenarios.run(main, autostart: false, () => {
-    expect run_on(one_exposure, noon_references, log) == printed("""
-      exposure  verdict               dark  flat  note
-      a         awaiting calibration  d     -     too few like it to compare
+  expect run_on(one_exposure, dark_and_flat, log) == printed("""
+    exposure  verdict               dark  flat  note
+    a         awaiting calibration  d     -     too few like it to compare
 
-      kept        0 s
-      rejected    0 s
-      waiting   300 s
-      total     300 s
+    kept        0 s
+    rejected    0 s
+    waiting   300 s
+    total     300 s
 
-      References to take:
-      flat in Ha  for 1 exposure, 300 s
-      """)
-  })
+    References to take:
+    flat in Ha  for 1 exposure, 300 s
+    """)
 }
 
 test "an exposure has no time for its flat, though it's poor without the plan" with scenarios {
@@ -900,24 +793,21 @@ test "an exposure has no time for its flat, though it's poor without the plan" w
 
   planned = "time,part\n2027-01-07T15:00:10Z,optics"
   put_off = "time,part\n2027-01-07T15:00:30Z,optics"
-  scenarios.run(main, autostart: false, () => {
-    expect run_on(night, last_flat, put_off, "--max-flat-days 7").stdout
-      .contains("\na         keep")
-    expect run_on(night, last_flat, planned, "--max-flat-days 7") == printed("""
-      exposure  verdict               dark  flat  note
-      a         reject                d     -     good, but no time for its flat unless the change planned for 2027-01-07T15:00:10Z is put off
-      b         awaiting calibration  d     -     too few like it to compare
-      u         reject                d     -     the equipment changed during it
+  expect run_on(night, last_flat, put_off, "--max-flat-days 7").stdout.contains("\na         keep")
+  expect run_on(night, last_flat, planned, "--max-flat-days 7") == printed("""
+    exposure  verdict               dark  flat  note
+    a         reject                d     -     good, but no time for its flat unless the change planned for 2027-01-07T15:00:10Z is put off
+    b         awaiting calibration  d     -     too few like it to compare
+    u         reject                d     -     the equipment changed during it
 
-      kept        0 s
-      rejected  600 s
-      waiting   300 s
-      total     900 s
+    kept        0 s
+    rejected  600 s
+    waiting   300 s
+    total     900 s
 
-      References to take:
-      flat in Ha  for 1 exposure, 300 s  before 2027-01-07T15:00:10Z
-      """)
-  })
+    References to take:
+    flat in Ha  for 1 exposure, 300 s  before 2027-01-07T15:00:10Z
+    """)
 }
 
 test "an exposure has no time for its dark, though it's poor without the plans" with scenarios {
@@ -931,12 +821,14 @@ test "an exposure has no time for its dark, though it's poor without the plans" 
   only_a_flat = "id,kind,time,seconds,filter,temperature\nf,flat,2027-01-06T12:30:00Z,3,Ha,"
   planned = "time,part\n2027-01-07T15:00:10Z,other\n2027-01-07T15:01:40Z,camera"
   put_off = "time,part\n2027-01-07T15:04:10Z,other\n2027-01-07T15:05:40Z,camera"
-  scenarios.run(main, autostart: false, () => {
-    expect run_on(night, only_a_flat, put_off).stdout.contains("\na         awaiting calibration")
-    expect run_on(night, only_a_flat, planned, "--json") == printed(
-      `{"exposures":[{"id":"a","verdict":"reject","reason":"no_time_for_dark","flat":"f"},{"id":"b","verdict":"reject","reason":"no_time_for_dark","flat":"f"},{"id":"u","verdict":"reject","reason":"interrupted"}],"seconds":{"kept":0.000000,"rejected":900.000000,"waiting":0.000000,"total":900.000000},"references_to_take":[]}`
-    )
-  })
+  expect run_on(night, only_a_flat, put_off).stdout.contains("\na         awaiting calibration")
+  expect run_on(night, only_a_flat, planned, "--json") == printed_json([
+    `{"exposures":[{"id":"a","verdict":"reject","reason":"no_time_for_dark","flat":"f"},`,
+    `{"id":"b","verdict":"reject","reason":"no_time_for_dark","flat":"f"},`,
+    `{"id":"u","verdict":"reject","reason":"interrupted"}],`,
+    `"seconds":{"kept":0.000000,"rejected":900.000000,"waiting":0.000000,"total":900.000000},`,
+    `"references_to_take":[]}`,
+  ])
 }
 
 test "ignored columns may share a name, in all three files" with scenarios {
@@ -954,21 +846,19 @@ test "ignored columns may share a name, in all three files" with scenarios {
     """
 
   log = "note,time,part,note\nx,2027-01-01T20:00:00Z,other,y"
-  scenarios.run(main, autostart: false, () => {
-    expect run_on(night, with_notes, log) == printed("""
-      exposure  verdict  dark  flat  note
-      a         keep     d     f     too few like it to compare
-      b         keep     d     f     too few like it to compare
-      c         reject   d     f     few stars: 300, benchmark 800
+  expect run_on(night, with_notes, log) == printed("""
+    exposure  verdict  dark  flat  note
+    a         keep     d     f     too few like it to compare
+    b         keep     d     f     too few like it to compare
+    c         reject   d     f     few stars: 300, benchmark 800
 
-      kept      600 s
-      rejected  300 s
-      waiting     0 s
-      total     900 s
+    kept      600 s
+    rejected  300 s
+    waiting     0 s
+    total     900 s
 
-      No references to take.
-      """)
-  })
+    No references to take.
+    """)
 }
 
 test "two columns called object are refused if there's no target" with scenarios {
@@ -977,10 +867,7 @@ test "two columns called object are refused if there's no target" with scenarios
     a,2027-01-07T01:00:00Z,300,Ha,-10,800,2,M42,M81
     """
 
-  scenarios.run(main, autostart: false, () => {
-    expect run_on(night, noon_references, "time,part")
-      == refused("e.csv: two columns have the same name, on line 1")
-  })
+  expect run_on(night) == refused("e.csv: two columns have the same name, on line 1")
 }
 
 test "of many darks, the nearest in temperature is chosen, then in time, then by id"
@@ -1004,20 +891,18 @@ test "of many darks, the nearest in temperature is chosen, then in time, then by
     d6,dark,2027-01-07T09:00:00Z,300,,-11
     """
 
-  scenarios.run(main, autostart: false, () => {
-    expect run_on(night, many_darks, "time,part\n2027-01-06T12:00:00Z,camera") == printed("""
-      exposure  verdict  dark  flat  note
-      a         keep     d4    f
-      b         keep     d4    f
-      c         keep     d3    f
-      e         keep     d6    f
+  expect run_on(night, many_darks, "time,part\n2027-01-06T12:00:00Z,camera") == printed("""
+    exposure  verdict  dark  flat  note
+    a         keep     d4    f
+    b         keep     d4    f
+    c         keep     d3    f
+    e         keep     d6    f
 
-      kept      1200 s
-      rejected     0 s
-      waiting      0 s
-      total     1200 s
+    kept      1200 s
+    rejected     0 s
+    waiting      0 s
+    total     1200 s
 
-      No references to take.
-      """)
-  })
+    No references to take.
+    """)
 }
