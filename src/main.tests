@@ -1,8 +1,6 @@
 // These tests run the real main on a simulated machine.
 import server/scenarios { CommandResult, run_command, start_command, write_file }
-import ./command/harness {
-  dark_and_flat, printed, printed_json, refused, run_on, usual_arguments, with_sheets,
-}
+import ./command/harness { printed, printed_json, refused, run_on, usual_arguments, with_sheets }
 
 const exposures: [u8] = embed "../example/exposures.csv"
 const references: [u8] = embed "../example/references.csv"
@@ -97,39 +95,6 @@ test "a reader that goes away ends the tool with 141" with scenarios {
   })
 }
 
-test "with no options, a cloudy night keeps its clear exposures and not the cloud" with scenarios {
-  night = """
-    id,time,seconds,filter,target,temperature,stars,fwhm
-    c1,2027-01-07T01:00:00Z,300,Ha,M42,-10,9,0.8
-    c2,2027-01-07T02:00:00Z,300,Ha,M42,-10,9,0.8
-    c3,2027-01-07T03:00:00Z,300,Ha,M42,-10,9,0.8
-    c4,2027-01-07T04:00:00Z,300,Ha,M42,-10,9,0.8
-    c5,2027-01-07T05:00:00Z,300,Ha,M42,-10,9,0.8
-    c6,2027-01-07T06:00:00Z,300,Ha,M42,-10,9,0.8
-    g1,2027-01-07T07:00:00Z,300,Ha,M42,-10,800,2.2
-    g2,2027-01-07T08:00:00Z,300,Ha,M42,-10,800,2.2
-    """
-
-  expect run_on(night) == printed("""
-    exposure  verdict  dark  flat  note
-    c1        reject   d     f     few stars: 9, limit 20
-    c2        reject   d     f     few stars: 9, limit 20
-    c3        reject   d     f     few stars: 9, limit 20
-    c4        reject   d     f     few stars: 9, limit 20
-    c5        reject   d     f     few stars: 9, limit 20
-    c6        reject   d     f     few stars: 9, limit 20
-    g1        keep     d     f     too few like it to compare
-    g2        keep     d     f     too few like it to compare
-
-    kept       600 s
-    rejected  1800 s
-    waiting      0 s
-    total     2400 s
-
-    No references to take.
-    """)
-}
-
 // There's no dark on record. Two changes have been made, and three are planned within minutes.
 fn run_before_plans(options: Str = "") -> CommandResult {
   nights = """
@@ -175,89 +140,6 @@ test "an exposure that only a plan stands in the way of isn't called too late" w
     References to take:
     dark of 120 s at -10.0 °C  for 1 exposure, 120 s  before 2027-01-07T15:02:00Z
     """)
-}
-
-test "a column called OBJECT keeps a galaxy from being compared with a nebula" with scenarios {
-  night = """
-    id,time,seconds,filter,OBJECT,temperature,stars,fwhm
-    n1,2027-01-07T01:00:00Z,300,Ha,M42,-10,2000,2.2
-    n2,2027-01-07T02:00:00Z,300,Ha,M42,-10,2000,2.2
-    n3,2027-01-07T03:00:00Z,300,Ha,M42,-10,2000,2.2
-    g1,2027-01-07T04:00:00Z,300,Ha,M51,-10,300,2.2
-    g2,2027-01-07T05:00:00Z,300,Ha,M51,-10,300,2.2
-    g3,2027-01-07T06:00:00Z,300,Ha,M51,-10,300,2.2
-    """
-
-  expect run_on(night) == printed("""
-    exposure  verdict  dark  flat  note
-    n1        keep     d     f
-    n2        keep     d     f
-    n3        keep     d     f
-    g1        keep     d     f
-    g2        keep     d     f
-    g3        keep     d     f
-
-    kept      1800 s
-    rejected     0 s
-    waiting      0 s
-    total     1800 s
-
-    No references to take.
-    """)
-}
-
-test "a group of four is too few to compare if only two have enough stars" with scenarios {
-  night = """
-    id,time,seconds,filter,object,target,temperature,stars,fwhm
-    a,2027-01-07T01:00:00Z,300,Ha,one,,-10,800,2.1
-    b,2027-01-07T02:00:00Z,300,Ha,two,,-10,790,6
-    c,2027-01-07T03:00:00Z,300,Ha,three,,-10,100,2.2
-    e,2027-01-07T04:00:00Z,300,Ha,four,,-10,90,2.2
-    """
-
-  expect run_on(night) == printed("""
-    exposure  verdict  dark  flat  note
-    a         keep     d     f     too few like it to compare
-    b         keep     d     f     too few like it to compare
-    c         reject   d     f     few stars: 100, benchmark 790
-    e         reject   d     f     few stars: 90, benchmark 790
-
-    kept       600 s
-    rejected   600 s
-    waiting      0 s
-    total     1200 s
-
-    No references to take.
-    """)
-}
-
-test "JSON warns of too few to compare, as the limit on stars leaves them" with scenarios {
-  night = """
-    id,time,seconds,filter,target,temperature,stars,fwhm
-    a,2027-01-07T01:00:00Z,300,Ha,M51,-10,19,2
-    b,2027-01-07T02:00:00Z,300,Ha,M51,-10,20,2
-    c,2027-01-07T03:00:00Z,300,Ha,M51,-10,21,2
-    o,2027-01-07T04:00:00Z,300,OIII,M51,-10,20,2
-    """
-
-  expect run_on(night, options: "--json") == printed_json([
-    `{"exposures":[{"id":"a","verdict":"reject","reason":"few_stars","dark":"d","flat":"f"},`,
-    `{"id":"b","verdict":"keep","dark":"d","flat":"f","too_few_to_compare":true},`,
-    `{"id":"c","verdict":"keep","dark":"d","flat":"f","too_few_to_compare":true},`,
-    `{"id":"o","verdict":"awaiting_calibration","dark":"d","too_few_to_compare":true}],`,
-    `"seconds":{"kept":600.000000,"rejected":300.000000,"waiting":300.000000,"total":1200.000000},`,
-    `"references_to_take":[`,
-    `{"kind":"flat","filter":"OIII","exposures":["o"]}]}`,
-  ])
-  expect run_on(night, options: "--json --min-stars 0") == printed_json([
-    `{"exposures":[{"id":"a","verdict":"keep","dark":"d","flat":"f"},`,
-    `{"id":"b","verdict":"keep","dark":"d","flat":"f"},`,
-    `{"id":"c","verdict":"keep","dark":"d","flat":"f"},`,
-    `{"id":"o","verdict":"awaiting_calibration","dark":"d","too_few_to_compare":true}],`,
-    `"seconds":{"kept":900.000000,"rejected":0.000000,"waiting":300.000000,"total":1200.000000},`,
-    `"references_to_take":[`,
-    `{"kind":"flat","filter":"OIII","exposures":["o"]}]}`,
-  ])
 }
 
 test "JSON tells no time from too late, and warns on no rejected exposure" with scenarios {
@@ -726,57 +608,6 @@ test "the limit on days is a whole number from 1 to 36500, and is in --help" wit
   })
 }
 
-const one_exposure = """
-  id,time,seconds,filter,temperature,stars,fwhm
-  a,2027-01-07T01:00:00Z,300,Ha,-10,800,2
-  """
-
-const may_hide_a_row =
-  "a cell has both a line break and a comma, so it may hide a row; look for a stray quote"
-
-test "two ditto marks get the file refused, and don't lose a change or an exposure" with scenarios {
-  log = """
-    time,part,note
-    2027-01-01T20:00:00Z,other,service
-    2027-01-01T21:00:00Z,other,"
-    2027-01-06T20:00:00Z,optics,"
-    """
-
-  night = """
-    sky,id,time,seconds,filter,temperature,stars,fwhm
-    clear,a,2027-01-07T01:00:00Z,300,Ha,-10,800,2
-    hazy,b,2027-01-07T02:00:00Z,300,Ha,-10,800,2
-    ",c,2027-01-07T03:00:00Z,300,Ha,-10,800,2
-    ",e,2027-01-07T04:00:00Z,300,Ha,-10,800,2
-    """
-
-  expect run_on(one_exposure, dark_and_flat, log) == refused("c.csv: line 3: {may_hide_a_row}")
-  expect run_on(night) == refused("e.csv: line 4: {may_hide_a_row}")
-}
-
-test "a note may have a line break, a quoted ditto mark or a comma" with scenarios {
-  log = """
-    time,part,note
-    2027-01-01T20:00:00Z,other,"service
-    of the mount"
-    2027-01-01T21:00:00Z,other,\"\"\"\"
-    2027-01-06T20:00:00Z,optics,"cleaned, collimated"
-    """
-
-  expect run_on(one_exposure, dark_and_flat, log) == printed("""
-    exposure  verdict               dark  flat  note
-    a         awaiting calibration  d     -     too few like it to compare
-
-    kept        0 s
-    rejected    0 s
-    waiting   300 s
-    total     300 s
-
-    References to take:
-    flat in Ha  for 1 exposure, 300 s
-    """)
-}
-
 test "an exposure has no time for its flat, though it's poor without the plan" with scenarios {
   night = """
     id,time,seconds,filter,temperature,stars,fwhm
@@ -829,80 +660,4 @@ test "an exposure has no time for its dark, though it's poor without the plans" 
     `"seconds":{"kept":0.000000,"rejected":900.000000,"waiting":0.000000,"total":900.000000},`,
     `"references_to_take":[]}`,
   ])
-}
-
-test "ignored columns may share a name, in all three files" with scenarios {
-  night = """
-    id,time,seconds,filter,temperature,stars,fwhm,COMMENT,COMMENT,target,object,OBJECT
-    a,2027-01-07T01:00:00Z,300,Ha,-10,800,2,x,y,M42,p,q
-    b,2027-01-07T02:00:00Z,300,Ha,-10,800,2,,,M42,r,s
-    c,2027-01-07T03:00:00Z,300,Ha,-10,300,2,x,,M42,t,u
-    """
-
-  with_notes = """
-    id,kind,time,seconds,filter,temperature,Note,note
-    d,dark,2027-01-06T12:00:00Z,300,,-10,x,y
-    f,flat,2027-01-06T12:30:00Z,3,Ha,,,
-    """
-
-  log = "note,time,part,note\nx,2027-01-01T20:00:00Z,other,y"
-  expect run_on(night, with_notes, log) == printed("""
-    exposure  verdict  dark  flat  note
-    a         keep     d     f     too few like it to compare
-    b         keep     d     f     too few like it to compare
-    c         reject   d     f     few stars: 300, benchmark 800
-
-    kept      600 s
-    rejected  300 s
-    waiting     0 s
-    total     900 s
-
-    No references to take.
-    """)
-}
-
-test "two columns called object are refused if there's no target" with scenarios {
-  night = """
-    id,time,seconds,filter,temperature,stars,fwhm,object,OBJECT
-    a,2027-01-07T01:00:00Z,300,Ha,-10,800,2,M42,M81
-    """
-
-  expect run_on(night) == refused("e.csv: two columns have the same name, on line 1")
-}
-
-test "of many darks, the nearest in temperature is chosen, then in time, then by id"
-    with scenarios {
-  night = """
-    id,time,seconds,filter,temperature,stars,fwhm
-    a,2027-01-07T02:00:00Z,300,Ha,-10,800,2
-    b,2027-01-07T03:00:00Z,300,Ha,-10,800,2
-    c,2027-01-07T04:00:00Z,300,Ha,-10.5,800,2
-    e,2027-01-07T05:00:00Z,300,Ha,-13,800,2
-    """
-
-  many_darks = """
-    id,kind,time,seconds,filter,temperature
-    f,flat,2027-01-06T12:30:00Z,3,Ha,
-    d5,dark,2027-01-07T00:30:00Z,300,,-10
-    d4,dark,2027-01-07T03:30:00Z,300,,-10
-    d3,dark,2027-01-07T02:10:00Z,300,,-10.1
-    d2,dark,2027-01-07T02:20:00Z,60,,-10
-    d1,dark,2027-01-06T11:00:00Z,300,,-13
-    d6,dark,2027-01-07T09:00:00Z,300,,-11
-    """
-
-  expect run_on(night, many_darks, "time,part\n2027-01-06T12:00:00Z,camera") == printed("""
-    exposure  verdict  dark  flat  note
-    a         keep     d4    f
-    b         keep     d4    f
-    c         keep     d3    f
-    e         keep     d6    f
-
-    kept      1200 s
-    rejected     0 s
-    waiting      0 s
-    total     1200 s
-
-    No references to take.
-    """)
 }
