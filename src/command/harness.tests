@@ -12,6 +12,13 @@ pub const dark_and_flat = """
   f,flat,2027-01-06T12:30:00Z,3,Ha,
   """
 
+pub const only_a_dark = """
+  id,kind,time,seconds,filter,temperature,angle
+  d,dark,2027-01-06T18:00:00Z,300,,-10,
+  """
+
+pub const planned_cleaning = "time,part\n2027-01-08T18:00:00Z,optics"
+
 // Runs `scene` on a new machine that has the three files of `usual_arguments`.
 pub fn with_sheets(exposures: [u8], references: [u8], changes: [u8], scene: fn()) {
   scenarios.run(main.main, autostart: false, () => {
