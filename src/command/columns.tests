@@ -93,3 +93,12 @@ test "two columns called object are refused if there's no target" {
 
   expect run_on(night) == refused("e.csv: two columns have the same name, on line 1")
 }
+
+test "a header that ends with a lone quote loses an only row that begins with one" {
+  night = """
+    note,id,time,seconds,filter,temperature,stars,fwhm,"
+    ",a,2027-01-07T01:00:00Z,300,Ha,-10,800,2,x
+    """
+
+  expect run_on(night, options: "--json").stdout.starts_with(`{"exposures":[],`)
+}
