@@ -7,6 +7,9 @@ pub type Angle = Degrees where 0 <= it < 360
 // How far a flat's angle may be from its exposure's.
 pub type AngleTolerance = Degrees where 0 <= it <= 180
 
+// Every angle is within this of every other.
+pub const widest_tolerance: AngleTolerance = 180
+
 // In tenths of a degree, the short way round.
 pub spec fn tenths_apart(a: Angle, b: Angle) -> Int {
   direct = (a.units - b.units).abs()

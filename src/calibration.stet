@@ -1,5 +1,7 @@
 // Matches an exposure with the dark and the flat that calibrate it.
-import ./angles { AngleTolerance, angles_match, are_within, short_way, tenths_apart }
+import ./angles {
+  AngleTolerance, angles_match, are_within, short_way, tenths_apart, widest_tolerance,
+}
 import ./equipment { Change, is_unchanged, period_at }
 import ./frames { Celsius, Dark, Degrees, Exposure, Flat, Span }
 import ./shelves { Shelf }
@@ -10,21 +12,23 @@ pub type Tolerance = Degrees where it >= 0
 // How far a flat's start may be from its exposure's, in days of 24 hours.
 pub type FlatDays = Int where 1 <= it <= 36_500
 
+// What decides whether a flat serves an exposure, apart from the two images themselves.
+pub data FlatRules { log: [Change], angle_tolerance: AngleTolerance, max_days: FlatDays? }
+
 pub spec fn are_within_days(a: Moment, b: Moment, max_days: FlatDays?) -> Bool {
   if max_days is some(days) { (a.micros() - b.micros()).abs() <= days * 86_400_000_000 }
 }
 
-pub spec fn flat_serves(
-  flat: Flat,
-  exposure: Exposure,
-  log: [Change],
-  tolerance: AngleTolerance,
-  max_days: FlatDays?,
-) -> Bool {
+pub spec fn flat_serves(flat: Flat, exposure: Exposure, rules: FlatRules) -> Bool {
   flat.filter == exposure.filter
-    and are_within(flat.angle, exposure.angle, tolerance.units)
-    and are_within_days(flat.span.start, exposure.span.start, max_days)
-    and is_unchanged(flat.span, exposure.span, :flats, log)
+    and are_within(flat.angle, exposure.angle, rules.angle_tolerance.units)
+    and are_within_days(flat.span.start, exposure.span.start, rules.max_days)
+    and is_unchanged(flat.span, exposure.span, :flats, rules.log)
+}
+
+// No two angles are more than 180° apart, so that tolerance rules out none.
+spec fn would_serve_at_any_angle(flat: Flat, exposure: Exposure, rules: FlatRules) -> Bool {
+  flat_serves(flat, exposure, FlatRules { ..rules, angle_tolerance: 180 })
 }
 
 pub spec fn dark_serves(
@@ -47,12 +51,10 @@ pub spec fn is_nearest_flat(
   choice: Flat?,
   exposure: Exposure,
   flats: [Flat],
-  log: [Change],
-  tolerance: AngleTolerance,
-  max_days: FlatDays?,
+  rules: FlatRules,
 ) -> Bool {
   every flat in flats {
-    if flat_serves(flat, exposure, log, tolerance, max_days) {
+    if flat_serves(flat, exposure, rules) {
       choice is some(chosen)
         and (micros_between(chosen.span, exposure.span), chosen.id)
           <= (micros_between(flat.span, exposure.span), flat.id)
@@ -91,15 +93,14 @@ pub spec fn is_closest_in_angle(
   choice: Flat?,
   exposure: Exposure,
   flats: [Flat],
-  log: [Change],
-  max_days: FlatDays?,
+  rules: FlatRules,
 ) -> Bool {
   own = exposure.angle else return choice is none
   chosen =
-    choice else return not (any flat in flats { flat_serves(flat, exposure, log, 180, max_days) })
+    choice else return not (any flat in flats { would_serve_at_any_angle(flat, exposure, rules) })
   closest = chosen.angle else return false
-  flats.has(chosen) and flat_serves(chosen, exposure, log, 180, max_days) and every flat in flats {
-    if flat_serves(flat, exposure, log, 180, max_days) and flat.angle is some(other) {
+  flats.has(chosen) and would_serve_at_any_angle(chosen, exposure, rules) and every flat in flats {
+    if would_serve_at_any_angle(flat, exposure, rules) and flat.angle is some(other) {
       (tenths_apart(closest, own), micros_between(chosen.span, exposure.span), chosen.id)
         <= (tenths_apart(other, own), micros_between(flat.span, exposure.span), flat.id)
     }
@@ -108,36 +109,25 @@ pub spec fn is_closest_in_angle(
 
 // Of the flats that can serve the exposure, returns the nearest in time, since dust moves even when
 // nobody logs it. The id breaks ties, so that the list's order doesn't matter.
-pub fn best_flat(
-  exposure: Exposure,
-  flats: [Flat],
-  log: [Change],
-  tolerance: AngleTolerance,
-  max_days: FlatDays? = none,
-) -> Flat? {
-  claim (result is not none)
-    == any flat in flats { flat_serves(flat, exposure, log, tolerance, max_days) }
-  claim if result is some(flat) {
-    flats.has(flat) and flat_serves(flat, exposure, log, tolerance, max_days)
-  }
+pub fn best_flat(exposure: Exposure, flats: [Flat], rules: FlatRules) -> Flat? {
+  claim (result is not none) == any flat in flats { flat_serves(flat, exposure, rules) }
+  claim if result is some(flat) { flats.has(flat) and flat_serves(flat, exposure, rules) }
+  claim is_nearest_flat(result, exposure, flats, rules)
 
-  claim is_nearest_flat(result, exposure, flats, log, tolerance, max_days)
-
-  choose_flat(exposure, flats, log, tolerance, max_days, _ => 0)
+  choose_flat(exposure, flats, rules, rank: all_alike)
 }
+
+// Ranks no flat above another, which leaves the choice to time.
+fn all_alike(_flat: Flat) -> Degrees { 0 }
 
 // Of the flats that would serve the exposure if the tolerance were wide enough, returns the closest
 // in angle, and then in time. No tolerance makes a difference to an exposure that has no angle.
-pub fn closest_in_angle(
-  exposure: Exposure,
-  flats: [Flat],
-  log: [Change],
-  max_days: FlatDays? = none,
-) -> Flat? {
-  claim is_closest_in_angle(result, exposure, flats, log, max_days)
+pub fn closest_in_angle(exposure: Exposure, flats: [Flat], rules: FlatRules) -> Flat? {
+  claim is_closest_in_angle(result, exposure, flats, rules)
 
   if exposure.angle is none { return none }
-  choose_flat(exposure, flats, log, 180, max_days, flat => degrees_off(flat, exposure))
+  any_angle = FlatRules { ..rules, angle_tolerance: widest_tolerance }
+  choose_flat(exposure, flats, any_angle, rank: flat => degrees_off(flat, exposure))
 }
 
 pub fn degrees_off(flat: Flat, exposure: Exposure) -> Degrees {
@@ -150,19 +140,17 @@ pub fn degrees_off(flat: Flat, exposure: Exposure) -> Degrees {
 fn choose_flat(
   exposure: Exposure,
   flats: [Flat],
-  log: [Change],
-  tolerance: AngleTolerance,
-  max_days: FlatDays?,
+  rules: FlatRules,
   rank: fn(Flat) -> Degrees,
 ) -> Flat? {
-  period = period_at(exposure.span.start, :flats, log)
+  period = period_at(exposure.span.start, :flats, rules.log)
   if not period.covers(exposure.span) { return none }
 
   var best: ((Degrees, Duration, Str), Size)? = none
   for at, flat in flats {
     invariant if best is some((lowest, place)) {
       place < at
-        and flat_serves(flats[place], exposure, log, tolerance, max_days)
+        and flat_serves(flats[place], exposure, rules)
         and lowest
           == (
             rank(flats[place]),
@@ -172,7 +160,7 @@ fn choose_flat(
     }
 
     invariant every seen in flats[..at] {
-      if flat_serves(seen, exposure, log, tolerance, max_days) {
+      if flat_serves(seen, exposure, rules) {
         best is some((lowest, _))
           and lowest <= (rank(seen), time_apart(seen.span.start, exposure.span.start), seen.id[..])
       }
@@ -180,8 +168,8 @@ fn choose_flat(
 
     if period.covers(flat.span)
         and flat.filter == exposure.filter
-        and angles_match(flat.angle, exposure.angle, tolerance)
-        and is_fresh(flat.span.start, exposure, max_days) {
+        and angles_match(flat.angle, exposure.angle, rules.angle_tolerance)
+        and is_fresh(flat.span.start, exposure, rules.max_days) {
       key = (rank(flat), time_apart(flat.span.start, exposure.span.start), flat.id[..])
       if best is some((lowest, _)) and lowest <= key { continue }
       best = (key, at)

@@ -8,7 +8,7 @@ import ./frames { Exposure, Flat, Span, without_angle }
 import ./quality { Limits, benchmark_ignores_angles, benchmark_of }
 import ./requests { Request, is_due_before_plans, lists_all_that_is_lacked }
 import ./triage { triage }
-import ./verdicts { Assessment, Policy, Records, is_deserved }
+import ./verdicts { Assessment, Policy, Records, flat_rules, is_deserved }
 
 spec fn is_in_time(span: Span, request: Request, now: Moment) -> Bool {
   span.start >= now and if request.deadline is some(deadline) { span.end() <= deadline }
@@ -87,7 +87,7 @@ pub proof fn taking_the_list_leaves_nothing_waiting(
     // An exposure that wasn't rejected has its old flat or the new one.
     prove every each in first.assessments {
       each.verdict is :reject(_) or any flat in after.flats {
-        flat_serves(flat, each.exposure, after.log, policy.angle_tolerance, policy.max_flat_days)
+        flat_serves(flat, each.exposure, flat_rules(after.log, policy))
       }
     }
 
@@ -121,7 +121,7 @@ proof fn taken_references_serve(
   claim every each in assessments {
     if each.verdict is :awaiting_calibration and each.flat is none {
       any flat in after.flats {
-        flat_serves(flat, each.exposure, after.log, policy.angle_tolerance, policy.max_flat_days)
+        flat_serves(flat, each.exposure, flat_rules(after.log, policy))
       }
     }
   }
@@ -211,7 +211,7 @@ pub proof fn dropping_plans_leaves_time_for_references(
 spec fn is_sound(each: Assessment, records: Records, now: Moment, policy: Policy) -> Bool {
   is_deserved(each, records, policy, now)
     and (each.flat is not none) == (any flat in records.flats {
-      flat_serves(flat, each.exposure, records.log, policy.angle_tolerance, policy.max_flat_days)
+      flat_serves(flat, each.exposure, flat_rules(records.log, policy))
     })
     and (each.dark is not none) == (any dark in records.darks {
       dark_serves(dark, each.exposure, records.log, policy.dark_tolerance)
@@ -323,13 +323,10 @@ proof fn turning_keeps_benchmark(
 // Each of its references is on record, serves it, and is the nearest that does.
 spec fn is_matched(each: Assessment, records: Records, policy: Policy) -> Bool {
   Records { darks, flats, log, .. } = records
-  is_nearest_flat(
-    each.flat, each.exposure, flats, log, policy.angle_tolerance, policy.max_flat_days,
-  )
+  is_nearest_flat(each.flat, each.exposure, flats, flat_rules(log, policy))
     and is_nearest_dark(each.dark, each.exposure, darks, log, policy.dark_tolerance)
     and (if each.flat is some(flat) {
-      flats.has(flat)
-        and flat_serves(flat, each.exposure, log, policy.angle_tolerance, policy.max_flat_days)
+      flats.has(flat) and flat_serves(flat, each.exposure, flat_rules(log, policy))
     })
     and (if each.dark is some(dark) {
       darks.has(dark) and dark_serves(dark, each.exposure, log, policy.dark_tolerance)
@@ -352,14 +349,8 @@ proof fn turning_keeps_matches(
 
   // A turn keeps the distance between two angles, so the same flats serve.
   prove every at, flat in before.flats {
-    flat_serves(flat, first.exposure, before.log, policy.angle_tolerance, policy.max_flat_days)
-      == flat_serves(
-        after.flats[at],
-        second.exposure,
-        after.log,
-        policy.angle_tolerance,
-        policy.max_flat_days,
-      )
+    flat_serves(flat, first.exposure, flat_rules(before.log, policy))
+      == flat_serves(after.flats[at], second.exposure, flat_rules(after.log, policy))
   }
 }
 

@@ -9,7 +9,7 @@ import ./requests {
   Request, has_true_deadline, is_waited_for, lists_all_that_is_lacked, requests_for,
 }
 import ./shelves { shelve }
-import ./verdicts { Assessment, Policy, Records, assess, is_deserved, is_good }
+import ./verdicts { Assessment, Policy, Records, assess, flat_rules, is_deserved, is_good }
 
 pub data Totals { kept: Total, rejected: Total, waiting: Total, total: Total }
 
@@ -65,6 +65,8 @@ pub spec fn match_verdicts(totals: Totals, assessments: [Assessment]) -> Bool {
 }
 
 pub fn triage(records: Records, now: Moment, policy: Policy = Policy {}) -> Report {
+  spec rules = flat_rules(records.log, policy)
+
   // Valid records are accepted, and no others.
   claim succeeds == are_valid(records, now)
   claim never panics except [too_many_seconds]
@@ -137,9 +139,7 @@ pub fn triage(records: Records, now: Moment, policy: Policy = Policy {}) -> Repo
   claim if succeeds {
     every each in result.assessments {
       if each.verdict is :reject(:too_late_for_flat) {
-        is_closest_in_angle(
-          each.closest_flat, each.exposure, records.flats, records.log, policy.max_flat_days,
-        )
+        is_closest_in_angle(each.closest_flat, each.exposure, records.flats, rules)
       } else {
         each.closest_flat is none
       }
@@ -150,10 +150,7 @@ pub fn triage(records: Records, now: Moment, policy: Policy = Policy {}) -> Repo
   claim if succeeds {
     every each in result.assessments {
       (if each.flat is some(flat) {
-        records.flats.has(flat)
-          and flat_serves(
-            flat, each.exposure, records.log, policy.angle_tolerance, policy.max_flat_days,
-          )
+        records.flats.has(flat) and flat_serves(flat, each.exposure, rules)
       })
         and (if each.dark is some(dark) {
           records.darks.has(dark)
@@ -166,10 +163,7 @@ pub fn triage(records: Records, now: Moment, policy: Policy = Policy {}) -> Repo
   // No reference that could serve is overlooked, or passed over for one that's further off.
   claim if succeeds {
     every each in result.assessments {
-      is_nearest_flat(
-        each.flat, each.exposure, records.flats, records.log, policy.angle_tolerance,
-        policy.max_flat_days,
-      )
+      is_nearest_flat(each.flat, each.exposure, records.flats, rules)
         and is_nearest_dark(
           each.dark, each.exposure, records.darks, records.log, policy.dark_tolerance,
         )
@@ -200,11 +194,7 @@ pub fn triage(records: Records, now: Moment, policy: Policy = Policy {}) -> Repo
     every each in result.assessments {
       (each.verdict is :keep)
         == (is_good(each.exposure, each.benchmark, records.log, policy)
-          and (any flat in records.flats {
-            flat_serves(
-              flat, each.exposure, records.log, policy.angle_tolerance, policy.max_flat_days,
-            )
-          })
+          and (any flat in records.flats { flat_serves(flat, each.exposure, rules) })
           and (any dark in records.darks {
             dark_serves(dark, each.exposure, records.log, policy.dark_tolerance)
           }))
@@ -255,9 +245,7 @@ pub fn triage(records: Records, now: Moment, policy: Policy = Policy {}) -> Repo
         and (if each.verdict is :reject(:too_late_for_flat | :no_time_for_flat(_)) {
           every flat: Flat {
             if records.flats.has(flat) or flat.span.start >= now {
-              not flat_serves(
-                flat, each.exposure, records.log, policy.angle_tolerance, policy.max_flat_days,
-              )
+              not flat_serves(flat, each.exposure, rules)
             }
           }
         })

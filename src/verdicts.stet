@@ -1,8 +1,8 @@
 // Decides what becomes of one exposure.
 import ./angles { AngleTolerance }
 import ./calibration {
-  FlatDays, Tolerance, are_within_days, best_dark, best_flat, closest_in_angle, flat_serves,
-  is_fresh, dark_serves, is_nearest_dark,
+  FlatDays, FlatRules, Tolerance, are_within_days, best_dark, best_flat, closest_in_angle,
+  flat_serves, is_fresh, dark_serves, is_nearest_dark,
 }
 import ./equipment { Change, Concern, affects, has_changed, is_unchanged, period_at }
 import ./frames { Dark, Exposure, Flat }
@@ -53,6 +53,12 @@ pub fn Assessment.has_too_few_to_compare(self) -> Bool {
   benchmark.fwhm_drawn_from <= 2
 }
 
+// The claims' own reading of the policy. `assess` builds its rules apart from this, so that a slip
+// there can't change the claims too.
+pub spec fn flat_rules(log: [Change], policy: Policy) -> FlatRules {
+  FlatRules { log, angle_tolerance: policy.angle_tolerance, max_days: policy.max_flat_days }
+}
+
 // The exposure itself is good, whether or not it can be calibrated.
 pub spec fn is_good(
   exposure: Exposure,
@@ -98,9 +104,7 @@ pub spec fn has_flat_without_plans(
   now: Moment,
 ) -> Bool {
   made = records.log.filter(change => change.time <= now)
-  any flat in records.flats {
-    flat_serves(flat, exposure, made, policy.angle_tolerance, policy.max_flat_days)
-  }
+  any flat in records.flats { flat_serves(flat, exposure, flat_rules(made, policy)) }
 }
 
 // What has to be true of an exposure to be given each verdict. No two of these can hold at once.
@@ -159,14 +163,19 @@ pub fn assess(
     records.darks.has(dark) and dark_serves(dark, exposure, records.log, policy.dark_tolerance)
   }
 
+  rules = FlatRules {
+    log: records.log,
+    angle_tolerance: policy.angle_tolerance,
+    max_days: policy.max_flat_days,
+  }
+
   dark = best_dark(exposure, shelves, records.log, policy.dark_tolerance)
-  flat =
-    best_flat(exposure, records.flats, records.log, policy.angle_tolerance, policy.max_flat_days)
+  flat = best_flat(exposure, records.flats, rules)
   span = exposure.span
 
   // No flat that's begun now would serve it, though one that's still being taken might.
   too_old = flat is none and not is_fresh(now, exposure, policy.max_flat_days)
-  cut_short_at = if too_old { plan_in_the_way(exposure, records, policy, now) } else { none }
+  cut_short_at = if too_old { plan_in_the_way(exposure, records.flats, rules, now) } else { none }
 
   verdict: Verdict = if records.log.any(change => span.start < change.time < span.end()) {
     :reject(:interrupted)
@@ -190,7 +199,7 @@ pub fn assess(
   }
 
   closest_flat = if verdict is :reject(:too_late_for_flat) {
-    closest_in_angle(exposure, records.flats, records.log, policy.max_flat_days)
+    closest_in_angle(exposure, records.flats, rules)
   } else {
     none
   }
@@ -200,9 +209,9 @@ pub fn assess(
 
 // For an exposure that has no flat, returns the first planned change that affects flats, if one on
 // record would serve it without the plans.
-fn plan_in_the_way(exposure: Exposure, records: Records, policy: Policy, now: Moment) -> Moment? {
-  planned = try period_at(now, :flats, records.log).until
-  made = records.log.filter(change => change.time <= now)
-  flat = best_flat(exposure, records.flats, made, policy.angle_tolerance, policy.max_flat_days)
+fn plan_in_the_way(exposure: Exposure, flats: [Flat], rules: FlatRules, now: Moment) -> Moment? {
+  planned = try period_at(now, :flats, rules.log).until
+  made = rules.log.filter(change => change.time <= now)
+  flat = best_flat(exposure, flats, FlatRules { ..rules, log: made })
   if flat is none { none } else { planned }
 }
