@@ -110,7 +110,7 @@ proof fn taken_references_serve(
 ) {
   require after.log == before.log
   require every each in assessments {
-    is_deserved(each, before, policy, now) and each.exposure.span.start <= now
+    is_deserved(each, before.flats, before.log, policy, now) and each.exposure.span.start <= now
   }
 
   require lists_all_that_is_lacked(listed, assessments, policy)
@@ -209,7 +209,7 @@ pub proof fn dropping_plans_leaves_time_for_references(
 
 // Its verdict is deserved, and it has each kind of reference just if one on record serves it.
 spec fn is_sound(each: Assessment, records: Records, now: Moment, policy: Policy) -> Bool {
-  is_deserved(each, records, policy, now)
+  is_deserved(each, records.flats, records.log, policy, now)
     and (each.flat is not none) == (any flat in records.flats {
       flat_serves(flat, each.exposure, flat_rules(records.log, policy))
     })
@@ -367,7 +367,8 @@ proof fn turning_keeps_verdict(
     is_turned_exposure(first.exposure, second.exposure, turn)
   require first.benchmark == second.benchmark
   require first.dark?.id == second.dark?.id, first.flat?.id == second.flat?.id
-  require is_deserved(first, before, policy, now), is_deserved(second, after, policy, now)
+  require is_deserved(first, before.flats, before.log, policy, now),
+    is_deserved(second, after.flats, after.log, policy, now)
 
   claim first.verdict == second.verdict
 }

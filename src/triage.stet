@@ -228,7 +228,7 @@ pub fn triage(records: Records, now: Moment, policy: Policy = Policy {}) -> Repo
 
   // Each verdict, and the reason for it, is the one that the rules give.
   claim if succeeds {
-    every each in result.assessments { is_deserved(each, records, policy, now) }
+    every each in result.assessments { is_deserved(each, records.flats, records.log, policy, now) }
   }
 
   // If an exposure is rejected for want of a reference, none could save it as the log stands: none
@@ -349,7 +349,7 @@ fn assess_all(records: Records, policy: Policy, now: Moment) -> List<Assessment>
   found = benchmarks(records.exposures, records.log, policy.quality)
   shelves = shelve(records.darks)
   List.filled_by(found.size, at => {
-    assess(records.exposures[at], found[at], records, shelves, policy, now)
+    assess(records.exposures[at], found[at], shelves, records.flats, records.log, policy, now)
   })
 }
 

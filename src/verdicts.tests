@@ -10,8 +10,7 @@ fn verdict(
   log: [Change] = [],
   max_flat_days: FlatDays? = none,
 ) -> Verdict {
-  records = Records { exposures: [exposure], darks, flats, log }
-  assess(exposure, none, records, shelve(darks), Policy { max_flat_days }, minute(600)).verdict
+  assess(exposure, none, shelve(darks), flats, log, Policy { max_flat_days }, minute(600)).verdict
 }
 
 test "a good exposure is kept with both references, and waits without either" {
@@ -22,8 +21,7 @@ test "a good exposure is kept with both references, and waits without either" {
 
 test "a poor exposure doesn't wait for references, but is told of those that it has" {
   poor = light(0, stars: 0)
-  records = Records { exposures: [poor], darks: [dark_at(9)] }
-  found = assess(poor, none, records, shelve(records.darks), Policy {}, minute(600))
+  found = assess(poor, none, shelve([dark_at(9)]), [], [], Policy {}, minute(600))
   expect found.verdict == :reject(:poor(:no_stars))
   expect found.dark == dark_at(9) and found.flat is none
 }
