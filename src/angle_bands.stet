@@ -1,10 +1,6 @@
 // Splits angles into bands that can share a flat, and chooses the angle to take each flat at.
 import ./angles { Angle, AngleTolerance, on_circle, tenths_apart, upward }
-
-// How far a listed angle may be from an exposure's, so that a flat can miss it by the slack.
-pub spec fn reach_in_tenths(tolerance: AngleTolerance) -> Int {
-  tolerance.units - tolerance.units / 4
-}
+import ./slack { reach_in_tenths, reach_of }
 
 // Maps each of the angles to the one that's listed for its band.
 pub fn listed_angles(angles: [Angle], tolerance: AngleTolerance) -> Map<Angle, Angle> {
@@ -40,8 +36,7 @@ fn split_into_bands(angles: [Angle], tolerance: AngleTolerance) -> List<List<Ang
   }
 
   start = after_widest_gap(angles) else return []
-  slack = tolerance.div(4, :down)
-  greatest_width = (tolerance - slack) * 2
+  reach = reach_of(tolerance)
   var bands = List<List<Angle>>()
   once_round = angles.sorted_by(each => upward(start, each))
   for done, angle in once_round {
@@ -55,7 +50,7 @@ fn split_into_bands(angles: [Angle], tolerance: AngleTolerance) -> List<List<Ang
         and upward(start, band[0]) <= upward(start, once_round[done - 1])
     }
 
-    if edit bands.last() is some(band) and upward(band[0], angle) <= greatest_width {
+    if edit bands.last() is some(band) and upward(band[0], angle).div(2, :up) <= reach {
       band.push(angle)
     } else {
       bands.push([angle])

@@ -1,9 +1,10 @@
 // Works out the references to take, so that no exposure is left waiting.
-import ./angle_bands { listed_angles, reach_in_tenths }
+import ./angle_bands { listed_angles }
 import ./angles { Angle, AngleTolerance, are_within, tenths_apart }
 import ./calibration { FlatDays, Tolerance }
 import ./equipment { Change, period_at }
 import ./frames { Celsius, Exposure, Length, Total, add_length }
+import ./slack { reach_in_tenths, reach_of }
 import ./verdicts { Assessment, Policy }
 
 pub type Wanted = flat(filter: Text, angle: Angle?) | dark(length: Length, temperature: Celsius)
@@ -22,12 +23,11 @@ spec fn is_flat_for(wanted: Wanted, exposure: Exposure, tolerance: AngleToleranc
     and are_within(angle, exposure.angle, reach_in_tenths(tolerance))
 }
 
-// Its temperature is near enough even if the cooler misses it by a quarter of the tolerance.
+// Its temperature is near enough even if the cooler misses it by the slack.
 spec fn is_dark_for(wanted: Wanted, exposure: Exposure, tolerance: Tolerance) -> Bool {
   wanted is :dark(length, temperature)
     and length == exposure.span.length
-    and (temperature.units - exposure.temperature.units).abs() + tolerance.units / 4
-      <= tolerance.units
+    and (temperature.units - exposure.temperature.units).abs() <= reach_in_tenths(tolerance)
 }
 
 // The exposure is waiting, it lacks this kind of reference, and this one would suit it.
@@ -338,20 +338,19 @@ spec fn is_band(band: [Exposure], exposures: [Exposure], tolerance: Tolerance) -
   if band.size == 0 { return false }
   coldest = band[0].temperature.units
   warmest = band[band.size - 1].temperature.units
-  warmest - coldest <= 2 * (tolerance.units - tolerance.units / 4) and every each in band {
+  warmest - coldest <= 2 * reach_in_tenths(tolerance) and every each in band {
     exposures.has(each) and coldest <= each.temperature.units <= warmest
   }
 }
 
-// Splits the exposures into the fewest bands that a dark each can serve, coldest first. A quarter
-// of the tolerance is kept in hand, since a cooler doesn't hit its mark exactly.
+// Splits the exposures into the fewest bands that a dark each can serve, coldest first.
 fn temperature_bands(exposures: [Exposure], tolerance: Tolerance) -> List<List<Exposure>> {
   claim every band in result { is_band(band, exposures, tolerance) }
   claim every exposure in exposures {
     any band in result { band.has(exposure) }
   }
 
-  reach = tolerance - tolerance.div(4, :down)
+  reach = reach_of(tolerance)
   var bands = List<List<Exposure>>()
   coldest_first = exposures.sorted_by(each => each.temperature)
   for done, exposure in coldest_first {
