@@ -4,7 +4,8 @@ import ./angles { Angle, AngleTolerance, are_within, tenths_apart }
 import ./calibration { FlatDays, Tolerance }
 import ./equipment { Change, period_at }
 import ./frames { Celsius, Exposure, Length, Total, add_length }
-import ./slack { reach_in_tenths, reach_of }
+import ./slack { reach_in_tenths }
+import ./temperature_bands { dark_suits, temperature_bands }
 import ./verdicts { Assessment, Policy }
 
 pub type Wanted = flat(filter: Text, angle: Angle?) | dark(length: Length, temperature: Celsius)
@@ -23,11 +24,8 @@ spec fn is_flat_for(wanted: Wanted, exposure: Exposure, tolerance: AngleToleranc
     and are_within(angle, exposure.angle, reach_in_tenths(tolerance))
 }
 
-// Its temperature is near enough even if the cooler misses it by the slack.
 spec fn is_dark_for(wanted: Wanted, exposure: Exposure, tolerance: Tolerance) -> Bool {
-  wanted is :dark(length, temperature)
-    and length == exposure.span.length
-    and (temperature.units - exposure.temperature.units).abs() <= reach_in_tenths(tolerance)
+  wanted is :dark(length, temperature) and dark_suits(length, temperature, exposure, tolerance)
 }
 
 // The exposure is waiting, it lacks this kind of reference, and this one would suit it.
@@ -294,32 +292,8 @@ fn dark_requests(
   }
 
   deadline = period_at(now, :darks, log).until
-  dark_groups(exposures, tolerance)
-    .map(band => request(:dark(band[0].span.length, middle_temperature(band)), band, deadline))
-}
-
-// Splits the exposures into groups that can share a dark.
-fn dark_groups(exposures: [Exposure], tolerance: Tolerance) -> List<List<Exposure>> {
-  claim every band in result {
-    is_band(band, exposures, tolerance)
-      and every each in band { each.span.length == band[0].span.length }
-  }
-
-  claim every exposure in exposures {
-    any band in result { band.has(exposure) }
-  }
-
-  by_length = exposures.group_by(exposure => exposure.span.length)
-  var bands = List<List<Exposure>>()
-  for _, group in by_length {
-    invariant every exposure in exposures {
-      _rest.has(exposure.span.length) or any band in bands { band.has(exposure) }
-    }
-
-    bands.append(temperature_bands(group, tolerance))
-  }
-
-  bands
+  temperature_bands(exposures, tolerance)
+    .map(band => request(:dark(band.length, band.temperature), band.exposures, deadline))
 }
 
 fn request(take wanted: Wanted, exposures: [Exposure], deadline: Moment?) -> Request {
@@ -331,50 +305,4 @@ fn request(take wanted: Wanted, exposures: [Exposure], deadline: Moment?) -> Req
   for exposure in exposures { seconds = add_length(seconds, exposure.span.length) }
 
   Request { wanted, exposure_ids: exposures.map(exposure => exposure.id), seconds, deadline }
-}
-
-// Some of the exposures, with the coldest first, the warmest last, and both in reach of the middle.
-spec fn is_band(band: [Exposure], exposures: [Exposure], tolerance: Tolerance) -> Bool {
-  if band.size == 0 { return false }
-  coldest = band[0].temperature.units
-  warmest = band[band.size - 1].temperature.units
-  warmest - coldest <= 2 * reach_in_tenths(tolerance) and every each in band {
-    exposures.has(each) and coldest <= each.temperature.units <= warmest
-  }
-}
-
-// Splits the exposures into the fewest bands that a dark each can serve, coldest first.
-fn temperature_bands(exposures: [Exposure], tolerance: Tolerance) -> List<List<Exposure>> {
-  claim every band in result { is_band(band, exposures, tolerance) }
-  claim every exposure in exposures {
-    any band in result { band.has(exposure) }
-  }
-
-  reach = reach_of(tolerance)
-  var bands = List<List<Exposure>>()
-  coldest_first = exposures.sorted_by(each => each.temperature)
-  for done, exposure in coldest_first {
-    invariant every band in bands { is_band(band, exposures, tolerance) }
-    invariant every at in 0..done {
-      any band in bands { band.has(coldest_first[at]) }
-    }
-
-    invariant if bands.last() is some(band) { done > 0 and band.last() == coldest_first[done - 1] }
-
-    if edit bands.last() is some(band)
-        and (exposure.temperature - band[0].temperature).div(2, :up) <= reach {
-      band.push(exposure)
-    } else {
-      bands.push([exposure])
-    }
-  }
-
-  bands
-}
-
-// The band is sorted by temperature.
-fn middle_temperature(band: [Exposure]) -> Celsius {
-  require band.size > 0
-
-  (band[0].temperature + band[band.size - 1].temperature).div(2, :half_even)
 }
