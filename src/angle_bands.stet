@@ -1,9 +1,79 @@
-// Splits angles into bands that can share a flat, and chooses the angle to take each flat at.
-import ./angles { Angle, AngleTolerance, on_circle, tenths_apart, upward }
+// Splits exposures into bands that can share a flat, and chooses the angle to take each at.
+import ./angles { Angle, AngleTolerance, are_within, on_circle, tenths_apart, upward }
+import ./frames { Exposure }
 import ./slack { reach_in_tenths, reach_of }
 
+// One flat in this filter and at this angle would serve all of these exposures.
+pub data AngleBand { filter: Text, angle: Angle?, exposures: List<Exposure> }
+
+// The flat is near enough even if the rotator misses its angle by the slack.
+pub spec fn flat_suits(
+  filter: Text,
+  angle: Angle?,
+  exposure: Exposure,
+  tolerance: AngleTolerance,
+) -> Bool {
+  filter == exposure.filter and are_within(angle, exposure.angle, reach_in_tenths(tolerance))
+}
+
+// The bands are in the order of their first exposures, whatever their filters are. A filter's
+// exposures with no angle make one band.
+pub fn angle_bands(exposures: [Exposure], tolerance: AngleTolerance) -> List<AngleBand> {
+  claim every exposure in exposures {
+    any band in result { band.exposures.has(exposure) }
+  }
+
+  claim every band in result {
+    band.exposures.size > 0 and every each in band.exposures {
+      exposures.has(each) and flat_suits(band.filter, band.angle, each, tolerance)
+    }
+  }
+
+  listed = listed_angles_by_filter(exposures, tolerance)
+  by_flat =
+    exposures.group_by(each => (each.filter, each.angle.map(own => listed[each.filter][own])))
+
+  var bands = List<AngleBand>()
+  for (filter, angle), band in take by_flat {
+    bands.push(AngleBand { filter, angle, exposures: band })
+  }
+
+  bands
+}
+
+spec fn has_listed_angle(
+  exposure: Exposure,
+  listed: Map<Text, Map<Angle, Angle>>,
+  tolerance: AngleTolerance,
+) -> Bool {
+  own = exposure.angle else return true
+  listed.get(exposure.filter) is some(angles)
+    and angles.get(own) is some(middle)
+    and tenths_apart(middle, own) <= reach_in_tenths(tolerance)
+}
+
+fn listed_angles_by_filter(
+  exposures: [Exposure],
+  tolerance: AngleTolerance,
+) -> Map<Text, Map<Angle, Angle>> {
+  claim every exposure in exposures { has_listed_angle(exposure, result, tolerance) }
+
+  with_angles = exposures.filter(exposure => exposure.angle is not none)
+  by_filter = with_angles.group_by(exposure => exposure.filter)
+  var listed = Map<Text, Map<Angle, Angle>>()
+  for filter, group in by_filter {
+    invariant every exposure in with_angles {
+      _rest.has(exposure.filter) or has_listed_angle(exposure, listed, tolerance)
+    }
+
+    listed[filter] = listed_angles(group.filter_map(exposure => exposure.angle), tolerance)
+  }
+
+  listed
+}
+
 // Maps each of the angles to the one that's listed for its band.
-pub fn listed_angles(angles: [Angle], tolerance: AngleTolerance) -> Map<Angle, Angle> {
+fn listed_angles(angles: [Angle], tolerance: AngleTolerance) -> Map<Angle, Angle> {
   claim every angle in angles { result.has(angle) }
   claim every angle, middle in result { tenths_apart(middle, angle) <= reach_in_tenths(tolerance) }
 

@@ -1,10 +1,9 @@
 // Works out the references to take, so that no exposure is left waiting.
-import ./angle_bands { listed_angles }
-import ./angles { Angle, AngleTolerance, are_within, tenths_apart }
+import ./angle_bands { angle_bands, flat_suits }
+import ./angles { Angle, AngleTolerance }
 import ./calibration { FlatDays, Tolerance }
 import ./equipment { Change, period_at }
 import ./frames { Celsius, Exposure, Length, Total, add_length }
-import ./slack { reach_in_tenths }
 import ./temperature_bands { dark_suits, temperature_bands }
 import ./verdicts { Assessment, Policy }
 
@@ -17,11 +16,8 @@ pub data Request {
   deadline: Moment?,         // After this, it would be of no use to at least one of them.
 }
 
-// Its angle is near enough even if the rotator misses it by the slack.
 spec fn is_flat_for(wanted: Wanted, exposure: Exposure, tolerance: AngleTolerance) -> Bool {
-  wanted is :flat(filter, angle)
-    and filter == exposure.filter
-    and are_within(angle, exposure.angle, reach_in_tenths(tolerance))
+  wanted is :flat(filter, angle) and flat_suits(filter, angle, exposure, tolerance)
 }
 
 spec fn is_dark_for(wanted: Wanted, exposure: Exposure, tolerance: Tolerance) -> Bool {
@@ -169,7 +165,6 @@ pub fn requests_for(
   (for_flats + for_darks).sorted_by(each => -each.seconds)
 }
 
-// They're in the order of their first exposures, whatever their filters are.
 fn flat_requests(
   exposures: [Exposure],
   log: [Change],
@@ -197,30 +192,10 @@ fn flat_requests(
       }
   }
 
-  listed = listed_angles_by_filter(exposures, tolerance)
-  groups =
-    exposures.group_by(each => (each.filter, each.angle.map(own => listed[each.filter][own])))
-
-  // A group's key is the flat that suits all of its exposures.
-  prove every key, group in groups {
-    group.size > 0 and every each in group {
-      exposures.has(each) and is_flat_for(:flat(key.0, key.1), each, tolerance)
-    }
-  }
-
-  var requests = List<Request>()
-  for (filter, angle), group in groups {
-    invariant every key, members in groups {
-      _rest.has(key) or any each in requests {
-        each.wanted == :flat(key.0, key.1)
-          and every exposure in members { names_in_time(each, exposure, max_days) }
-      }
-    }
-
-    requests.push(request(:flat(filter, angle), group, flat_deadline(group, log, max_days, now)))
-  }
-
-  requests
+  angle_bands(exposures, tolerance).map(band => {
+    deadline = flat_deadline(band.exposures, log, max_days, now)
+    request(:flat(band.filter, band.angle), band.exposures, deadline)
+  })
 }
 
 // A flat that's begun over `max_days` after the oldest exposure wouldn't serve that one.
@@ -235,37 +210,6 @@ fn flat_deadline(
   oldest = exposures.min_by(each => each.span.start) else return planned
   last_start = oldest.span.start + days * 24h
   min(planned else last_start, last_start)
-}
-
-spec fn has_listed_angle(
-  exposure: Exposure,
-  listed: Map<Text, Map<Angle, Angle>>,
-  tolerance: AngleTolerance,
-) -> Bool {
-  own = exposure.angle else return true
-  listed.get(exposure.filter) is some(angles)
-    and angles.get(own) is some(middle)
-    and tenths_apart(middle, own) <= reach_in_tenths(tolerance)
-}
-
-fn listed_angles_by_filter(
-  exposures: [Exposure],
-  tolerance: AngleTolerance,
-) -> Map<Text, Map<Angle, Angle>> {
-  claim every exposure in exposures { has_listed_angle(exposure, result, tolerance) }
-
-  with_angles = exposures.filter(exposure => exposure.angle is not none)
-  by_filter = with_angles.group_by(exposure => exposure.filter)
-  var listed = Map<Text, Map<Angle, Angle>>()
-  for filter, group in by_filter {
-    invariant every exposure in with_angles {
-      _rest.has(exposure.filter) or has_listed_angle(exposure, listed, tolerance)
-    }
-
-    listed[filter] = listed_angles(group.filter_map(exposure => exposure.angle), tolerance)
-  }
-
-  listed
 }
 
 fn dark_requests(
