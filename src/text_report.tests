@@ -1,4 +1,4 @@
-import ./model { make_night, make_policy, now_minute }
+import ./nights/makers { make_night, make_policy, now_minute }
 import ./quality { Limits }
 import ./samples { dark_at, every_verdict, flat_at, light, minute }
 import ./triage { triage }
