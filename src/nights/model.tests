@@ -37,9 +37,11 @@ fn same_side(a: Span, b: Span, parts: [Part], log: [Change]) -> Bool {
   })
 }
 
+fn seconds_apart(a: Span, b: Span) -> Int { (a.start.seconds() - b.start.seconds()).abs() }
+
 fn close_in_days(a: Span, b: Span, policy: Policy) -> Bool {
   days = policy.max_flat_days else return true
-  (a.start.seconds() - b.start.seconds()).abs() <= days * 24 * 60 * 60
+  seconds_apart(a, b) <= days * 24 * 60 * 60
 }
 
 fn valid_flats(exposure: Exposure, night: Records, policy: Policy) -> List<Flat> {
@@ -61,6 +63,22 @@ fn valid_darks(exposure: Exposure, night: Records, tolerance: Tolerance) -> List
       and -tolerance <= dark.temperature - exposure.temperature <= tolerance
       and same_side(dark.span, exposure.span, [:camera], night.log)
   })
+}
+
+// Sorts are stable, so the last one counts most, and the first only breaks ties.
+fn expected_flat(exposure: Exposure, night: Records, policy: Policy) -> Flat? {
+  valid_flats(exposure, night, policy)
+    .sorted_by(flat => flat.id[..])
+    .sorted_by(flat => seconds_apart(flat.span, exposure.span))
+    .first()
+}
+
+fn expected_dark(exposure: Exposure, night: Records, policy: Policy) -> Dark? {
+  valid_darks(exposure, night, policy.dark_tolerance)
+    .sorted_by(dark => dark.id[..])
+    .sorted_by(dark => seconds_apart(dark.span, exposure.span))
+    .sorted_by(dark => (dark.temperature - exposure.temperature).abs())
+    .first()
 }
 
 // Walks down from the best value until at least a quarter of the others have been passed.
@@ -163,17 +181,9 @@ test "verdicts, benchmarks and references match the model" (seed: u64, policy_se
 
   for each in report.assessments {
     exposure = each.exposure
-    start = exposure.span.start.seconds()
     expect each.benchmark == expected_benchmark(exposure, night, policy.quality)
-    expect each.flat
-      == valid_flats(exposure, night, policy)
-        .sorted_by(flat => (flat.span.start.seconds() - start).abs())
-        .first()
-    expect each.dark
-      == valid_darks(exposure, night, policy.dark_tolerance)
-        .sorted_by(dark => (dark.span.start.seconds() - start).abs())
-        .sorted_by(dark => (dark.temperature - exposure.temperature).abs())
-        .first()
+    expect each.flat == expected_flat(exposure, night, policy)
+    expect each.dark == expected_dark(exposure, night, policy)
   }
 }
 
@@ -181,13 +191,7 @@ test "of many darks, with ties and changes among them, the model's is chosen" (s
   night = make_many_darks(seed)
   policy = Policy { dark_tolerance: sim.one_of(tolerances) }
   for each in triage(night, minute(now_minute), policy).assessments {
-    exposure = each.exposure
-    expect each.dark
-      == valid_darks(exposure, night, policy.dark_tolerance)
-        .sorted_by(dark => dark.id[..])
-        .sorted_by(dark => (dark.span.start.seconds() - exposure.span.start.seconds()).abs())
-        .sorted_by(dark => (dark.temperature - exposure.temperature).abs())
-        .first()
+    expect each.dark == expected_dark(each.exposure, night, policy)
   }
 }
 
@@ -228,7 +232,7 @@ fn expected_near_miss(
   own = try exposure.angle
   valid_flats(exposure, night, Policy { ..policy, angle_tolerance: 180 })
     .sorted_by(flat => flat.id[..])
-    .sorted_by(flat => (flat.span.start.seconds() - exposure.span.start.seconds()).abs())
+    .sorted_by(flat => seconds_apart(flat.span, exposure.span))
     .filter_map(flat => flat.angle.map(angle => (flat, Degrees.units(smallest_turn(angle, own)))))
     .sorted_by(miss => miss.1)
     .first()
@@ -485,18 +489,26 @@ test "a request has the right seconds, deadline and place in the list" (
     expect named.size == request.exposure_ids.size and named.size > 0
     expect request.seconds == named.sum(exposure => exposure.span.length)
     expect listed.count(other => other.wanted == request.wanted) == 1
-
-    parts: List<Part> = if request.wanted is :flat(_, _) { [:optics, :camera] } else { [:camera] }
-    var deadlines = plans_for(parts, night)
-    if request.wanted is :flat(_, _) and policy.max_flat_days is some(days) {
-      deadlines.extend(named.map(exposure => exposure.span.start + days * 24h))
-    }
-
-    expect request.deadline == deadlines.min()
+    expect request.deadline == expected_deadline(request.wanted, named, night, policy)
     if request.wanted is :dark(length, _) and request.deadline is some(deadline) {
       expect now.micros() + length.units <= deadline.micros()
     }
   }
+}
+
+fn expected_deadline(
+  wanted: Wanted,
+  waiting: [Exposure],
+  night: Records,
+  policy: Policy,
+) -> Moment? {
+  if wanted is :dark(_, _) { return plans_for([:camera], night).first() }
+  var deadlines = plans_for([:optics, :camera], night)
+  if policy.max_flat_days is some(days) {
+    deadlines.extend(waiting.map(exposure => exposure.span.start + days * 24h))
+  }
+
+  deadlines.min()
 }
 
 // How many tenths it is down from the angle to the next one that's among `angles`.
@@ -519,6 +531,21 @@ fn expected_listed_angle(own: Angle, angles: [Angle], tolerance: AngleTolerance)
   }
 }
 
+// Each flat that's listed for these exposures, in order, with the ids of those that it names.
+fn expected_flat_requests(waiting: [Exposure], policy: Policy) -> List<(Wanted, List<Text>)> {
+  var expected = Map<Wanted, List<Exposure>>()
+  for exposure in waiting {
+    angles =
+      waiting.filter(other => other.filter == exposure.filter).filter_map(other => other.angle)
+    angle = exposure.angle.map(own => expected_listed_angle(own, angles, policy.angle_tolerance))
+    expected.get_or_insert(:flat(exposure.filter, angle), []).push(exposure)
+  }
+
+  expected.entry_list()
+    .sorted_by(entry => -entry.value.sum(exposure => exposure.span.length.units))
+    .map(entry => (entry.key, entry.value.map(exposure => exposure.id)))
+}
+
 test "the listed flats, their exposures and their order match the model" (
   seed: u64,
   policy_seed: u64,
@@ -531,20 +558,10 @@ test "the listed flats, their exposures and their order match the model" (
     .filter(each => each.verdict is :awaiting_calibration and each.flat is none)
     .map(each => each.exposure)
 
-  var expected = Map<Wanted, List<Exposure>>()
-  for exposure in waiting {
-    angles =
-      waiting.filter(other => other.filter == exposure.filter).filter_map(other => other.angle)
-    angle = exposure.angle.map(own => expected_listed_angle(own, angles, policy.angle_tolerance))
-    expected.get_or_insert(:flat(exposure.filter, angle), []).push(exposure)
-  }
-
   expect report.requests
       .filter(request => request.wanted is :flat(_, _))
       .map(request => (request.wanted, request.exposure_ids))
-    == expected.entry_list()
-      .sorted_by(entry => -entry.value.sum(exposure => exposure.span.length.units))
-      .map(entry => (entry.key, entry.value.map(exposure => exposure.id)))
+    == expected_flat_requests(waiting, policy)
   expect report.requests.map(each => (-each.seconds, each.wanted is :dark(_, _))).is_sorted()
 }
 
@@ -571,7 +588,19 @@ test "the generated nights reach every verdict that needs no limit on days" {
     )
   }
 
-  expect seen.size == 9
+  expected: List<Verdict> = [
+    :keep,
+    :awaiting_calibration,
+    :reject(:interrupted),
+    :reject(:poor(:no_stars)),
+    :reject(:poor(:few_stars)),
+    :reject(:poor(:blurred)),
+    :reject(:too_late_for_dark),
+    :reject(:too_late_for_flat),
+    :reject(:no_time_for_dark(minute(now_minute + 1))),
+  ]
+
+  expect seen == Set.of(expected)
 }
 
 test "the generated nights reach a dark that only just meets its deadline" {
