@@ -2,10 +2,45 @@ import ./samples { change, minute, span }
 import ./triage { triage }
 import ./verdicts { Records, Verdict }
 
-const header = "id,time,seconds,filter,temperature,stars,fwhm\n"
-const reference_header = "id,kind,time,seconds,filter,temperature\n"
+type Sheet = exposures | references | log
 
-fn read_one(row: Str) -> Exposure { read_exposures(header + row)[0] }
+fn Sheet.columns(self) -> Str {
+  match self {
+    :exposures => "id,time,seconds,filter,temperature,stars,fwhm"
+    :references => "id,kind,time,seconds,filter,temperature"
+    :log => "time,part"
+  }
+}
+
+// The cells for those columns in a good row, which differs for each `n`. Only a reference has a
+// kind.
+fn Sheet.row(self, n: Int, kind: Kind = :dark) -> Text {
+  match self {
+    :exposures => "e{n},{minute(n)},300,Ha,-10,800,2"
+    :references => "r{n},{kind.name},{minute(n)},300,Ha,-10"
+    :log => "{minute(n)},optics"
+  }
+}
+
+fn Sheet.with_rows(self, rows: [Text]) -> Text {
+  "{@columns()}\n" + rows.map(row => "{row}\n").join("")
+}
+
+// A sheet of one good row, with a column for this angle.
+fn Sheet.with_angle(self, angle: Str, kind: Kind = :dark) -> Text {
+  "Angle,{@columns()}\n{angle},{@row(0, kind)}\n"
+}
+
+// The time of each row that's read.
+fn Sheet.times(self, text: Str) -> List<Moment> {
+  match self {
+    :exposures => read_exposures(text).map(exposure => exposure.span.start)
+    :references => read_references(text).darks.map(dark => dark.span.start)
+    :log => read_log(text).map(entry => entry.time)
+  }
+}
+
+fn read_one(row: Str) -> Exposure { read_exposures(Sheet.exposures.with_rows([row]))[0] }
 
 test "an exposure is read in any time zone, and its numbers are rounded" {
   expect read_one("a.fits, 2027-01-06T18:05:00-06:00, 300.0000001, Ha, -9.96, 812, 2.3456789016")
@@ -56,7 +91,8 @@ test "the target is in the column called target, or else object, or else is blan
 ) {
   for first in ["target", "object", "moon"] {
     for last in ["target", "object", "objctra"].filter(name => name != first) {
-      var text = "{in_any_case(first, capitals)},{header.trim()}, {in_any_case(last, capitals)}\n"
+      columns = Sheet.exposures.columns()
+      var text = "{in_any_case(first, capitals)},{columns}, {in_any_case(last, capitals)}\n"
       for (left, right) in rows {
         text.add("{left.cell()},a,2027-01-07T00:00:00Z,300,Ha,-10,800,2,{right.cell()}\n")
       }
@@ -84,10 +120,9 @@ test "a width in degrees is still a measurement" {
 
 // The verdicts on a group whose widths are written as these numbers times 10 to the `power`.
 fn verdicts_for(widths: [u16], power: Int) -> List<Verdict> {
-  var text: Text = header
-  for n, width in widths {
-    text.add("{n},2027-01-07T00:00:00Z,300,Ha,-10,800,{width}e{power}\n")
-  }
+  text = Sheet.exposures.with_rows(
+    List.filled_by(widths.size, n => "{n},2027-01-07T00:00:00Z,300,Ha,-10,800,{widths[n]}e{power}")
+  )
 
   triage(Records { exposures: read_exposures(text) }, minute(600)).assessments
     .map(each => each.verdict)
@@ -120,23 +155,19 @@ test "a cell that's out of range is refused" {
 }
 
 test "references are sorted into darks and flats" {
-  rows = "d,dark,2027-01-07T00:00:00Z,300,,-10\nf,flat,2027-01-07T00:10:00Z,2.5,Ha,\n"
-  expect read_references(reference_header + rows) == References {
+  text = Sheet.references.with_rows([
+    "d,dark,2027-01-07T00:00:00Z,300,,-10",
+    "f,flat,2027-01-07T00:10:00Z,2.5,Ha,",
+  ])
+
+  expect read_references(text) == References {
     darks: [Dark { id: "d", span: span(0), temperature: -10 }],
     flats: [Flat { id: "f", span: span(10, 2.5), filter: "Ha" }],
   }
 
-  expect read_references(
-    reference_header + "d,dark,2027-01-07T00:00:00Z,300,,\n"
-  ) fails Mistake.dark_without_temperature(2)
-}
-
-fn exposure_sheet(angle: Str) -> Text {
-  "Angle,{header}{angle},a,2027-01-07T00:00:00Z,300,Ha,-10,800,2\n"
-}
-
-fn reference_sheet(kind: Kind, angle: Str) -> Text {
-  "Angle,{reference_header}{angle},r,{kind.name},2027-01-07T00:00:00Z,300,Ha,-10\n"
+  expect read_references(Sheet.references.with_rows([
+    "d,dark,2027-01-07T00:00:00Z,300,,",
+  ])) fails Mistake.dark_without_temperature(2)
 }
 
 test "an angle is rounded to a tenth, and then taken round the circle" {
@@ -153,29 +184,34 @@ test "an angle is rounded to a tenth, and then taken round the circle" {
     ("-0.06", "359.9"),
   )
 
-  angle = read_exposures(exposure_sheet(cell))[0].angle
+  angle = read_exposures(Sheet.exposures.with_angle(cell))[0].angle
   expect (angle?.text() else "none") == expected
-  expect read_references(reference_sheet(:flat, cell)).flats[0].angle == angle
+  expect read_references(Sheet.references.with_angle(cell, :flat)).flats[0].angle == angle
 }
 
 test "an angle that's halfway between two tenths is rounded as a temperature is" {
   for tenths in -30..30 {
     cell = "{tenths}5e-2"
-    expect read_exposures(exposure_sheet(cell))[0].angle
+    expect read_exposures(Sheet.exposures.with_angle(cell))[0].angle
       == on_circle(read_one("a,2027-01-07T00:00:00Z,300,Ha,{cell},800,2").temperature)
   }
 }
 
 test "anything but a number from -360 to 360 is a mistake in an angle, even a dark's" {
   cell = each("360.04", "-360.04", "-999", "NaN", "inf", "1e999", "east", "90°")
-  expect read_exposures(exposure_sheet(cell)) fails csv.RecordError { line: 2, column: "angle", .. }
-  sheet = reference_sheet(each(Kind.all), cell)
+  expect read_exposures(Sheet.exposures.with_angle(cell)) fails csv.RecordError {
+    line: 2,
+    column: "angle",
+    ..,
+  }
+
+  sheet = Sheet.references.with_angle(cell, each(Kind.all))
   expect read_references(sheet) fails csv.RecordError { line: 2, column: "angle", .. }
 }
 
 test "a dark's angle has no effect" {
-  expect read_references(reference_sheet(:dark, "123"))
-    == read_references(reference_sheet(:dark, ""))
+  expect read_references(Sheet.references.with_angle("123", :dark))
+    == read_references(Sheet.references.with_angle("", :dark))
 }
 
 test "no change in the log is ever skipped" {
@@ -192,38 +228,11 @@ test "no change in the log is ever skipped" {
 }
 
 test "a damaged sheet is read or refused, and never panics" (position: u16, new_byte: u8?) {
-  var input = copy (header + "a,2027-01-07T00:00:00Z,300.5,Ha,-10.2,812,2.3e0\n").bytes
+  text = Sheet.exposures.with_rows(["a,2027-01-07T00:00:00Z,300.5,Ha,-10.2,812,2.3e0"])
+  var input = copy text.bytes
   at = Int(position) % input.size
   if new_byte is some(byte) { input[at] = byte } else { input.truncate(at) }
   _ = read_exposures(input.utf8_lossy()) catch _ { [] }
-}
-
-type Sheet = exposures | references | log
-
-fn Sheet.columns(self) -> Str {
-  match self {
-    :exposures => header.trim()
-    :references => reference_header.trim()
-    :log => "time,part"
-  }
-}
-
-// The cells for those columns in a good row, which differs for each `n`.
-fn Sheet.row(self, n: Int) -> Text {
-  match self {
-    :exposures => "e{n},{minute(n)},300,Ha,-10,800,2"
-    :references => "r{n},dark,{minute(n)},300,,-10"
-    :log => "{minute(n)},optics"
-  }
-}
-
-// The time of each row that's read.
-fn Sheet.times(self, text: Str) -> List<Moment> {
-  match self {
-    :exposures => read_exposures(text).map(exposure => exposure.span.start)
-    :references => read_references(text).darks.map(dark => dark.span.start)
-    :log => read_log(text).map(entry => entry.time)
-  }
 }
 
 table Note     | typed: Str    | is_well_quoted: Bool {
