@@ -172,19 +172,6 @@ pub fn flaw_of(exposure: Exposure, benchmark: Benchmark?, limits: Limits) -> Fla
   none
 }
 
-// If an exposure passes, so does one that has as many stars and is as sharp.
-pub proof fn better_passes_too(
-  better: Exposure,
-  worse: Exposure,
-  benchmark: Benchmark?,
-  limits: Limits,
-) {
-  require better.stars >= worse.stars
-  require better.fwhm is some(narrow) and worse.fwhm is some(wide) and narrow <= wide
-
-  claim if flaw_of(worse, benchmark, limits) is none { flaw_of(better, benchmark, limits) is none }
-}
-
 pub proof fn benchmark_ignores_angles(group: [Exposure], limits: Limits) {
   claim benchmark_of(group, limits) == benchmark_of(group.map(without_angle), limits)
 

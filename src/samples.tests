@@ -41,7 +41,8 @@ pub fn flat_at(start: Int, filter: Str = "Ha", length: Length = 60, angle: Angle
   Flat { id: "flat {start}", span: span(start, length), filter, angle }
 }
 
-// At minute 600, these get every verdict and reason, and a request of each kind has a deadline.
+// At minute 600, these get every verdict, and a request of each kind has a deadline. They get every
+// reason but the two for no time, which command/plans.tests has.
 pub fn every_verdict() -> Records {
   Records {
     exposures: [
