@@ -170,7 +170,7 @@ pub proof fn no_change_of_plans_saves_what_is_too_late(
         second.assessments[at].verdict is :reject(_)
       }
     } by {
-      reason_is_borne_out(each, second.assessments[at], before, after, now, policy)
+      reason_says_if_plans_matter(each, second.assessments[at], before, after, now, policy)
     }
   }
 }
@@ -202,23 +202,26 @@ pub proof fn dropping_plans_leaves_time_for_references(
         second.assessments[at].verdict is :keep | :awaiting_calibration | :reject(:poor(_))
       }
     } by {
-      reason_is_borne_out(each, second.assessments[at], before, after, now, policy)
+      reason_says_if_plans_matter(each, second.assessments[at], before, after, now, policy)
     }
   }
 }
 
-// Its verdict is deserved, and it has each kind of reference just if one on record serves it.
-spec fn is_sound(each: Assessment, records: Records, now: Moment, policy: Policy) -> Bool {
-  is_deserved(each, records.flats, records.log, policy, now)
-    and (each.flat is not none) == (any flat in records.flats {
-      flat_serves(flat, each.exposure, flat_rules(records.log, policy))
-    })
-    and (each.dark is not none) == (any dark in records.darks {
-      dark_serves(dark, each.exposure, records.log, policy.dark_tolerance)
+// It has each kind of reference just if one on record serves it, and then it has the nearest.
+spec fn has_nearest_references(each: Assessment, records: Records, policy: Policy) -> Bool {
+  Records { darks, flats, log, .. } = records
+  rules = flat_rules(log, policy)
+  is_nearest_flat(each.flat, each.exposure, flats, rules)
+    and is_nearest_dark(each.dark, each.exposure, darks, log, policy.dark_tolerance)
+    and (if each.flat is some(flat) { flats.has(flat) and flat_serves(flat, each.exposure, rules) })
+    and (if each.dark is some(dark) {
+      darks.has(dark) and dark_serves(dark, each.exposure, log, policy.dark_tolerance)
     })
 }
 
-proof fn reason_is_borne_out(
+// Under any other plans, what was too late is still rejected. With none, what had no time isn't
+// rejected for want of a reference.
+proof fn reason_says_if_plans_matter(
   first: Assessment,
   second: Assessment,
   before: Records,
@@ -227,7 +230,10 @@ proof fn reason_is_borne_out(
   policy: Policy,
 ) {
   require only_changes_plans(before, after, now), first.exposure == second.exposure
-  require is_sound(first, before, now, policy), is_sound(second, after, now, policy)
+  require has_nearest_references(first, before, policy),
+    has_nearest_references(second, after, policy)
+  require is_deserved(first, before.flats, before.log, policy, now),
+    is_deserved(second, after.flats, after.log, policy, now)
 
   claim if first.verdict is :reject(:too_late_for_dark | :too_late_for_flat) {
     second.verdict is :reject(_)
@@ -320,19 +326,6 @@ proof fn turning_keeps_benchmark(
   benchmark_ignores_angles(peers(second, after.exposures, after.log), limits)
 }
 
-// Each of its references is on record, serves it, and is the nearest that does.
-spec fn is_matched(each: Assessment, records: Records, policy: Policy) -> Bool {
-  Records { darks, flats, log, .. } = records
-  is_nearest_flat(each.flat, each.exposure, flats, flat_rules(log, policy))
-    and is_nearest_dark(each.dark, each.exposure, darks, log, policy.dark_tolerance)
-    and (if each.flat is some(flat) {
-      flats.has(flat) and flat_serves(flat, each.exposure, flat_rules(log, policy))
-    })
-    and (if each.dark is some(dark) {
-      darks.has(dark) and dark_serves(dark, each.exposure, log, policy.dark_tolerance)
-    })
-}
-
 proof fn turning_keeps_matches(
   first: Assessment,
   second: Assessment,
@@ -343,7 +336,8 @@ proof fn turning_keeps_matches(
 ) {
   require only_turns_images(before, after, turn),
     is_turned_exposure(first.exposure, second.exposure, turn)
-  require is_matched(first, before, policy), is_matched(second, after, policy)
+  require has_nearest_references(first, before, policy),
+    has_nearest_references(second, after, policy)
 
   claim first.dark?.id == second.dark?.id and first.flat?.id == second.flat?.id
 
