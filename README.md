@@ -1,47 +1,73 @@
 # Usable telescope exposures
 
-A Stet library, and a small command, that sort a remote telescope's exposures into **keep**,
-**reject** and **awaiting calibration**. It judges each against comparable ones, matches it with a
-dark and a flat for the equipment as it stood, and lists the references that are still to be taken.
-It only reads files, and never moves or deletes an image.
+After a night on a remote telescope you may have hundreds of exposures, and need to know which are
+usable. This program sorts them into **keep**, **reject** and **awaiting calibration**, and lists
+the calibration images that you still have to take. It's a Stet library with a small command. It
+reads lists of your images, and never opens, moves or deletes an image.
 
-## The command
+These are the words that it uses:
 
-    stet build
-    tmp/main example/exposures.csv example/references.csv example/changes.csv --now 2027-01-07T15:00:00Z
+- An **exposure** is one picture of the sky.
+- Its **FWHM** (full width at half maximum) is how wide its stars look, so smaller is sharper. Cloud
+  lowers an exposure's count of stars, and blur raises its FWHM.
+- A **dark** is an image taken with no light, which shows the camera's own signal.
+- A **flat** is an evenly lit image, which shows dust and dim corners.
+- Darks and flats are **references**. An exposure needs one of each to be *calibrated*, that is, to
+  have those faults removed. A reference that fits an exposure is said to *serve* it.
+- A **change** is work on the equipment, such as cleaning a lens. A reference can't serve across a
+  change that affects it. A change that's logged for later than now is a **plan**.
 
-prints
+## Running it
 
-    exposure  verdict               dark      flat     note
-    ha-1      keep                  dark-300  flat-ha
-    ha-2      keep                  dark-300  flat-ha
-    ha-3      reject                dark-300  flat-ha  blurred: FWHM 4, benchmark 2.2
-    ha-4      reject                dark-300  flat-ha  few stars: 150, benchmark 805
-    oiii-1    reject                dark-300  -        good, but it's too late to take its flat
-    ha-5      awaiting calibration  dark-300  -
-    ha-6      awaiting calibration  dark-300  -
-    ha-7      awaiting calibration  dark-300  -
-    l-1       awaiting calibration  -         flat-l   too few like it to compare
+The command takes three CSV files, which list your exposures, your references and your changes. To
+try it on the ones in example/, run this from the project's top:
 
-    kept         600 s
-    rejected     900 s
-    waiting    960.5 s
-    total     2460.5 s
+```console
+stet build
+tmp/main example/exposures.csv example/references.csv example/changes.csv --now 2027-01-07T15:00:00Z
+```
 
-    References to take:
-    flat in Ha                 for 3 exposures, 900 s  before 2027-01-09T20:00:00Z
-    dark of 60.5 s at -5.0 °C  for 1 exposure, 60.5 s
+It prints this report:
 
-Leave out `--now` to use the clock. `--json` prints for a script, and `--help` lists the limits that
-you can move. It exits with 1 for a mistake in the data, 2 for a wrong option or an unreadable file,
-and 3 if output was lost.
+```report
+exposure  verdict               dark      flat     note
+ha-1      keep                  dark-300  flat-ha
+ha-2      keep                  dark-300  flat-ha
+ha-3      reject                dark-300  flat-ha  blurred: FWHM 4, benchmark 2.2
+ha-4      reject                dark-300  flat-ha  few stars: 150, benchmark 805
+oiii-1    reject                dark-300  -        good, but it's too late to take its flat
+ha-5      awaiting calibration  dark-300  -
+ha-6      awaiting calibration  dark-300  -
+ha-7      awaiting calibration  dark-300  -
+l-1       awaiting calibration  -         flat-l   too few like it to compare
 
-Each file is CSV with a header line. Columns may be in any order and any case, and others are ignored.
-Ignored columns may share a name, but a file that repeats a column that's read from it is refused.
+kept         600 s
+rejected     900 s
+waiting    960.5 s
+total     2460.5 s
 
-**No cell may hold both a line break and a comma,** even in the header or an ignored column. Two
-stray quotes, such as ditto marks, can hide a row in such a cell, so the file is refused, with the
-line where that cell's row begins. A quoted cell may have either one alone.
+References to take:
+flat in Ha                 for 3 exposures, 900 s  before 2027-01-09T20:00:00Z
+dark of 60.5 s at -5.0 °C  for 1 exposure, 60.5 s
+```
+
+Two exposures are good and have both references, so they're kept. Two are much worse than the others
+like them. `oiii-1` is good, but the optics were changed before its flat was taken. The last four
+will be kept once you take the two references at the bottom, and the flat is due before a cleaning
+that's planned.
+
+On your own files, leave out `--now` to use the clock, and add `--json` if a script will read the
+report. The command exits with 1 for a mistake in the data, 2 for a wrong option or an unreadable
+file, and 3 if output was lost.
+
+**Before you delete an exposure that's too late for a reference,** check the log of changes, and see
+whether an older reference, a wider tolerance or a higher `--max-flat-days` would save it. The
+program knows only what you give it, and takes each plan to happen on time.
+
+## Your files
+
+Each file begins with a header line. Its columns may be in any order and any case, and others are
+ignored.
 
 | File | Columns |
 |-|-|
@@ -49,19 +75,15 @@ line where that cell's row begins. A quoted cell may have either one alone.
 | references | `id`, `kind` (`dark` or `flat`), `time`, `seconds`, `filter` (for a flat), `temperature` (for a dark), and optionally `angle` |
 | changes | `time`, `part` |
 
-If there's no `target` column, one called `object` is read in its place. **With neither, all
-exposures count as one target,** so a galaxy's may be rejected for having fewer stars than a
-nebula's.
-
-`angle` is the rotator's mechanical position, from -360 to 360 degrees, or blank for none. It's
-rounded to a tenth and taken round the circle, so -10 is 350. A dark's is checked, but has no
-effect. **An image with an angle never matches one without.** So if you give your exposures angles,
-give your flats theirs too, or good exposures may be rejected as too late for a flat. Don't log a
-rotator's turns as changes.
-
 An image's `time` is when it started, with `Z` or an offset, and `seconds` is the length that you
-asked the camera for. `fwhm` is the stars' width, in any one unit. A reference is usually a stacked
-master. A change's `part` is one of these:
+asked the camera for. `fwhm` may be in any one unit. A reference is usually a stacked master. The
+whole input is refused if two images share an `id`, or if one starts later than now.
+
+`target` is what you pointed at. If there's no such column, one called `object` is read in its place.
+With neither, all exposures count as one target, so a galaxy's may be rejected for having fewer stars
+than a nebula's. `angle` is only for [a camera on a rotator](#a-rotator).
+
+A change's `part` is one of these:
 
 | `part` | For | Ends the use of |
 |-|-|-|
@@ -71,46 +93,38 @@ master. A change's `part` is one of these:
 
 ## How it decides
 
-- **Comparable exposures** have the same filter, target and length, with no change of any kind
-  between them. Their *benchmark* is the star count a quarter of the way down from the best, and
-  likewise the FWHM, among those with enough stars.
-- **An exposure is rejected** if the equipment changed during it, or it has no stars, under half of
-  the benchmark's stars, or over one and a half times its FWHM. A group that's nearly all bad has a
-  bad benchmark, and one of two or fewer has nothing to go by, so `--min-stars` and `--max-fwhm` set
-  fixed limits too. An exposure that misses either is rejected, and has no say in the benchmark.
-- **`--min-stars` is 20 by default,** since on a cloudy night hot pixels can pass for sharp stars
-  and get the clear exposures rejected as blurred. Raise it for a camera with more hot pixels, and
-  lower it for a sparse field. Exactly 20 passes, and `--min-stars 0` turns it off.
-- **A kept or waiting exposure** gets the note "too few like it to compare" if two or fewer had a
-  say in its benchmark's FWHM. In JSON, just those entries have `"too_few_to_compare":true`.
-- **An exposure's flat** is the nearest in time of those with the same filter, and with an angle
-  within 1° of its own, the short way round, or with none if it has none. `--angle-tolerance` sets
-  that, from 0 to 180 in tenths. **Its dark** has the same length, and is the nearest in temperature
-  within 2 °C, and then in time. Either may be taken before or after it, but not across a change
-  that ends its use.
-- **A good exposure is kept** if it has both. If what it lacks can still be taken, and finished by
-  any planned change, it's awaiting calibration. Otherwise it's rejected. It's *too late* for its
-  dark, or else for its flat, if a change that's already made rules that out. If only a planned
-  change to the camera is in the way, it has *no time* for its dark (`no_time_for_dark` in JSON),
-  and the note names the first such change. Put that off in the log, and run the command again. It
-  may then be found poor, beside an unfinished exposure that the plan would have cut short.
-- **`--max-flat-days N`** lets a flat serve only if it and the exposure started at most N days apart,
-  whichever came first. N is a whole number from 1 to 36500, a day is 24 hours, and exactly N days
-  passes. By default there's no limit, and darks never have one. A flat that's beyond it is never
-  named, even as a near miss. **A good exposure that has no flat and is over N days old is too late
-  for one,** since a new flat wouldn't serve it. Raise the limit to get it back. If one that would
-  serve it is being taken now, and only a planned change would cut that short, it has *no time* for
-  its flat instead (`no_time_for_flat` in JSON), and the note names the change to put off.
-- **A near miss** is named if an exposure is too late for its flat, and a wider tolerance would let
-  one serve it. The note gives the closest in angle, as in "(f1 is 2.5° off)", and just those JSON
-  entries end with `"closest_flat":"f1"`.
-- **The list** asks, in each filter, for a flat for the exposures with no angle, and one for each
-  band of angles, as in "flat in Ha at 90.0°" (`"angle":90.0` in JSON). The rotator may miss that by
-  the *slack*, which is a quarter of the tolerance, rounded down to a tenth. So by default the slack
-  is 0.2°, and a band is at most 1.6° wide. NOTES.md says how the bands are drawn.
-- **A deadline** on the list ("before …") is the first planned change that would spoil the reference,
-  which has to be finished by then. With `--max-flat-days`, a flat also has to be begun within N days
-  of the oldest exposure that waits for it, and the list gives whichever time is sooner.
+1. **It compares like with like.** Exposures are *comparable* if they have the same filter, target
+   and length, with no change of any kind between them. Their *benchmark* is the star count a quarter
+   of the way down from the best, and likewise the FWHM, among those with enough stars.
+2. **It rejects the poor ones.** An exposure is rejected if the equipment changed during it, if it has
+   no stars, or if it has too few stars or too wide an FWHM for the limits below. The rest are *good*.
+3. **It finds each exposure's references.** Its flat is the nearest in time of those with the same
+   filter. Its dark has the same length, and is the nearest in temperature within the tolerance, and
+   then in time. In a tie, the lower id is used. Either may be taken before or after the exposure,
+   but not across a change that ends its use.
+4. **It keeps a good exposure that has both.** If what it lacks can still be taken, the exposure is
+   awaiting calibration. Otherwise it would wait forever, so it's rejected. It's *too late* for its
+   dark, or else for its flat, if a change that's already made rules that out. If the reference turns
+   up later and you add it, the exposure is kept.
+5. **It lists the references to take,** beginning with the one that the most seconds wait for. A
+   deadline ("before …") is the first planned change that would spoil the reference, which has to be
+   finished by then.
+
+You can move each limit, and `--help` lists them too:
+
+| Option | What it limits | Default |
+|-|-|-|
+| `--min-stars-percent` | the fewest stars, as a share of the benchmark's | 50 |
+| `--max-fwhm-percent` | the widest FWHM, as a share of the benchmark's | 150 |
+| `--min-stars` | the fewest stars, whatever the benchmark is | 20 |
+| `--max-fwhm` | the widest FWHM, whatever the benchmark is | no limit |
+| `--dark-tolerance` | how far a dark's temperature may be from its exposure's | 2 °C |
+| `--angle-tolerance` | how far a flat's angle may be from its exposure's | 1° |
+| `--max-flat-days` | how many days a flat may be from its exposure | no limit |
+
+`--min-stars` and `--max-fwhm` are the *fixed limits*. They help where a group is nearly all bad, and
+so has a bad benchmark, or is too small to have anything to go by. An exposure that misses either is
+rejected, and has no say in the benchmark.
 
 ## Limits of today's program
 
@@ -118,16 +132,74 @@ master. A change's `part` is one of these:
   rounded toward the worse end, so a group of six needs three. If two exposures have 800 stars and
   four have 100, all six are kept. With three of each, the poor three are rejected.
 - **Blurred exposures can get sharp ones rejected,** if noise or trailing has inflated their star
-  counts. Three blurred exposures with 1,700 stars set a benchmark that four sharp ones with 800
-  miss. Set `--max-fwhm` to prevent that, since an exposure that's over it has no say in the
+  counts. Three blurred exposures with 1,700 stars set a benchmark that four sharper ones with about
+  800 miss. Set `--max-fwhm` to prevent that, since an exposure that's over it has no say in the
   benchmark.
 - **Two stray quotes can lose a file's only row.** If the header ends with a lone `"` and that row
   begins with one, the row is read as more column names, and the file as having no rows.
 
+## Less common cases
+You can skip these until you meet one. NOTES.md has the finest points, such as how numbers are
+rounded.
+
+### Cloud and small groups
+On a cloudy night, a camera's hot pixels can pass for sharp stars, and get the clear exposures
+rejected as blurred. That's why `--min-stars` is 20. Raise it for a camera with more hot pixels, lower
+it for a sparse field, or set it to 0 to turn it off.
+
+A kept or waiting exposure gets the note "too few like it to compare" if two or fewer had a say in its
+benchmark's FWHM. In JSON, just those entries have `"too_few_to_compare":true`.
+
+### A plan that's too soon
+If only a planned change to the camera keeps a dark from being finished, the exposure is rejected as
+having *no time* for its dark (`no_time_for_dark` in JSON), and the note names the first such change.
+Put that off in the log, and run the command again. The exposure may then be found poor, beside an
+unfinished one that the plan would have cut short.
+
+### A rotator
+`angle` is the rotator's mechanical position, from -360 to 360 degrees, or blank for none. It's
+rounded to a tenth and taken round the circle, so -10 is 350. A dark's is checked, but has no effect.
+Don't log a rotator's turns as changes, since it can be turned back for a flat.
+
+A flat serves only if its angle is within `--angle-tolerance` of the exposure's, the short way
+round, or if neither has one. The tolerance is from 0 to 180, in tenths. Of the flats that serve,
+the nearest in time is still chosen. **An image with an angle never matches one without.** So if you
+give your exposures angles, give your flats theirs too, or good exposures may be rejected as too
+late for a flat.
+
+If an exposure is too late for its flat, and a wider tolerance would let one serve it, the note names
+the closest in angle, as in "(f1 is 2.5° off)". That's a *near miss*, and just those JSON entries end
+with `"closest_flat":"f1"`.
+
+In each filter, the list asks for a flat for the exposures with no angle, and one for each band of
+close angles, as in "flat in Ha at 90.0°" (`"angle":90.0` in JSON). The rotator may miss that by the
+*slack*, which is a quarter of the tolerance, rounded down to a tenth. So by default the slack is
+0.2°, and a band is at most 1.6° wide.
+
+### Flats that go stale
+`--max-flat-days N` lets a flat serve only if it and the exposure started at most N days apart,
+whichever came first. N is a whole number from 1 to 36500, and a day is 24 hours. A flat that's beyond
+the limit is never named, even for a rejected exposure or as a near miss. Darks have no such limit.
+
+A listed flat has to be begun within N days of the oldest exposure that waits for it, so its
+deadline is that time if no plan comes sooner. A good exposure that has no flat and is over N days
+old is too late for one, since a new flat wouldn't serve it. Raise the limit to get it back. But if
+a flat that would serve it is being taken now, and only a planned change would cut that short, it
+has *no time* for its flat instead (`no_time_for_flat` in JSON), and the note names the change to
+put off.
+
+### Repeated columns and stray quotes
+Ignored columns may share a name, but a file that repeats a column that's read from it is refused.
+
+No cell may hold both a line break and a comma, even in the header or an ignored column. Two stray
+quotes, such as ditto marks, can hide a row in such a cell, so the file is refused, with the line
+where that cell's row begins. A quoted cell may have either one alone.
+
 ## The library
 
-It takes plain values and the time, and uses no files or clock, so it needs no grants. To use it in
-a new project, with `$LIBRARY` set to the folder that holds this README.md:
+The library's `triage` does the command's job. It takes plain values and the time, and uses no files
+or clock, so it needs no grants. To use it in a new project, run this with `$LIBRARY` set to the
+folder that holds this README.md:
 
 ```sh
 stet new night tool empty
@@ -209,9 +281,13 @@ top of this project, lists all that you can import.
 
 ## What's proved, and what's only tested
 
-It's proved that `triage` accepts records exactly when no two images share an id and none starts in
-the future, and that its only panic is the check that a sum of seconds fits in 292,000 years. These
-are proved too, for any limits that you set:
+The compiler has proved the main rules for every input: that no reference serves across a change that
+affects it, that only comparable exposures are compared, that each verdict follows the rules above,
+and that the seconds add up. Reading the files and printing the report are only tested.
+
+In full, it's proved that `triage` accepts records exactly when no two images share an id and none
+starts in the future, and that its only panic is the check that a sum of seconds fits in 292,000
+years. These are proved too, for any limits that you set:
 
 - **Flats.** A flat has its exposure's filter, and never serves across a change to the optics or the
   camera. Their angles are within the tolerance, or neither has one. With a limit on days, they
@@ -253,9 +329,7 @@ The claims are on `triage` in src/triage.stet, but those that compare two report
 src/proved.stet. They stop here:
 
 - They hold for the records and limits that you gave. A change that wasn't logged is unknown to
-  them, and a planned one is taken to happen on time. So **before you delete an exposure that's too
-  late,** check the log, and see whether an older reference, a wider tolerance or a higher
-  `--max-flat-days` would save it.
+  them, and a planned one is taken to happen on time. Hence the warning above about deleting.
 - "No time" doesn't promise that some delay would save the exposure, or say how long a delay it needs.
 - There's time for each listed reference alone, and not always for all of them in a row. A flat has
   no set length, so any time before its deadline counts as enough. With a limit of N days, an
@@ -265,27 +339,30 @@ src/proved.stet. They stop here:
 
 These are only tested:
 
-- **On generated nights and limits:** that a request's seconds are the length of the exposures that
-  it names, that no exposure is named twice for one kind of reference, that no one dark could stand
-  in for two that are listed, and that the order of the input changes no verdict or match. A slow
-  model checks where the bands of angles begin and end, their listed angles, the order of tied
-  requests and of the exposures that a flat's names, and the near misses that the text and the JSON
-  print. It checks verdicts, benchmarks and references too, and which exposures the library, the text
-  and the JSON call too few to compare. The figures that are printed for a poor exposure are checked
-  against the limits. By default, any number of exposures with under 20 stars change nothing for the
-  others. A limit on days that no image reaches changes no verdict or match, and no listed reference
-  but for its deadline.
-- **On generated sheets:** which column is read as the target, that ignored columns change nothing,
-  and that a sheet with stray quotes in a column of notes is refused or loses no row.
-- **By examples:** the default limits, which image a refusal names, reading CSV and rounding its
-  numbers, the options, the exit codes, and printing text and JSON. A script adds the library to a
-  new project, runs the example above, and reads each part of a report there.
-- **At size:** two scripts check the totals and the list for 300,000 exposures with 6,000 references,
-  one with no angles and one with every angle, which also tries a limit on days. Measured by hand,
-  each run takes 4 to 7 seconds, with about 250 and 340 MB. A third checks that 6,000 darks that can
-  all serve are chosen from rightly, and take about as long as flats at most, on one night or spread
-  over 1,000. They take 1 to 2 seconds, and as many flats with no changes take about 10, since that
-  time grows with exposures times flats. All of those exposures wait, which takes nearly 500 MB. One
-  night takes a hundredth of a second.
+- **The list's details** are tested on generated nights and limits. A request's seconds are the length
+  of the exposures that it names, no exposure is named twice for one kind of reference, and no one
+  dark could stand in for two that are listed. A slow model checks where the bands of angles begin and
+  end, their listed angles, and the order of tied requests and of the exposures that a flat's names.
+- **What's printed** is tested on those nights too. The model checks the near misses in the text and
+  the JSON, and which exposures they and the library call too few to compare. It checks verdicts,
+  benchmarks and references as well. The figures that are printed for a poor exposure are checked
+  against the limits.
+- **Three things that should make no difference** are tried on those nights. The order of the input
+  changes no verdict or match. By default, any number of exposures with under 20 stars change nothing
+  for the others. A limit on days that no image reaches changes no verdict or match, and no listed
+  reference but for its deadline.
+- **Generated sheets** test which column is read as the target, that ignored columns change nothing,
+  and that a sheet with stray quotes in a column of notes is refused or loses no row, but for the one
+  limit above.
+- **Examples** test the default limits, which image a refusal names, reading CSV and rounding its
+  numbers, the options, the exit codes, and printing text and JSON. Scripts run both of this page's
+  examples, and one reads each part of a report from a new project.
+- **Large archives** are tested by scripts. Two check the totals and the list for 300,000 exposures
+  with 6,000 references, one with no angles and one with every angle, which also tries a limit on
+  days. Measured by hand, each run takes 4 to 7 seconds, with about 250 and 340 MB. A third checks
+  that 6,000 darks that can all serve are chosen from rightly, and take about as long as flats at
+  most, on one night or spread over 1,000. They take 1 to 2 seconds, and as many flats with no changes
+  take about 10, since that time grows with exposures times flats. All of those exposures wait, which
+  takes nearly 500 MB. One night takes a hundredth of a second.
 
 The ranges of lengths, temperatures, angles and limits are checked at run time, as they're read.
