@@ -139,6 +139,7 @@ rejected, and has no say in the benchmark.
   begins with one, the row is read as more column names, and the file as having no rows.
 
 ## Less common cases
+
 You can skip these until you meet one. NOTES.md has the finest points, such as how numbers are
 rounded.
 

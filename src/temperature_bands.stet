@@ -84,6 +84,8 @@ fn split_into_bands(exposures: [Exposure], tolerance: Tolerance) -> List<List<Ex
   coldest_first = exposures.sorted_by(each => each.temperature)
   for done, exposure in coldest_first {
     invariant every band in bands { is_band(band, exposures, tolerance) }
+
+    // The prover can do without this one, but it's why no exposure is left out.
     invariant every at in 0..done {
       any band in bands { band.has(coldest_first[at]) }
     }
